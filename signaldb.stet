@@ -1,0 +1,3 @@
+// Compiles signal definitions into tables that pack physical values into frames and unpack them.
+
+pub module
