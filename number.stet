@@ -9,6 +9,9 @@ must only panic explicitly
 // it.
 pub type Number { units: Integer, pub readonly places: Size, pub readonly float: F64 }
 
+// A signal's declared physical range, with both ends included.
+pub data Range { min: Number, max: Number }
+
 Number is Shown {
   fn text(self) -> Text { decimal_text(@units, @places) }
 }
@@ -64,4 +67,4 @@ fn split_at_point(units: Integer, places: Size) -> (Text, Text) {
   (parts.quotient.decimal(), fraction.trim_end_chars("0"))
 }
 
-fn power_of_ten(power: Size) -> Integer { Integer.from_int(10).pow(power) }
+pub fn power_of_ten(power: Size) -> Integer { Integer.from_int(10).pow(power) }

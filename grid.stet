@@ -1,0 +1,90 @@
+// Exact arithmetic on a scaled signal's steps, which decides whether the signal is sound.
+
+part proofs/grid
+
+import big { Integer }
+import ./field { Width }
+import ./number { Number, Range }
+
+must only panic explicitly
+
+// A raw value stands for `raw * scale + offset`. All four numbers are counts of 10^-`places`.
+pub data Grid { scale: Integer, offset: Integer, min: Integer, max: Integer, places: Size }
+
+pub fn Grid.new(scale: Number, offset: Number, range: Range) -> Grid {
+  places = max(max(scale.places, offset.places), max(range.min.places, range.max.places))
+  Grid {
+    scale: scale.in_units(places),
+    offset: offset.in_units(places),
+    min: range.min.in_units(places),
+    max: range.max.in_units(places),
+    places,
+  }
+}
+
+pub spec fn Grid.physical(self, raw: Int) -> Int { raw * @scale.value() + @offset.value() }
+
+pub spec fn Grid.is_in_range(self, raw: Int) -> Bool {
+  @min.value() <= @physical(raw) <= @max.value()
+}
+
+// Returns the smallest and the largest physical value that a raw value of this width stands for.
+pub fn Grid.reach(self, width: Width) -> (Integer, Integer) {
+  claim result.0.value() == min(@physical(width.lowest()), @physical(width.highest()))
+  claim result.1.value() == max(@physical(width.lowest()), @physical(width.highest()))
+
+  first = Integer.from_i128(width.lowest()).mul(@scale).add(@offset)
+  last = Integer.from_i128(width.highest()).mul(@scale).add(@offset)
+  if first.compare(last) <= 0 { (first, last) } else { (last, first) }
+}
+
+pub fn Grid.is_reached(self, width: Width) -> Bool {
+  spec first = @physical(width.lowest())
+  spec last = @physical(width.highest())
+
+  claim result == (min(first, last) <= @min.value() and @max.value() <= max(first, last))
+
+  (low, high) = @reach(width)
+  low.compare(@min) <= 0 and @max.compare(high) <= 0
+}
+
+// Returns the first and the last raw value that stand for a value from min to max, if any does.
+pub fn Grid.steps_in_range(self, width: Width) -> (i128, i128)? {
+  proved require @scale.value() != 0, @is_reached(width)
+  claim if result is some((first, last)) {
+    first <= last and width.fits(first) and width.fits(last)
+  }
+
+  claim every raw: Int {
+    @is_in_range(raw) == (result is some((first, last)) and first <= raw <= last)
+  }
+
+  (near, far) = if @scale.negative { (@max, @min) } else { (@min, @max) }
+  first = floor_div(@offset.sub(near), @scale).neg()
+  last = floor_div(far.sub(@offset), @scale)
+  prove every raw: Int { @is_in_range(raw) == (first.value() <= raw <= last.value()) } by {
+    lies_between(self, raw, first.value(), last.value())
+  }
+
+  if first.compare(last) > 0 { return none }
+
+  proof lies_between(self, first.value(), first.value(), last.value())
+  proof lies_between(self, last.value(), first.value(), last.value())
+  proof reached_steps_fit(self, first.value(), width.lowest(), width.highest())
+  proof reached_steps_fit(self, last.value(), width.lowest(), width.highest())
+  (first.to_i128() else panic("it fits the width"), last.to_i128() else panic("it fits the width"))
+}
+
+fn floor_div(dividend: Integer, divisor: Integer) -> Integer {
+  proved require divisor.value() != 0
+  claim is_floor(result.value(), dividend.value(), divisor.value())
+
+  division = dividend.div_rem_floor(divisor) else panic("the divisor isn't zero")
+  division.quotient
+}
+
+// Bounds the size of each number that converting a value in the range passes through.
+pub fn Grid.span(self) -> Integer {
+  larger = if @min.abs().compare(@max.abs()) > 0 { @min } else { @max }
+  larger.abs().add(@offset.abs())
+}

@@ -1,0 +1,105 @@
+// Converts between a scaled signal's physical and raw values.
+
+import big { Integer }
+import ./field { Width }
+import ./grid { Grid }
+import ./number { Number, Range }
+import ./problem { Fault }
+
+must only panic explicitly
+
+// An F64 holds every whole number up to this.
+const exact_float_limit = 1 << 53
+
+// A trip from raw to physical and back rounds at most 8 times, each by at most 2^-53 of the span.
+// With a span of this many steps, that comes to a quarter of a step.
+const max_rounded_steps = 1 << 48
+
+// A raw value stands for `(raw * step + base) / divisor`.
+data Formula { step: F64, base: F64, divisor: F64 }
+
+// The raw values from `first` to `last` are those that stand for a value from `min` to `max`.
+pub type Scaled {
+  formula: Formula,
+  pub readonly min: F64,
+  pub readonly max: F64,
+  pub readonly first: Int,
+  pub readonly last: Int,
+} where first <= last
+
+pub fn Scaled.new(width: Width, scale: Number, offset: Number, range: Range) -> Scaled fails Fault {
+  claim if succeeds { Grid(scale, offset, range).is_reached(width) }
+  claim if succeeds { width.fits(result.first) and width.fits(result.last) }
+
+  grid = Grid(scale, offset, range)
+  if grid.scale.is_zero() { fail :zero_scale }
+  if not grid.is_reached(width) {
+    (low, high) = grid.reach(width)
+    fail :out_of_reach(
+      number.decimal_text(low, grid.places),
+      number.decimal_text(high, grid.places),
+    )
+  }
+
+  (first, last) = grid.steps_in_range(width) else fail :no_step_in_range
+  if not fits_floats(grid, is_whole: scale.places == 0 and offset.places == 0) {
+    fail :too_many_steps
+  }
+
+  Scaled {
+    formula: formula_of(scale, offset),
+    min: range.min.float,
+    max: range.max.float,
+    first: Int.of(first) else panic("a span that fits floats has at most 2^53 steps"),
+    last: Int.of(last) else panic("a span that fits floats has at most 2^53 steps"),
+  }
+}
+
+// Returns the raw value of the nearest step in the range. If an end of the range lies between two
+// steps, the one outside is never chosen, even where it's nearer.
+pub inline fn Scaled.to_raw(self, value: F64) -> Int {
+  claim @first <= result <= @last
+
+  steps = (value * @formula.divisor - @formula.base) / @formula.step
+  steps.round_half_even().to_int_clamped(@first, @last)
+}
+
+pub inline fn Scaled.to_physical(self, raw: i128) -> F64 {
+  value = (F64(raw) * @formula.step + @formula.base) / @formula.divisor
+
+  // Rounding mustn't push a step out of the range, or it couldn't be packed again.
+  if @first <= raw <= @last { value.clamp(@min, @max) } else { value }
+}
+
+// Whether floats carry each step in the range to its physical value and back.
+fn fits_floats(grid: Grid, is_whole: Bool) -> Bool {
+  span = grid.span()
+  unit = number.power_of_ten(grid.places)
+  if is_whole and span.compare(unit.mul_int(exact_float_limit)) <= 0 { return true }
+  has_headroom = span.mul_int(2).divide_to_float(unit) is not none
+  has_headroom and span.compare(grid.scale.abs().mul_int(max_rounded_steps)) <= 0
+}
+
+// Prefers whole numbers over a power of ten, so that only the division rounds. Then 3 steps of 0.1
+// are 0.3, and not 0.30000000000000004.
+fn formula_of(scale: Number, offset: Number) -> Formula {
+  places = max(scale.places, offset.places)
+  whole_formula(scale, offset, places) else {
+    Formula { step: scale.float, base: offset.float, divisor: 1.0 }
+  }
+}
+
+fn whole_formula(scale: Number, offset: Number, places: Size) -> Formula? {
+  require places >= scale.places, places >= offset.places
+
+  Formula {
+    step: try exact_float(scale.in_units(places)),
+    base: try exact_float(offset.in_units(places)),
+    divisor: try exact_float(number.power_of_ten(places)),
+  }
+}
+
+fn exact_float(whole: Integer) -> F64? {
+  small = try whole.to_int()
+  if -exact_float_limit <= small <= exact_float_limit { F64(small) } else { none }
+}

@@ -1,0 +1,110 @@
+import ./placement { Length }
+
+fn exact(text: Str) -> Number { Number.parse(text) else panic("that isn't a number") }
+
+// The numbers are the scale, the offset, the min and the max.
+fn scaled(length: Length, is_signed: Bool, numbers: Str) -> Scaled {
+  [scale, offset, low, high] = numbers.words().map(word => exact(word)) else panic("four numbers")
+  Scaled(Width { length, is_signed }, scale, offset, Range { min: low, max: high })
+}
+
+fn verdict(length: Length, is_signed: Bool, numbers: Str) -> Text {
+  signal = scaled(length, is_signed, numbers) catch fault {
+    return match fault {
+      :out_of_reach(low, high) => "reaches {low} to {high}"
+      :zero_scale => "zero scale"
+      :no_step_in_range => "no step"
+      :too_many_steps => "too many steps"
+      else => "{fault}"
+    }
+  }
+
+  "{signal.first}..{signal.last}"
+}
+
+test verdict {
+  8, false, "1 -40 -40 215"                     => "0..255"
+  8, false, "1 -40 -41 215"                     => "reaches -40 to 215"
+  8, false, "1 -40 -40 215.000000000000000001"  => "reaches -40 to 215"
+  8, true, "0.1 0 -12.8 12.7"                   => "-128..127"
+  8, true, "0.1 0 -12.8 12.8"                   => "reaches -12.8 to 12.7"
+  2, false, "0.3 0 0 0.9"                       => "0..3"
+  8, true, "-0.5 10 -53.5 74"                   => "-128..127"
+  8, true, "-0.5 10 -54 74"                     => "reaches -53.5 to 74"
+  8, false, "4 0 1 10"                          => "1..2"
+  8, false, "4 0 8 8"                           => "2..2"
+  8, false, "4 0 5 7"                           => "no step"
+  8, false, "0 3 3 3"                           => "zero scale"
+  64, false, "1 0 0 9007199254740992"           => "0..9007199254740992"
+  64, false, "1 0 0 9007199254740993"           => "too many steps"
+  64, false, "1 0 0 18446744073709551616"       => "reaches 0 to 18446744073709551615"
+  48, false, "0.001 0 0 281474976710.655"       => "0..281474976710655"
+  8, false, "1 1e20 1e20 100000000000000000255" => "too many steps"
+  8, false, "1e307 -1.7e308 -1.7e308 1.7e308"   => "too many steps"
+}
+
+test "a step comes out as the decimal that a person would write" {
+  volts = scaled(12, false, "0.1 -0.2 -0.2 409.3")
+  for raw in 0..4096 {
+    expect volts.to_physical(raw) == F64.from_decimal(raw - 2, -1)
+  }
+}
+
+test "a value goes to the nearest step in the range" {
+  coarse = scaled(8, false, "4 0 1 23")
+  expect [1.0, 5.9, 6.1, 10.0, 14.0, 23.0].map(value => coarse.to_raw(value)) == [1, 1, 2, 2, 4, 5]
+}
+
+test "a raw value outside the range is reported as it is" {
+  expect scaled(8, false, "0.5 0 0 100").to_physical(255) == 127.5
+  expect scaled(64, false, "1 0 0 9").to_physical(u64.max_value()) == 18_446_744_073_709_551_616.0
+}
+
+test "small grids agree with trying every raw value" (scale: i8, offset: i8, a: i8, b: i8) {
+  (low, high) = (Int(min(a, b)), Int(max(a, b)))
+  for is_signed in [false, true] {
+    raws = List.filled_by(16, i => if is_signed { i - 8 } else { i })
+    values = raws.map(raw => raw * scale + offset)
+    is_reached = values.any(value => value <= low) and values.any(value => value >= high)
+    inside = raws.filter(raw => low <= raw * scale + offset <= high)
+    found = verdict(4, is_signed, "{scale}e-2 {offset}e-2 {low}e-2 {high}e-2")
+    if scale == 0 {
+      expect found == "zero scale"
+    } else if not is_reached {
+      expect found.starts_with("reaches")
+    } else if inside.is_empty() {
+      expect found == "no step"
+    } else {
+      expect found == "{inside[0]}..{inside[inside.size - 1]}"
+    }
+  }
+}
+
+// The range is as wide as is allowed, or nearly, which is where floats come closest to losing a
+// step.
+test "each step in a range survives the trip to a float" (
+  digits: u64,
+  power: i8,
+  shift: i32,
+  pick: u64,
+) {
+  step = Integer.from_i128(i128(digits) + 1)
+  offset = step.mul_int(shift).add_int(Int(pick % 7))
+  limit = step.mul_int(max_rounded_steps).sub(offset.abs())
+  signal = scaled(64, true, "{step}e{power} {offset}e{power} -{limit}e{power} {limit}e{power}")
+  inward = Int(pick % (1 << 47))
+  for near in 0..50 {
+    for raw in [signal.first + near, signal.last - near, signal.last - inward - near] {
+      value = signal.to_physical(raw)
+      expect signal.min <= value <= signal.max
+      expect signal.to_raw(value) == raw
+    }
+  }
+}
+
+test "whole numbers are exact all the way to 2^53" {
+  counter = scaled(64, true, "1 0 -9007199254740992 9007199254740992")
+  for raw in [-(1 << 53), (1 << 52) + 1, (1 << 53) - 1, 1 << 53] {
+    expect counter.to_raw(counter.to_physical(raw)) == raw
+  }
+}
