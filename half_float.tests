@@ -1,0 +1,34 @@
+import ./number { Number }
+
+// The value of a positive pattern, from the definition in IEEE 754.
+fn defined_value(pattern: Int) -> F64 {
+  (exponent, fraction) = (pattern / 1024, pattern % 1024)
+  if exponent == 0 { F64(fraction).ldexp(-24) } else { F64(1024 + fraction).ldexp(exponent - 25) }
+}
+
+test "every finite half, and both sides of every tie between two of them" {
+  for pattern in 0..0x7c00 {
+    value = defined_value(pattern)
+    expect to_physical(u16(pattern)) == value and to_physical(u16(pattern + 0x8000)) == -value
+    expect to_raw(value) == pattern and to_raw(-value) == pattern + 0x8000
+
+    tie = (value + defined_value(pattern + 1)) / 2.0
+    expect to_raw(tie) == pattern + pattern % 2
+    expect to_raw(tie.nextafter(0.0)) == pattern and to_raw(tie.nextafter(1e9)) == pattern + 1
+  }
+}
+
+fn between(low: Str, high: Str) -> HalfFloat? {
+  HalfFloat.of(Range { min: try Number.parse(low), max: try Number.parse(high) })
+}
+
+test "a range has to stay within the largest half" {
+  expect between("-65504", "65504") is not none
+  expect between("-65505", "0") is none and between("0", "65504.5") is none
+}
+
+test "outside the range, only its rounded ends are accepted" {
+  ratio = between("0.1", "0.3") else panic("refused")
+  expect [0.1, 0.3, 0.0999755859375, 0.300048828125].all(value => ratio.accepts(value))
+  expect not [0.09999, 0.30001, F64.nan(), F64.infinity()].any(value => ratio.accepts(value))
+}
