@@ -46,7 +46,9 @@ pub fn Field.store(self, raw: i128, edit frame: [u8]) {
 
 pub fn Field.load(self, frame: [u8]) -> i128 {
   proved require @placement.end() <= frame.size
+  claim @width().fits(result)
 
+  proof loads_fit(self, plain.load(@placement, frame))
   @from_bits(bytewise.load(@placement, frame))
 }
 

@@ -21,3 +21,10 @@ proof fn low_bits_are_enough(field: Field, raw: i128) {
   require field.width().fits(raw)
   claim field.from_bits(low_bits(u64.wrap(raw), field.placement.length)) == raw
 }
+
+proof fn loads_fit(field: Field, loaded: u64) {
+  require every index in 0..64 { index < field.placement.length or not has_bit(loaded, index) }
+  claim field.width().fits(field.from_bits(loaded))
+
+  keeps_low_bits(loaded, loaded, field.placement.length)
+}

@@ -1,0 +1,142 @@
+// A compiled signal, which packs its value into a frame's bytes and unpacks it again.
+
+import half { F16 }
+import ./field { Field }
+import ./half_float { HalfFloat }
+import ./plain
+import ./scaled { Scaled }
+
+must only panic explicitly
+
+// Why a value or a frame's bytes were refused.
+pub type Refusal =
+  | wrong_size(Mismatch)
+  // These two have the signal's name and the value.
+  | out_of_range(Text, F64)
+  | too_wide(Text, i128)
+
+pub data Mismatch { expected: Size, given: Size }
+
+Refusal is Shown {
+  fn text(self) -> Text {
+    match self {
+      :wrong_size(sizes) =>
+        "the frame has {sizes.expected.with_noun("byte", "bytes")}, not {sizes.given}"
+      :out_of_range(name, value) => "{value} is outside the range of {name}"
+      :too_wide(name, raw) => "the raw value {raw} doesn't fit in {name}"
+    }
+  }
+}
+
+pub type Encoding = scaled(Scaled) | half(HalfFloat)
+
+pub type Signal {
+  pub readonly name: Text,
+  pub readonly frame_size: Size,
+  internal readonly field: Field,
+  internal readonly encoding: Encoding,
+}
+  claim @field.placement.end() <= @frame_size
+  claim suits(@encoding, @field)
+
+// Whether each raw value that the encoding makes fits the field.
+internal spec fn suits(encoding: Encoding, field: Field) -> Bool {
+  match encoding {
+    :scaled(steps) => field.width().fits(steps.first) and field.width().fits(steps.last)
+    :half(_) => field.placement.length == half_float.length and not field.is_signed
+  }
+}
+
+internal fn Signal.new(
+  name: Str,
+  frame_size: Size,
+  field: Field,
+  take encoding: Encoding,
+) -> Signal {
+  proved require field.placement.end() <= frame_size, suits(encoding, field)
+
+  Signal { name, frame_size, field, encoding }
+}
+
+// Whether `pack` takes this value. A logger can ask it of a value that was unpacked.
+pub inline fn Signal.accepts(self, value: F64) -> Bool {
+  match @encoding {
+    :scaled(steps) => steps.min <= value <= steps.max
+    :half(halves) => halves.accepts(value)
+  }
+}
+
+// Writes a physical value into a frame's bytes.
+pub fn Signal.pack(self, value: F64, edit bytes: [u8]) fails Refusal {
+  claim never panics
+  claim succeeds == (bytes.size == @frame_size and @accepts(value))
+  claim if succeeds { @changed_only_itself(old bytes, bytes) } else { bytes == old bytes }
+  claim if succeeds {
+    match @encoding {
+      :scaled(steps) => @field.load(bytes) == steps.to_raw(value)
+      :half(_) => @field.load(bytes) == F16.from_f64(value).bits()
+    }
+  }
+
+  check_size(bytes, @frame_size)
+  if not @accepts(value) { fail :out_of_range(@name, value) }
+  @field.store(@to_raw(value), edit bytes)
+}
+
+// Reads a physical value from a frame's bytes. It may be outside the signal's range.
+pub fn Signal.unpack(self, bytes: [u8]) -> F64 fails Refusal {
+  claim never panics
+  claim succeeds == (bytes.size == @frame_size)
+
+  @to_physical(@unpack_raw(bytes))
+}
+
+// Writes any raw value that fits the signal's width. A half's raw value is its bit pattern.
+pub fn Signal.pack_raw(self, raw: i128, edit bytes: [u8]) fails Refusal {
+  claim never panics
+  claim succeeds == (bytes.size == @frame_size and @field.width().fits(raw))
+  claim if succeeds { @changed_only_itself(old bytes, bytes) } else { bytes == old bytes }
+  claim if succeeds { @field.load(bytes) == raw }
+
+  check_size(bytes, @frame_size)
+  if not @field.width().fits(raw) { fail :too_wide(@name, raw) }
+  @field.store(raw, edit bytes)
+}
+
+pub fn Signal.unpack_raw(self, bytes: [u8]) -> i128 fails Refusal {
+  claim never panics
+  claim succeeds == (bytes.size == @frame_size)
+  claim if succeeds { result == @field.load(bytes) }
+
+  check_size(bytes, @frame_size)
+  @field.load(bytes)
+}
+
+internal inline fn Signal.to_raw(self, value: F64) -> Int {
+  claim @field.width().fits(result)
+
+  match @encoding {
+    :scaled(steps) => steps.to_raw(value)
+    :half(_) => half_float.to_raw(value)
+  }
+}
+
+internal inline fn Signal.to_physical(self, raw: i128) -> F64 {
+  proved require @field.width().fits(raw)
+
+  match @encoding {
+    :scaled(steps) => steps.to_physical(raw)
+    :half(_) => half_float.to_physical(u16(raw))
+  }
+}
+
+// Bytes of another size were probably laid out for another frame, so longer ones are refused too.
+internal inline fn check_size(bytes: [u8], expected: Size) fails Refusal {
+  if bytes.size != expected { fail :wrong_size(Mismatch { expected, given: bytes.size }) }
+}
+
+pub spec fn Signal.changed_only_itself(self, before: [u8], after: [u8]) -> Bool {
+  before.size == @frame_size and after.size == @frame_size and every bit in 0..8 * @frame_size {
+    @field.placement.covers(bit) or plain.is_set(after, bit) == plain.is_set(before, bit)
+  }
+}
