@@ -45,3 +45,7 @@ fn mirror(bit: Int) -> Int {
 pub spec fn Placement.covers(self, bit: Int) -> Bool {
   any index in 0..@length { @position(index) == bit }
 }
+
+pub spec fn Placement.avoids(self, other: Placement) -> Bool {
+  every index in 0..@length { not other.covers(@position(index)) }
+}
