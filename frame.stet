@@ -1,7 +1,9 @@
 // A compiled frame, whose signals lie inside it and share no bit.
 
+import ./field
 import ./placement { Placement }
-import ./signal { Encoding, Mismatch, Refusal, Signal }
+import ./plain
+import ./signal { Mismatch, Refusal, Signal, check_size }
 
 must only panic explicitly
 
@@ -92,4 +94,106 @@ internal fn Layout.finish(take self, name: Str, id: u64?) -> Frame {
 
 pub fn Frame.signal(self, name: Str) -> read Signal? {
   @signals.first_where(signal => signal.name == name)
+}
+
+// Returns a frame's bytes, given a value for each signal. Bits that no signal uses are 0.
+pub fn Frame.pack(self, values: [F64]) -> List<u8> fails Refusal {
+  claim succeeds == @accepts_all(values)
+  claim if succeeds { @carries(result, values, @signals.size) }
+
+  var bytes = List.filled(@size, u8(0))
+  @pack_into(values, edit bytes)
+  bytes
+}
+
+// Writes a value for each signal into the caller's bytes. Bits that no signal uses are left alone.
+pub fn Frame.pack_into(self, values: [F64], edit bytes: [u8]) fails Refusal {
+  claim never panics
+  claim succeeds == (bytes.size == @size and @accepts_all(values))
+  claim if succeeds { @carries(bytes, values, @signals.size) } else { bytes == old bytes }
+  claim if succeeds { @kept_unused_bits(old bytes, bytes) }
+
+  check_size(bytes, @size)
+  @check_count(values)
+
+  // Every value is checked first, so that a refusal never leaves half a command in the bytes.
+  for i, signal in @signals {
+    if not signal.accepts(values[i]) { fail :out_of_range(signal.name, values[i]) }
+  }
+
+  for i, signal in @signals {
+    invariant @carries(bytes, values, i) and @kept_unused_bits(old bytes, bytes)
+
+    spec before = bytes
+    signal.field.store(signal.to_raw(values[i]), edit bytes)
+    prove every earlier in 0..i {
+      @signals[earlier].field.load(bytes) == @signals[earlier].field.load(before)
+    } by {
+      field.ignores_other_bits(@signals[earlier].field, before, bytes)
+    }
+  }
+}
+
+// Returns each signal's value.
+pub fn Frame.unpack(self, bytes: [u8]) -> List<F64> fails Refusal {
+  claim succeeds == (bytes.size == @size)
+  claim if succeeds {
+    result.size == @signals.size and @reads_as(bytes, result, @signals.size)
+  }
+
+  var values = List.filled(@signals.size, 0.0)
+  @unpack_into(bytes, edit values)
+  values
+}
+
+// Writes each signal's value into the caller's list, so that a logger needn't allocate.
+pub fn Frame.unpack_into(self, bytes: [u8], edit values: [F64]) fails Refusal {
+  claim never panics
+  claim succeeds == (bytes.size == @size and values.size == @signals.size)
+  claim if succeeds { @reads_as(bytes, values, @signals.size) }
+
+  check_size(bytes, @size)
+  @check_count(values)
+  for i, signal in @signals {
+    invariant @reads_as(bytes, values, i)
+
+    values[i] = signal.to_physical(signal.field.load(bytes))
+  }
+}
+
+inline fn Frame.check_count(self, values: [F64]) fails Refusal {
+  if values.size != @signals.size {
+    fail :wrong_count(Mismatch { expected: @signals.size, given: values.size })
+  }
+}
+
+pub spec fn Frame.accepts_all(self, values: [F64]) -> Bool {
+  values.size == @signals.size and every i, signal in @signals { signal.accepts(values[i]) }
+}
+
+// Whether the first `count` signals each read back as the raw form of their value.
+pub spec fn Frame.carries(self, bytes: [u8], values: [F64], count: Int) -> Bool {
+  bytes.size == @size
+    and count <= values.size
+    and values.size == @signals.size
+    and every i in 0..count {
+      @signals[i].field.load(bytes) == @signals[i].to_raw(values[i])
+    }
+}
+
+// Whether the first `count` values are the physical form of what their signals hold.
+pub spec fn Frame.reads_as(self, bytes: [u8], values: [F64], count: Int) -> Bool {
+  bytes.size == @size
+    and count <= values.size
+    and values.size == @signals.size
+    and every i in 0..count {
+      identical(values[i], @signals[i].to_physical(@signals[i].field.load(bytes)))
+    }
+}
+
+pub spec fn Frame.kept_unused_bits(self, before: [u8], after: [u8]) -> Bool {
+  before.size == after.size and every bit in 0..8 * after.size {
+    plain.is_set(after, bit) == plain.is_set(before, bit)
+      or any signal in @signals { signal.field.placement.covers(bit) }
+  }
 }

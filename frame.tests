@@ -32,3 +32,37 @@ test "an overlap names each earlier signal once, even one that was left out" {
   expect layout.add(counter("d", 15, 3, :big), 4) == [Overlap { bit: 13, line: 3 }]
   expect layout.finish("f", none).signals.size == 1
 }
+
+fn two_counters() -> Frame {
+  var layout = Layout(4)
+  _ = layout.add(counter("big", 3, 12, :big), 1)
+  _ = layout.add(counter("little", 16, 12, :little), 2)
+  layout.finish("f", none)
+}
+
+test "a frame packs and unpacks all of its values" {
+  frame = two_counters()
+  expect frame.pack([F64(0x123), F64(0x456)]) == [0x01, 0x23, 0x56, 0x04]
+  expect frame.unpack([0xf1, 0x23, 0x56, 0xf4]) == [F64(0x123), F64(0x456)]
+
+  var bytes = [u8(0xff); 4]
+  frame.pack_into([F64(0x123), F64(0x456)], edit bytes)
+  expect bytes == [0xf1, 0x23, 0x56, 0xf4]
+}
+
+test "one bad value leaves the whole frame as it was" {
+  var bytes = [u8(0xff); 4]
+  expect two_counters().pack_into([1.0, 4096.0], edit bytes) fails :out_of_range("little", _)
+  expect bytes == [0xff; 4]
+}
+
+test "the counts of bytes and of values have to be right" {
+  frame = two_counters()
+  var bytes = [u8(0); 5], values = [0.0; 3]
+  expect frame.pack([1.0]) fails :wrong_count(Mismatch { expected: 2, given: 1 })
+  expect frame.pack_into([1.0, 2.0], edit bytes) fails :wrong_size(_)
+  expect frame.unpack(bytes) fails :wrong_size(Mismatch { expected: 4, given: 5 })
+  expect frame.unpack_into(bytes[..4], edit values) fails :wrong_count(_)
+  expect "{Refusal.wrong_count(Mismatch { expected: 2, given: 3 })}"
+    == "the frame has 2 signals, not 3"
+}

@@ -11,6 +11,7 @@ must only panic explicitly
 // Why a value or a frame's bytes were refused.
 pub type Refusal =
   | wrong_size(Mismatch)
+  | wrong_count(Mismatch)
   // These two have the signal's name and the value.
   | out_of_range(Text, F64)
   | too_wide(Text, i128)
@@ -22,6 +23,8 @@ Refusal is Shown {
     match self {
       :wrong_size(sizes) =>
         "the frame has {sizes.expected.with_noun("byte", "bytes")}, not {sizes.given}"
+      :wrong_count(counts) =>
+        "the frame has {counts.expected.with_noun("signal", "signals")}, not {counts.given}"
       :out_of_range(name, value) => "{value} is outside the range of {name}"
       :too_wide(name, raw) => "the raw value {raw} doesn't fit in {name}"
     }
@@ -87,6 +90,7 @@ pub fn Signal.pack(self, value: F64, edit bytes: [u8]) fails Refusal {
 pub fn Signal.unpack(self, bytes: [u8]) -> F64 fails Refusal {
   claim never panics
   claim succeeds == (bytes.size == @frame_size)
+  claim if succeeds { identical(result, @to_physical(@field.load(bytes))) }
 
   @to_physical(@unpack_raw(bytes))
 }

@@ -28,3 +28,18 @@ proof fn loads_fit(field: Field, loaded: u64) {
 
   keeps_low_bits(loaded, loaded, field.placement.length)
 }
+
+pub proof fn ignores_other_bits(field: Field, before: [u8], after: [u8]) {
+  spec placement = field.placement
+
+  require placement.end() <= before.size, placement.end() <= after.size
+  require every index in 0..placement.length {
+    plain.is_set(before, placement.position(index))
+      == plain.is_set(after, placement.position(index))
+  }
+
+  claim field.load(before) == field.load(after)
+
+  keeps_low_bits(plain.load(placement, before), plain.load(placement, after), placement.length)
+  keeps_low_bits(plain.load(placement, after), plain.load(placement, after), placement.length)
+}
