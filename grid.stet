@@ -4,14 +4,16 @@ part proofs/grid
 
 import big { Integer }
 import ./field { Width }
-import ./number { Number, Range }
+import ./number { Number, Range, Scale }
 
 must only panic explicitly
 
 // A raw value stands for `raw * scale + offset`. All four numbers are counts of 10^-`places`.
 pub data Grid { scale: Integer, offset: Integer, min: Integer, max: Integer, places: Size }
 
-pub fn Grid.new(scale: Number, offset: Number, range: Range) -> Grid {
+pub fn Grid.new(scale: Scale, offset: Number, range: Range) -> Grid {
+  claim result.scale.value() != 0
+
   places = max(max(scale.places, offset.places), max(range.min.places, range.max.places))
   Grid {
     scale: scale.in_units(places),

@@ -9,6 +9,8 @@ must only panic explicitly
 // it.
 pub type Number { units: Integer, pub readonly places: Size, pub readonly float: F64 }
 
+pub type Scale = Number where not it.is_zero()
+
 // A signal's declared physical range, with both ends included.
 pub data Range { min: Number, max: Number }
 
@@ -50,6 +52,7 @@ pub fn Number.is_above(self, other: Number) -> Bool {
 // Returns the number as a count of 10^-places.
 pub fn Number.in_units(self, places: Size) -> Integer {
   require places >= @places
+  claim (result.value() == 0) == @is_zero()
 
   @units.mul(power_of_ten(places - @places))
 }
@@ -67,4 +70,8 @@ fn split_at_point(units: Integer, places: Size) -> (Text, Text) {
   (parts.quotient.decimal(), fraction.trim_end_chars("0"))
 }
 
-pub fn power_of_ten(power: Size) -> Integer { Integer.from_int(10).pow(power) }
+pub fn power_of_ten(power: Size) -> Integer {
+  claim result.value() > 0
+
+  Integer.from_int(10).pow(power)
+}

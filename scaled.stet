@@ -3,7 +3,7 @@
 import big { Integer }
 import ./field { Width }
 import ./grid { Grid }
-import ./number { Number, Range }
+import ./number { Number, Range, Scale }
 import ./problem { Fault }
 
 must only panic explicitly
@@ -27,12 +27,11 @@ pub type Scaled {
   pub readonly last: Int,
 } where first <= last
 
-pub fn Scaled.new(width: Width, scale: Number, offset: Number, range: Range) -> Scaled fails Fault {
+pub fn Scaled.new(width: Width, scale: Scale, offset: Number, range: Range) -> Scaled fails Fault {
   claim if succeeds { Grid(scale, offset, range).is_reached(width) }
   claim if succeeds { width.fits(result.first) and width.fits(result.last) }
 
   grid = Grid(scale, offset, range)
-  if grid.scale.is_zero() { fail :zero_scale }
   if not grid.is_reached(width) {
     (low, high) = grid.reach(width)
     fail :out_of_reach(

@@ -12,7 +12,6 @@ fn verdict(length: Length, is_signed: Bool, numbers: Str) -> Text {
   signal = scaled(length, is_signed, numbers) catch fault {
     return match fault {
       :out_of_reach(low, high) => "reaches {low} to {high}"
-      :zero_scale => "zero scale"
       :no_step_in_range => "no step"
       :too_many_steps => "too many steps"
       else => "{fault}"
@@ -34,7 +33,6 @@ test verdict {
   8, false, "4 0 1 10"                          => "1..2"
   8, false, "4 0 8 8"                           => "2..2"
   8, false, "4 0 5 7"                           => "no step"
-  8, false, "0 3 3 3"                           => "zero scale"
   64, false, "1 0 0 9007199254740992"           => "0..9007199254740992"
   64, false, "1 0 0 9007199254740993"           => "too many steps"
   64, false, "1 0 0 18446744073709551616"       => "reaches 0 to 18446744073709551615"
@@ -60,7 +58,9 @@ test "a raw value outside the range is reported as it is" {
   expect scaled(64, false, "1 0 0 9").to_physical(u64.max_value()) == 18_446_744_073_709_551_616.0
 }
 
-test "small grids agree with trying every raw value" (scale: i8, offset: i8, a: i8, b: i8) {
+type Step = i8 where it != 0
+
+test "small grids agree with trying every raw value" (scale: Step, offset: i8, a: i8, b: i8) {
   (low, high) = (Int(min(a, b)), Int(max(a, b)))
   for is_signed in [false, true] {
     raws = List.filled_by(16, i => if is_signed { i - 8 } else { i })
@@ -68,9 +68,7 @@ test "small grids agree with trying every raw value" (scale: i8, offset: i8, a: 
     is_reached = values.any(value => value <= low) and values.any(value => value >= high)
     inside = raws.filter(raw => low <= raw * scale + offset <= high)
     found = verdict(4, is_signed, "{scale}e-2 {offset}e-2 {low}e-2 {high}e-2")
-    if scale == 0 {
-      expect found == "zero scale"
-    } else if not is_reached {
+    if not is_reached {
       expect found.starts_with("reaches")
     } else if inside.is_empty() {
       expect found == "no step"

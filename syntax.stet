@@ -1,0 +1,176 @@
+// Reads the words that follow `frame` or `signal` on a line.
+//
+// Reading never stops at a fault. Whatever couldn't be read is none, and has added a fault, so the
+// checks that don't depend on it can still run.
+
+import ./number { Number, Range, Scale }
+import ./placement { ByteOrder, Length }
+import ./problem { Fault, Setting }
+
+must only panic explicitly
+
+pub data FrameLine { name: Text?, id: u64?, size: Size? }
+
+pub data SignalLine {
+  name: Text?,
+  start: Size?,
+  length: Length?,
+  order: ByteOrder?,
+  is_signed: Bool?,
+  range: Range?,
+  kind: Kind?,
+}
+
+// A scaled signal has a scale and an offset.
+pub type Kind = half | scaled(Scale, Number)
+
+// Each setting on a line, with its value. One that was repeated has none, since either may be
+// meant.
+type Settings { values: Map<Setting, Text?> }
+
+const frame_settings: List<Setting> = [:id, :size]
+
+const signal_settings: List<Setting> = [
+  :start,
+  :length,
+  :order,
+  :sign,
+  :half,
+  :scale,
+  :offset,
+  :min,
+  :max,
+]
+
+pub fn read_frame(words: [Str], edit faults: List<Fault>) -> FrameLine {
+  (name, settings) = read_words(words, frame_settings, edit faults)
+  FrameLine {
+    name,
+    id: if settings.has(:id) { settings.read(:id, edit faults, whole_number) } else { none },
+    size: settings.read(:size, edit faults, text => Size.of(try whole_number(text))),
+  }
+}
+
+pub fn read_signal(words: [Str], edit faults: List<Fault>) -> SignalLine {
+  (name, settings) = read_words(words, signal_settings, edit faults)
+  SignalLine {
+    name,
+    start: settings.read(:start, edit faults, text => Size.of(try whole_number(text))),
+    length: settings.read(:length, edit faults, text => Length.of(try whole_number(text))),
+    order: settings.read(:order, edit faults, text => ByteOrder.from_name(text)),
+    is_signed: settings.read(:sign, edit faults, text => some(text == "signed")),
+    range: read_range(settings, edit faults),
+    kind: read_kind(settings, edit faults),
+  }
+}
+
+fn read_range(settings: Settings, edit faults: List<Fault>) -> Range? {
+  low = settings.read(:min, edit faults, Number.parse)
+  high = settings.read(:max, edit faults, Number.parse)
+  range = Range { min: try low, max: try high }
+  if range.min.is_above(range.max) {
+    faults.push(:min_above_max)
+    return none
+  }
+
+  range
+}
+
+fn read_kind(settings: Settings, edit faults: List<Fault>) -> Kind? {
+  if settings.has(:half) {
+    if not settings.has(:scale) and not settings.has(:offset) { return :half }
+    faults.push(:scaled_half)
+    return none
+  }
+
+  var scale: Scale? = none, offset: Number? = Number.zero()
+  if settings.has(:scale) {
+    scale = settings.read(:scale, edit faults, text => Scale.of(try Number.parse(text)))
+  } else {
+    faults.push(:missing_encoding)
+  }
+
+  if settings.has(:offset) { offset = settings.read(:offset, edit faults, Number.parse) }
+  :scaled(try scale, try offset)
+}
+
+// Splits a line's words into its name and its settings.
+fn read_words(words: [Str], allowed: [Setting], edit faults: List<Fault>) -> (Text?, Settings) {
+  if words.is_empty() or words[0].has('=') {
+    faults.push(:missing_name)
+    return (none, read_settings(words, allowed, edit faults))
+  }
+
+  (read_name(words[0], edit faults), read_settings(words[1..], allowed, edit faults))
+}
+
+fn read_name(word: Str, edit faults: List<Fault>) -> Text? {
+  // U+FFFD stands for bytes that weren't UTF-8, so no caller could ask for the name as it was
+  // written.
+  if word.char_list().any(char => char.is_unsafe_to_print() or char == '\u{fffd}') {
+    faults.push(:bad_name(word))
+    return none
+  }
+
+  word
+}
+
+fn read_settings(words: [Str], allowed: [Setting], edit faults: List<Fault>) -> Settings {
+  var values = Map<Setting, Text?>()
+  for word in words {
+    if setting_of(word) is some((setting, value)) and allowed.has(setting) {
+      if values.has(setting) {
+        faults.push(:repeated(setting))
+        values[setting] = none
+      } else {
+        values[setting] = value
+      }
+    } else {
+      faults.push(:unknown_word(word))
+    }
+  }
+
+  Settings { values }
+}
+
+// A setting is `key=value`, or a single word that is its own value.
+fn setting_of(word: Str) -> (Setting, Str)? {
+  match word {
+    "little" | "big" => (:order, word)
+    "signed" | "unsigned" => (:sign, word)
+    "half" => (:half, word)
+    else => {
+      (key, value) = word.cut('=')
+      setting = try Setting.from_name(key)
+      if setting is :order | :sign | :half { none } else { (setting, try value) }
+    }
+  }
+}
+
+fn Settings.has(self, setting: Setting) -> Bool { @values.has(setting) }
+
+fn Settings.read<T: Owned>(
+  self,
+  setting: Setting,
+  edit faults: List<Fault>,
+  parse: fn(Str) -> T?,
+) -> T? {
+  given = @values.get(setting) else {
+    faults.push(:missing(setting))
+    return none
+  }
+
+  text = try given
+  value = parse(text)
+  if value is none { faults.push(:bad_value(setting, text)) }
+  value
+}
+
+// Reads a number in decimal, or in hex after 0x.
+fn whole_number(text: Str) -> u64? {
+  if text.lower_ascii().strip_prefix("0x") is some(digits) {
+    return digits.bytes.parse_digits_u64(16)
+  }
+
+  text.to_u64()
+}

@@ -1,0 +1,79 @@
+fn signal_faults(line: Str) -> Text {
+  var faults = List<Fault>()
+  _ = read_signal(line.words().list(), edit faults)
+  faults.map(fault => "{fault}").join("; ")
+}
+
+const placed = "start=0 length=8 big signed"
+
+test "a frame's settings come in any order, and its id is optional" {
+  var faults = List<Fault>()
+  expect read_frame(["drive", "size=8", "id=0x1aF"], edit faults)
+    == FrameLine { name: "drive", id: 0x1af, size: 8 }
+  expect read_frame(["höhe", "size=0"], edit faults)
+    == FrameLine { name: "höhe", id: none, size: 0 }
+  expect faults == []
+}
+
+test "a signal's settings are read" {
+  var faults = List<Fault>()
+  line = read_signal(
+    "t max=85 unsigned big start=7 length=12 min=-40 scale=0.5".words().list(),
+    edit faults,
+  )
+  expect faults == []
+  expect line.name == "t" and line.start == 7 and line.length == 12
+  expect line.order == :big and line.is_signed == false
+  expect line.range is some(range) and "{range.min} {range.max}" == "-40 85"
+  expect line.kind is some(:scaled(scale, offset)) and "{scale} {offset}" == "0.5 0"
+}
+
+test "a frame's faults are all reported" {
+  var faults = List<Fault>()
+  line = read_frame(["id=-1", "start=0", "size=99999999999999999"], edit faults)
+  expect line == FrameLine { name: none, id: none, size: none }
+  expect faults == [
+    :missing_name,
+    :unknown_word("start=0"),
+    :bad_value(:id, "-1"),
+    :bad_value(:size, "99999999999999999"),
+  ]
+}
+
+test "each fault in a signal's words has its message" {
+  for (line, message) in [
+    ("a {placed} half min=0 max=1", ""),
+    ("{placed} half min=0 max=1", "the name is missing"),
+    (
+      "a\u{1b} {placed} half min=0 max=1",
+      `the name "a\u001b" has a character that can't be printed`,
+    ),
+    ("a {placed} half min=0 max=1 half=1", `"half=1" doesn't belong on this line`),
+    ("a {placed} half min=0 max=1 little", "`little` or `big` is given more than once"),
+    ("a {placed} half min=0", "`max` is missing"),
+    ("a {placed} half min=2 max=1", "`min` is above `max`"),
+    ("a {placed} half offset=0 min=0 max=1", "a half can't have a `scale` or an `offset`"),
+    ("a {placed} offset=0 min=0 max=1", "`scale` or `half` is missing"),
+    (
+      "a start=0 length=65 big signed half min=0 max=1",
+      "`length` has to be a count of bits, from 1 to 64, not \"65\"",
+    ),
+  ] {
+    expect signal_faults(line) == message
+  }
+}
+
+test "one fault doesn't hide another" {
+  var faults = List<Fault>()
+  _ = read_signal("a start=-1 length=0 scale=-0.0 offset= min=nan".words().list(), edit faults)
+  expect faults == [
+    :bad_value(:start, "-1"),
+    :bad_value(:length, "0"),
+    :missing(:order),
+    :missing(:sign),
+    :bad_value(:min, "nan"),
+    :missing(:max),
+    :bad_value(:scale, "-0.0"),
+    :bad_value(:offset, ""),
+  ]
+}
