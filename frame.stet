@@ -3,6 +3,7 @@
 import ./field
 import ./placement { Placement }
 import ./plain
+import ./problem { Overlap }
 import ./signal { Mismatch, Refusal, Signal, check_size }
 
 must only panic explicitly
@@ -40,9 +41,6 @@ internal type Layout {
 spec fn is_taken(placement: Placement, owners: Map<Int, Int>) -> Bool {
   every index in 0..placement.length { owners.has(placement.position(index)) }
 }
-
-// A bit that a signal wanted, and the line of the signal that already has it.
-internal data Overlap { bit: Int, line: Int }
 
 internal fn Layout.new(size: Size) -> Layout { Layout { size, signals: [], owners: Map() } }
 

@@ -17,7 +17,29 @@ pub table Setting | title: Str               | expects: Str {
   max             | "`max`"                  | "a number that a 64-bit float can hold"
 }
 
+// Every problem in a file, in the order of its lines.
+pub data Rejected { problems: List<Problem> }
+
+Rejected is Shown {
+  fn text(self) -> Text { @problems.map(problem => "{problem}").join("\n") }
+}
+
+// Lines count from 1.
+pub data Problem { line: Int, fault: Fault }
+
+Problem is Shown {
+  fn text(self) -> Text { "line {@line}: {@fault}" }
+}
+
+// A bit that a signal wanted, and the line of the signal that already has it.
+pub data Overlap { bit: Int, line: Int }
+
 pub type Fault =
+  | unknown_line(Text)
+  | outside_any_frame
+  // These two have the line that used the name or the id first.
+  | name_in_use(Int)
+  | id_in_use(Int)
   | unknown_word(Text)
   | missing_name
   | bad_name(Text)
@@ -31,11 +53,21 @@ pub type Fault =
   | out_of_reach(Text, Text)
   | no_step_in_range
   | too_many_steps
+  | half_length
+  | half_range
+  | negative_unsigned_half
+  // How many bytes the frame would need.
+  | outside_frame(Int)
+  | overlap(Overlap)
 
 Fault is Shown {
   fn text(self) -> Text {
     // Words from the file are quoted, so that a control character in one can't reach a terminal.
     match self {
+      :unknown_line(word) => "a line has to begin with `frame` or `signal`, not {json.quote(word)}"
+      :outside_any_frame => "there's no `frame` line above this signal"
+      :name_in_use(line) => "the name is already used on line {line}"
+      :id_in_use(line) => "the id is already used on line {line}"
       :unknown_word(word) => "{json.quote(word)} doesn't belong on this line"
       :missing_name => "the name is missing"
       :bad_name(name) => "the name {json.quote(name)} has a character that can't be printed"
@@ -51,6 +83,12 @@ Fault is Shown {
       :no_step_in_range => "no raw value lands between `min` and `max`"
       :too_many_steps =>
         "a 64-bit float can't hold each step from `min` to `max`, so narrow the range or the offset"
+      :half_length => "a half has to be 16 bits long"
+      :half_range => "a half only reaches from -65504 to 65504, which falls short of the range"
+      :negative_unsigned_half => "an unsigned half can't have a negative `min`"
+      :outside_frame(size) =>
+        "the signal runs past the end of its frame, which would need `size={size}`"
+      :overlap(overlap) => "bit {overlap.bit} already belongs to the signal on line {overlap.line}"
     }
   }
 }

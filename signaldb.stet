@@ -1,3 +1,48 @@
 // Compiles signal definitions into tables that pack physical values into frames and unpack them.
 
 pub module
+
+import ./compiler
+import ./frame
+import ./problem
+import ./signal
+
+must only panic explicitly
+
+pub type Frame = frame.Frame
+pub type Signal = signal.Signal
+pub type Refusal = signal.Refusal
+pub type Mismatch = signal.Mismatch
+pub type Rejected = problem.Rejected
+pub type Problem = problem.Problem
+pub type Fault = problem.Fault
+pub type Overlap = problem.Overlap
+pub type Setting = problem.Setting
+
+// A file's frames, in the order that it gives them.
+pub type Database {
+  pub readonly frames: List<Frame>,
+  by_name: Map<Text, Int>,
+  by_id: Map<u64, Int>,
+}
+
+// Compiles a file of definitions, or fails with every problem in it. It takes bytes, so that a
+// comment may be in another encoding than UTF-8.
+pub fn compile(definitions: [u8]) -> Database fails Rejected {
+  frames = compiler.compile_frames(definitions.utf8_lossy())
+  var by_name = Map<Text, Int>(), by_id = Map<u64, Int>()
+  for index, each in frames {
+    by_name[each.name] = index
+    if each.id is some(id) { by_id[id] = index }
+  }
+
+  Database { frames, by_name, by_id }
+}
+
+pub fn Database.frame(self, name: Str) -> read Frame? { @frame_at(try @by_name.get(name)) }
+
+pub fn Database.frame_with_id(self, id: u64) -> read Frame? { @frame_at(try @by_id.get(id)) }
+
+fn Database.frame_at(self, index: Int) -> read Frame {
+  @frames.get(index) else panic("the maps only hold the positions of frames")
+}

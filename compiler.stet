@@ -1,0 +1,172 @@
+// Turns a file's lines into frames. It carries on past each fault, and skips only the checks that
+// need something which couldn't be read.
+
+import ./field { Field, Width }
+import ./frame { Frame, Layout }
+import ./half_float { HalfFloat }
+import ./placement { Placement }
+import ./problem { Fault, Problem, Rejected }
+import ./scaled { Scaled }
+import ./signal { Encoding, Signal }
+import ./syntax { FrameLine, SignalLine }
+
+must only panic explicitly
+
+// Each map gives the line that first used a name or an id.
+type Compiler {
+  frames: List<Frame> = [],
+  open: OpenFrame? = none,
+  frame_names: Map<Text, Int> = Map(),
+  frame_ids: Map<u64, Int> = Map(),
+}
+
+// The frame that signals are being added to. If its size couldn't be read, its layout's is 0.
+type OpenFrame { header: FrameLine, layout: Layout, signal_names: Map<Text, Int> }
+
+pub fn compile_frames(text: Str) -> List<Frame> fails Rejected {
+  var compiler = Compiler {}, problems = List<Problem>()
+  for index, content in text.lines() {
+    line = index + 1
+    (code, _) = content.cut('#')
+    for fault in take compiler.read_line(code.words().list(), line) {
+      problems.push(Problem { line, fault })
+    }
+  }
+
+  if not problems.is_empty() { fail Rejected { problems } }
+  compiler.close_frame()
+  compiler.frames
+}
+
+fn Compiler.read_line(edit self, words: [Str], line: Int) -> List<Fault> {
+  var faults = List<Fault>()
+  keyword = words.first() else return faults
+  match keyword {
+    "frame" => @open_frame(syntax.read_frame(words[1..], edit faults), line, edit faults)
+    "signal" => {
+      if @open is none { faults.push(:outside_any_frame) }
+      declared = syntax.read_signal(words[1..], edit faults)
+      if @open is none { @open_unknown_frame() }
+      if edit @open is some(frame) { frame.add(declared, line, edit faults) }
+    }
+    else => {
+      faults.push(:unknown_line(keyword))
+
+      // If this was meant as a frame, the signals below it mustn't be checked against the last one.
+      if words.any(word => word.starts_with("size=")) { @open_unknown_frame() }
+    }
+  }
+
+  faults
+}
+
+fn Compiler.open_frame(edit self, header: FrameLine, line: Int, edit faults: List<Fault>) {
+  if header.name is some(name) and earlier_use(edit @frame_names, name, line) is some(first) {
+    faults.push(:name_in_use(first))
+  }
+
+  if header.id is some(id) and earlier_use(edit @frame_ids, id, line) is some(first) {
+    faults.push(:id_in_use(first))
+  }
+
+  @close_frame()
+  @open = OpenFrame(header)
+}
+
+fn Compiler.open_unknown_frame(edit self) {
+  @close_frame()
+  @open = OpenFrame(FrameLine { name: none, id: none, size: none })
+}
+
+fn Compiler.close_frame(edit self) {
+  OpenFrame { header, layout, .. } = @open.take() else return
+  if header.name is some(name) { @frames.push(layout.finish(name, header.id)) }
+}
+
+fn OpenFrame.new(header: FrameLine) -> OpenFrame {
+  OpenFrame { header, layout: Layout(header.size else 0), signal_names: Map() }
+}
+
+fn OpenFrame.add(edit self, declared: SignalLine, line: Int, edit faults: List<Fault>) {
+  if declared.name is some(name) and earlier_use(edit @signal_names, name, line) is some(first) {
+    faults.push(:name_in_use(first))
+  }
+
+  encoding = check_encoding(declared, edit faults)
+  placement = placement_of(declared) else return
+  if @header.size is some(size) and placement.end() > size {
+    faults.push(:outside_frame(placement.end()))
+  }
+
+  overlaps = match signal_of(declared, placement, encoding, @layout.size) {
+    some(signal) => @layout.add(signal, line)
+    none => @layout.reserve(placement, line)
+  }
+
+  for overlap in overlaps { faults.push(:overlap(overlap)) }
+}
+
+fn placement_of(declared: SignalLine) -> Placement? {
+  Placement { start: try declared.start, length: try declared.length, order: try declared.order }
+}
+
+fn signal_of(
+  declared: SignalLine,
+  placement: Placement,
+  take encoding: Encoding?,
+  frame_size: Size,
+) -> Signal? {
+  proved require declared.length == placement.length
+  proved require if encoding is some(found) { is_made_for(found, declared) }
+
+  if placement.end() > frame_size { return none }
+  sound = try encoding
+
+  // A half's sign is inside its bit pattern, so its raw value is never negative.
+  field = Field { placement, is_signed: try declared.is_signed and sound is :scaled(_) }
+  Signal(try declared.name, frame_size, field, sound)
+}
+
+// Returns none if the signal couldn't carry its range, or there isn't enough to tell.
+fn check_encoding(declared: SignalLine, edit faults: List<Fault>) -> Encoding? {
+  claim if result is some(encoding) { is_made_for(encoding, declared) }
+
+  match try declared.kind {
+    :half => :half(try check_half(declared, edit faults))
+    :scaled(scale, offset) => {
+      width = Width { length: try declared.length, is_signed: try declared.is_signed }
+      steps = Scaled(width, scale, offset, try declared.range) catch fault {
+        faults.push(fault)
+        return none
+      }
+
+      :scaled(steps)
+    }
+  }
+}
+
+fn check_half(declared: SignalLine, edit faults: List<Fault>) -> HalfFloat? {
+  if declared.length is some(length) and length != half_float.length { faults.push(:half_length) }
+  range = try declared.range
+  if declared.is_signed == false and range.min.float < 0.0 { faults.push(:negative_unsigned_half) }
+  halves = HalfFloat.of(range)
+  if halves is none { faults.push(:half_range) }
+  if declared.length == half_float.length { halves } else { none }
+}
+
+spec fn is_made_for(encoding: Encoding, declared: SignalLine) -> Bool {
+  match encoding {
+    :half(_) => declared.length == half_float.length
+    :scaled(steps) => {
+      length = declared.length else return false
+      is_signed = declared.is_signed else return false
+      Width { length, is_signed }.fits(steps.first) and Width { length, is_signed }.fits(steps.last)
+    }
+  }
+}
+
+// Records that a line uses a key, and returns the first line that did if this one wasn't it.
+fn earlier_use<K: Key + Copy + Owned>(edit uses: Map<K, Int>, key: K, line: Int) -> Int? {
+  first = uses.get_or_insert(key, line)
+  if first == line { none } else { first }
+}

@@ -1,0 +1,96 @@
+const rig = """
+  # A test rig.
+  frame drive id=0x101 size=6
+    signal speed start=0  length=12 little signed   scale=0.01 min=-20 max=20  # m/s
+    signal heat  start=23 length=10 big    unsigned scale=0.25 offset=-40 min=-40 max=150
+    signal gain  start=39 length=16 big    signed   half min=-8 max=8
+
+  frame heartbeat size=0
+  """
+
+fn problems(definitions: [u8]) -> Text {
+  _ = compile(definitions) catch rejected { return "{rejected}" }
+  ""
+}
+
+test "a file compiles into frames that pack and unpack" {
+  database = compile(rig)
+  drive = database.frame("drive") else panic("no such frame")
+  bytes = drive.pack([-1.5, 21.25, -2.0])
+  expect bytes == [0x6a, 0x0f, 0x3d, 0x40, 0xc0, 0x00]
+  expect drive.unpack(bytes) == [-1.5, 21.25, -2.0]
+  expect drive.signal("gain") is some(gain) and gain.unpack_raw(bytes) == 0xc000
+}
+
+test "frames are found by name and by id" {
+  database = compile(rig)
+  expect database.frames.map(each => each.name) == ["drive", "heartbeat"]
+  expect database.frame_with_id(0x101)?.name == "drive" and database.frame_with_id(0) is none
+  expect database.frame("heartbeat")?.size == 0 and database.frame("Drive") is none
+}
+
+test "files from other editors are read" {
+  expect compile("").frames.is_empty()
+  expect compile("\u{feff}frame\ta size=1\r\nframe b size=1#\r\n").frames.size == 2
+  expect compile(concat(["frame a size=1 # ", [u8(0xb0)], "C"])).frames.size == 1
+  expect problems(concat(["frame ", [u8(0xb0)], " size=1"])).starts_with("line 1: the name")
+}
+
+test "every problem is reported at once, with its line" {
+  expect problems("""
+    signal stray start=0 length=1 little unsigned scale=1 min=0 max=1
+    frame a id=1 size=2
+      signal x start=0 length=8 little unsigned scale=1 min=0 max=256
+      signal x start=7 length=10 little unsigned scale=4 min=1 max=3
+
+    frame a id=0x1 size=4
+      signal x start=0 length=16 big signed half min=0 max=1
+      signal y start=24 length=8 little unsigned half min=-1 max=1e5
+      signl z
+    """)
+    == """
+      line 1: there's no `frame` line above this signal
+      line 3: the raw values only reach from 0 to 255, which falls short of the range
+      line 4: the name is already used on line 3
+      line 4: no raw value lands between `min` and `max`
+      line 4: the signal runs past the end of its frame, which would need `size=3`
+      line 4: bit 7 already belongs to the signal on line 3
+      line 6: the name is already used on line 2
+      line 6: the id is already used on line 2
+      line 8: a half has to be 16 bits long
+      line 8: an unsigned half can't have a negative `min`
+      line 8: a half only reaches from -65504 to 65504, which falls short of the range
+      line 9: a line has to begin with `frame` or `signal`, not "signl"
+      """
+}
+
+test "a broken line neither hides problems nor invents them" {
+  expect problems("""
+    frame a size=eight
+      signal x start=64 length=8 little unsigned scale=1 min=0
+      signal y start=71 length=8 little unsigned scale=1 min=0 max=1
+      signal z start=64 length=8 unsigned scale=1 min=-1 max=1
+    frme b size=8
+      signal x start=64 length=8 little unsigned scale=1 min=0 max=1
+    """)
+    == """
+      line 1: `size` has to be a count of bytes, not "eight"
+      line 2: `max` is missing
+      line 3: bit 71 already belongs to the signal on line 2
+      line 4: `little` or `big` is missing
+      line 4: the raw values only reach from 0 to 255, which falls short of the range
+      line 5: a line has to begin with `frame` or `signal`, not "frme"
+      """
+}
+
+test "a huge frame costs no more to compile than a small one" {
+  expect problems("""
+    frame a size=1000000000000000
+      signal x start=7999999999999999 length=8 big unsigned scale=1 min=0 max=1
+      signal y start=7999999999999999 length=2 little unsigned scale=1 min=0 max=1
+    """)
+    == """
+      line 3: the signal runs past the end of its frame, which would need `size=1000000000000001`
+      line 3: bit 7999999999999999 already belongs to the signal on line 2
+      """
+}
