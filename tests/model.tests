@@ -1,0 +1,153 @@
+// Checks the package from outside, against a model that's written from the spec's words.
+
+import signaldb
+
+data Draft { start: u8, length: u8, is_big: Bool, is_signed: Bool, seed: u64 }
+
+// A signal whose `bits` are the frame's bits that it uses, most significant first.
+data Modeled { words: Text, bits: List<Int>, lowest: i128, count: i128, seed: u64 }
+
+// Short signals are favored, or few generated frames would be free of overlaps.
+fn modeled(draft: Draft, size: Int) -> Modeled {
+  start = Int(draft.start) % (8 * size + 2)
+  length = 1 + Int(draft.length) % if draft.length < 192 { 12 } else { 64 }
+  var bits = List<Int>()
+  var bit = if draft.is_big { start } else { start + length - 1 }
+  var count = i128(1)
+  for _ in 0..length {
+    bits.push(bit)
+    bit += if draft.is_big and bit % 8 == 0 { 15 } else { -1 }
+    count *= 2
+  }
+
+  order = if draft.is_big { "big" } else { "little" }
+  sign = if draft.is_signed { "signed" } else { "unsigned" }
+  lowest = if draft.is_signed { -count / 2 } else { i128(0) }
+
+  // The range is all that the width holds, as far as a float can follow it.
+  (low, high) = (max(lowest, -(1 << 40)), min(lowest + count - 1, 1 << 40))
+  words = "start={start} length={length} {order} {sign} scale=1 min={low} max={high}"
+  Modeled { words, bits, lowest, count, seed: draft.seed }
+}
+
+fn file_of(signals: [Modeled], size: Int) -> Text {
+  var text = "frame f size={size}\n"
+  for i, signal in signals { text.add("signal s{i} {signal.words}\n") }
+  text
+}
+
+fn is_outside(signal: Modeled, size: Int) -> Bool { signal.bits.any(bit => bit >= 8 * size) }
+
+fn clashes(signal: Modeled, others: [Modeled]) -> Bool {
+  others.any(other => other.bits.any(bit => signal.bits.has(bit)))
+}
+
+fn sound_ones(drafts: [Draft], size: Int) -> List<Modeled> {
+  var kept = List<Modeled>()
+  for draft in drafts {
+    signal = modeled(draft, size)
+    if not is_outside(signal, size) and not clashes(signal, kept) { kept.push(signal) }
+  }
+
+  kept
+}
+
+fn write(signal: Modeled, raw: i128, edit bytes: [u8]) {
+  var rest = if raw < 0 { raw + signal.count } else { raw }
+  for bit in reverse signal.bits {
+    weight = u8(1) << (bit % 8)
+    if rest % 2 == 1 { bytes[bit / 8] |= weight } else { bytes[bit / 8] &= ~weight }
+    rest /= 2
+  }
+}
+
+type FrameSize = Int where 1 <= it <= 20
+
+test "exactly the lines that overlap or stick out are reported" (
+  drafts: List<Draft>,
+  size: FrameSize,
+) {
+  signals = drafts.map(draft => modeled(draft, size))
+  var expected = List<Text>(), found = List<Text>()
+  for i, signal in signals {
+    if is_outside(signal, size) { expected.push("{i + 2} outside") }
+    if clashes(signal, signals[..i]) { expected.push("{i + 2} overlap") }
+  }
+
+  _ = signaldb.compile(file_of(signals, size)) catch rejected {
+    for problem in rejected.problems {
+      found.push(match problem.fault {
+        :outside_frame(_) => "{problem.line} outside"
+        :overlap(overlap) => {
+          expect signals[problem.line - 2].bits.has(overlap.bit)
+          expect overlap.line < problem.line and signals[overlap.line - 2].bits.has(overlap.bit)
+          "{problem.line} overlap"
+        }
+        else => "{problem}"
+      })
+    }
+  }
+
+  found.dedup()
+  expect found == expected
+}
+
+test "raw values land on the model's bits, and come back" (
+  drafts: List<Draft>,
+  size: FrameSize,
+  fill: [u8; 20],
+) {
+  signals = sound_ones(drafts, size)
+  frame = signaldb.compile(file_of(signals, size)).frames[0]
+  expect frame.signals.size == signals.size
+
+  var bytes = copy fill[..size], expected = copy fill[..size]
+  raws = signals.map(signal => signal.lowest + i128(signal.seed) % signal.count)
+  for i, signal in signals {
+    frame.signals[i].pack_raw(raws[i], edit bytes)
+    write(signal, raws[i], edit expected)
+    expect bytes == expected
+  }
+
+  expect frame.signals.map(signal => signal.unpack_raw(bytes)) == raws
+}
+
+test "a whole frame matches the model" (drafts: List<Draft>, size: FrameSize) {
+  signals = sound_ones(drafts, size)
+  frame = signaldb.compile(file_of(signals, size)).frames[0]
+  var values = List<F64>(), expected = List.filled(size, u8(0))
+  for signal in signals {
+    raw = max(signal.lowest, -(1 << 39)) + i128(signal.seed) % min(signal.count, 1 << 40)
+    write(signal, raw, edit expected)
+    values.push(F64(raw))
+  }
+
+  expect frame.pack(values) == expected
+  expect frame.unpack(expected) == values
+}
+
+test "a packed command is near its value, inside its range, and can be replayed" (
+  scale: u16,
+  is_reversed: Bool,
+  a: i16,
+  b: i16,
+  fraction: u16,
+) {
+  // The range is in hundredths and at least a step wide, and its ends are seldom on a step.
+  step = (Int(scale) + 1) * if is_reversed { -1 } else { 1 }
+  (low, high) = (Int(min(a, b)), Int(max(a, b)) + step.abs())
+  text =
+    "signal s start=5 length=24 big signed scale={step}e-2 offset=0.07 min={low}e-2 max={high}e-2"
+  frame = signaldb.compile("frame f size=4\n{text}").frames[0]
+  (bottom, top) = (F64(low) / 100.0, F64(high) / 100.0)
+  for value in [bottom, top, bottom + (top - bottom) * F64(fraction) / 65_536.0] {
+    bytes = frame.pack([value])
+    carried = frame.unpack(bytes)[0]
+    expect bottom <= carried <= top
+    expect frame.pack([carried]) == bytes
+
+    size = F64(step.abs()) / 100.0
+    is_near_an_end = value - bottom < size or top - value < size
+    expect (carried - value).abs() <= size * if is_near_an_end { 1.0 } else { 0.500001 }
+  }
+}
