@@ -21,6 +21,8 @@ data Formula { step: F64, base: F64, divisor: F64 }
 // The raw values from `first` to `last` are those that stand for a value from `min` to `max`.
 pub type Scaled {
   formula: Formula,
+  pub readonly scale: F64,
+  pub readonly offset: F64,
   pub readonly min: F64,
   pub readonly max: F64,
   pub readonly first: Int,
@@ -47,6 +49,8 @@ pub fn Scaled.new(width: Width, scale: Scale, offset: Number, range: Range) -> S
 
   Scaled {
     formula: formula_of(scale, offset),
+    scale: scale.float,
+    offset: offset.float,
     min: range.min.float,
     max: range.max.float,
     first: Int.of(first) else panic("a span that fits floats has at most 2^53 steps"),

@@ -61,6 +61,14 @@ internal fn Signal.new(
   Signal { name, frame_size, field, encoding }
 }
 
+// Returns the declared min and max.
+pub fn Signal.range(self) -> (F64, F64) {
+  match @encoding {
+    :scaled(steps) => (steps.min, steps.max)
+    :half(halves) => (halves.min, halves.max)
+  }
+}
+
 // Whether `pack` takes this value. A logger can ask it of a value that was unpacked.
 pub inline fn Signal.accepts(self, value: F64) -> Bool {
   match @encoding {

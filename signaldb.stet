@@ -6,6 +6,7 @@ import ./compiler
 import ./frame
 import ./problem
 import ./signal
+import ./summary
 
 must only panic explicitly
 
@@ -42,6 +43,9 @@ pub fn compile(definitions: [u8]) -> Database fails Rejected {
 pub fn Database.frame(self, name: Str) -> read Frame? { @frame_at(try @by_name.get(name)) }
 
 pub fn Database.frame_with_id(self, id: u64) -> read Frame? { @frame_at(try @by_id.get(id)) }
+
+// Returns each frame's bit map and signals, as text for a reviewer.
+pub fn Database.summary(self) -> Text { @frames.map(summary.of_frame).join("\n") }
 
 fn Database.frame_at(self, index: Int) -> read Frame {
   @frames.get(index) else panic("the maps only hold the positions of frames")

@@ -94,3 +94,9 @@ test "a huge frame costs no more to compile than a small one" {
       line 3: bit 7999999999999999 already belongs to the signal on line 2
       """
 }
+
+test "the summary has every frame" {
+  text = compile(rig).summary()
+  expect text.starts_with("frame drive, id 0x101, 6 bytes\n")
+  expect text.ends_with("\n\nframe heartbeat, 0 bytes\n  no signals\n")
+}

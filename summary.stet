@@ -1,0 +1,108 @@
+// Draws a frame's layout for a reviewer, from the compiled signals and not from the file.
+
+import unicode
+import ./frame { Frame }
+import ./signal { Signal }
+
+must only panic explicitly
+
+// A byte's cells, from bit 7 down to bit 0.
+type Row = [Text; 8]
+
+pub fn of_frame(frame: Frame) -> Text {
+  id = if frame.id is some(number) { ", id 0x{number.hex(1)}" } else { "" }
+  heading = "frame {frame.name}{id}, {frame.size.with_noun("byte", "bytes")}\n"
+  if frame.signals.is_empty() { return heading + "  no signals\n" }
+  "{heading}{indented(bit_map(frame))}\n{indented(legend(frame))}"
+}
+
+// A cell such as B3 is bit 3 of signal B's raw value, and a dot is a bit that no signal uses.
+fn bit_map(frame: Frame) -> List<List<Text>> {
+  used = used_rows(frame)
+  var rows: List<List<Text>> = [["byte", "7", "6", "5", "4", "3", "2", "1", "0"]], next = 0
+  for (byte, cells) in used {
+    if next < byte { rows.push(unused_row(next, byte - 1)) }
+    rows.push(labeled("{byte}", cells))
+    next = byte + 1
+  }
+
+  if next < frame.size { rows.push(unused_row(next, frame.size - 1)) }
+  rows
+}
+
+// Returns the bytes that some signal uses, in order.
+fn used_rows(frame: Frame) -> List<(Size, Row)> {
+  var rows = Map<Size, Row>()
+  for number, signal in frame.signals {
+    placement = signal.field.placement
+    key = letters(number)
+    for index in 0..placement.length {
+      bit = placement.position(index)
+      edit row = rows.get_or_insert_by(Size(bit / 8), empty_row)
+      row[7 - bit % 8] = "{key}{index}"
+    }
+  }
+
+  var ordered = rows.map((byte, cells) => (byte, cells))
+  ordered.sort_by_int(row => row.0)
+  ordered
+}
+
+// A run of unused bytes takes one row, so that a large frame's map stays readable.
+fn unused_row(first: Int, last: Int) -> List<Text> {
+  labeled(if first == last { "{first}" } else { "{first}-{last}" }, empty_row())
+}
+
+fn empty_row() -> Row { [".", ".", ".", ".", ".", ".", ".", "."] }
+
+fn labeled(label: Str, cells: Row) -> List<Text> {
+  var row: List<Text> = [label]
+  row.extend(cells)
+  row
+}
+
+fn legend(frame: Frame) -> List<List<Text>> {
+  var rows: List<List<Text>> = [
+    ["", "signal", "start", "length", "order", "sign", "scale", "offset", "min", "max"],
+  ]
+  for number, signal in frame.signals { rows.push(legend_row(letters(number), signal)) }
+  rows
+}
+
+fn legend_row(key: Str, signal: Signal) -> List<Text> {
+  placement = signal.field.placement
+  (low, high) = signal.range()
+  var row: List<Text> = [
+    key,
+    signal.name,
+    "{placement.start}",
+    "{placement.length}",
+    placement.order.name,
+  ]
+  match signal.encoding {
+    :scaled(steps) => {
+      sign = if signal.field.is_signed { "signed" } else { "unsigned" }
+      row.append([sign, "{steps.scale}", "{steps.offset}"])
+    }
+    :half(_) => row.append(["-", "half", "-"])
+  }
+
+  row + ["{low}", "{high}"]
+}
+
+// Counts from 0 as a spreadsheet's columns do: A to Z, and then AA.
+fn letters(number: Size) -> Text {
+  var text = "", rest: Int = number
+  while rest >= 0 {
+    decreases rest + 1
+
+    text = "{Char(u8(Int('A') + rest % 26))}{text}"
+    rest = rest / 26 - 1
+  }
+
+  text
+}
+
+fn indented(rows: [List<Text>]) -> Text {
+  unicode.format_table(rows, []).lines().map(line => "  {line}\n").join("")
+}

@@ -1,0 +1,41 @@
+import ./compiler
+
+fn summary_of(text: Str) -> Text { of_frame(compiler.compile_frames(text)[0]) }
+
+test letters {
+  0   => "A"
+  25  => "Z"
+  26  => "AA"
+  701 => "ZZ"
+  702 => "AAA"
+}
+
+test "the map shows each bit of each signal, and the gaps" {
+  expect summary_of("""
+    frame drive id=0x1a size=12
+      signal gain  start=63 length=16 big signed half min=-8 max=8
+      signal speed start=10 length=10 little signed scale=0.1 min=-20 max=20
+      signal heat  start=21 length=2 big unsigned scale=50 offset=-40 min=-40 max=110
+    """)
+    == """
+      frame drive, id 0x1a, 12 bytes
+        byte  7    6    5    4    3    2    1   0
+        0     .    .    .    .    .    .    .   .
+        1     B5   B4   B3   B2   B1   B0   .   .
+        2     .    .    C1   C0   B9   B8   B7  B6
+        3-6   .    .    .    .    .    .    .   .
+        7     A15  A14  A13  A12  A11  A10  A9  A8
+        8     A7   A6   A5   A4   A3   A2   A1  A0
+        9-11  .    .    .    .    .    .    .   .
+
+           signal  start  length  order   sign      scale  offset  min  max
+        A  gain    63     16      big     -         half   -       -8   8
+        B  speed   10     10      little  signed    0.1    0       -20  20
+        C  heat    21     2       big     unsigned  50     -40     -40  110
+
+      """
+}
+
+test "a frame with no signals takes two lines" {
+  expect summary_of("frame ping size=1") == "frame ping, 1 byte\n  no signals\n"
+}
