@@ -123,8 +123,8 @@ fn signal_of(
   sound = try encoding
 
   // A half's sign is inside its bit pattern, so its raw value is never negative.
-  field = Field { placement, is_signed: try declared.is_signed and sound is :scaled(_) }
-  Signal(try declared.name, frame_size, field, sound)
+  field = Field(placement, try declared.is_signed and sound is :scaled(_), frame_size)
+  Signal(try declared.name, field, sound)
 }
 
 // Returns none if the signal couldn't carry its range, or there isn't enough to tell.

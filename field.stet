@@ -5,6 +5,7 @@ part proofs/field
 import ./bytewise
 import ./placement { Length, Placement }
 import ./plain
+import ./window { Window }
 
 must not panic
 
@@ -28,32 +29,83 @@ pub fn Width.fits(self, raw: i128) -> Bool {
   @lowest() <= raw <= @highest()
 }
 
-pub data Field { placement: Placement, is_signed: Bool }
+// The window is the fast way to the signal's bits. Without one, they're moved a byte at a time.
+pub type Field {
+  pub readonly placement: Placement,
+  pub readonly is_signed: Bool,
+  pub readonly frame_size: Size,
+  window: Window?,
+}
+  claim @placement.end() <= @frame_size
+  claim if @window is some(window) {
+    window.shows(@placement) and window.at + window.size <= @frame_size
+  }
+
+pub fn Field.new(placement: Placement, is_signed: Bool, frame_size: Size) -> Field {
+  proved require placement.end() <= frame_size
+
+  Field { placement, is_signed, frame_size, window: Window.around(placement, frame_size) }
+}
 
 pub fn Field.width(self) -> Width { Width { length: @placement.length, is_signed: @is_signed } }
 
-pub fn Field.store(self, raw: i128, edit frame: [u8]) {
-  proved require @width().fits(raw), @placement.end() <= frame.size
+pub inline fn Field.store(self, raw: i128, edit frame: [u8]) {
+  proved require @width().fits(raw), frame.size == @frame_size
   claim @load(frame) == raw
   claim every bit in 0..8 * frame.size {
     @placement.covers(bit) or plain.is_set(frame, bit) == plain.is_set(old frame, bit)
   }
 
-  bytewise.store(@placement, u64.wrap(raw), edit frame)
+  @store_bits(u64.wrap(raw), edit frame)
   proof keeps_low_bits(plain.load(@placement, frame), u64.wrap(raw), @placement.length)
   proof low_bits_are_enough(self, raw)
 }
 
-pub fn Field.load(self, frame: [u8]) -> i128 {
-  proved require @placement.end() <= frame.size
+pub inline fn Field.load(self, frame: [u8]) -> i128 {
+  proved require frame.size == @frame_size
+  claim result == @from_bits(plain.load(@placement, frame))
   claim @width().fits(result)
 
   proof loads_fit(self, plain.load(@placement, frame))
-  @from_bits(bytewise.load(@placement, frame))
+  @from_bits(@load_bits(frame))
+}
+
+inline fn Field.store_bits(self, bits: u64, edit frame: [u8]) {
+  proved require frame.size == @frame_size
+  claim every index in 0..@placement.length {
+    plain.is_set(frame, @placement.position(index)) == has_bit(bits, index)
+  }
+
+  claim every bit in 0..8 * frame.size {
+    @placement.covers(bit) or plain.is_set(frame, bit) == plain.is_set(old frame, bit)
+  }
+
+  match @window {
+    some(window) => {
+      window.store(bits, edit frame)
+      prove every bit in 0..8 * frame.size {
+        @placement.covers(bit) or plain.is_set(frame, bit) == plain.is_set(old frame, bit)
+      } by {
+        locates_bit(window, @placement, bit)
+      }
+    }
+    none => bytewise.store(@placement, bits, edit frame)
+  }
+}
+
+inline fn Field.load_bits(self, frame: [u8]) -> u64 {
+  proved require frame.size == @frame_size
+  claim result == plain.load(@placement, frame)
+
+  match @window {
+    some(window) => window.load(frame)
+    none => bytewise.load(@placement, frame)
+  }
 }
 
 inline fn Field.from_bits(self, bits: u64) -> i128 {
   if not @is_signed { return bits }
   spare = 64 - @placement.length
-  Int.wrap(bits <<% spare) >> spare
+  extended: Int = Int.wrap(bits <<% spare) >> spare
+  extended
 }

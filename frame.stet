@@ -15,7 +15,7 @@ pub type Frame {
   // They're in the order of the file, which is also the order of a frame's values.
   pub readonly signals: List<Signal>,
 }
-  claim every signal in @signals { signal.frame_size == @size }
+  claim every signal in @signals { signal.field.frame_size == @size }
   claim are_disjoint(@signals)
 
 pub spec fn are_disjoint(signals: [Signal]) -> Bool {
@@ -34,7 +34,7 @@ internal type Layout {
   // The line of the first signal to take each bit. It's a map since a frame may be of any size.
   owners: Map<Int, Int>,
 }
-  claim every signal in @signals { signal.frame_size == @size }
+  claim every signal in @signals { signal.field.frame_size == @size }
   claim are_disjoint(@signals)
   claim every signal in @signals { is_taken(signal.field.placement, @owners) }
 
@@ -46,7 +46,7 @@ internal fn Layout.new(size: Size) -> Layout { Layout { size, signals: [], owner
 
 // Adds a signal, unless it overlaps earlier ones. Returns an overlap for each of those.
 internal fn Layout.add(edit self, take signal: Signal, line: Int) -> List<Overlap> {
-  proved require signal.frame_size == @size
+  proved require signal.field.frame_size == @size
   claim @size == old @size
 
   overlaps = @reserve(signal.field.placement, line)

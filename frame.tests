@@ -7,9 +7,9 @@ fn exact(text: Str) -> Number { Number.parse(text) else panic("that isn't a numb
 
 // An unsigned signal in a frame of 4 bytes, whose physical value is its raw value.
 fn counter(name: Str, start: Size, length: Length, order: ByteOrder) -> Signal {
-  field = Field { placement: Placement { start, length, order }, is_signed: false }
+  field = Field(Placement { start, length, order }, is_signed: false, frame_size: 4)
   range = Range { min: exact("0"), max: exact("{field.width().highest()}") }
-  Signal(name, 4, field, :scaled(Scaled(field.width(), exact("1"), exact("0"), range)))
+  Signal(name, field, :scaled(Scaled(field.width(), exact("1"), exact("0"), range)))
 }
 
 test "signals of both orders can touch without overlapping" {

@@ -68,11 +68,15 @@ pub inline fn Scaled.to_raw(self, value: F64) -> Int {
 }
 
 pub inline fn Scaled.to_physical(self, raw: i128) -> F64 {
-  value = (F64(raw) * @formula.step + @formula.base) / @formula.divisor
+  // Converting and comparing an i128 is slow, and only the top half of a u64 needs one.
+  steps = Int.of(raw) else return @formula.apply(F64(raw))
+  value = @formula.apply(F64(steps))
 
   // Rounding mustn't push a step out of the range, or it couldn't be packed again.
-  if @first <= raw <= @last { value.clamp(@min, @max) } else { value }
+  if @first <= steps <= @last { value.clamp(@min, @max) } else { value }
 }
+
+inline fn Formula.apply(self, steps: F64) -> F64 { (steps * @step + @base) / @divisor }
 
 // Whether floats carry each step in the range to its physical value and back.
 fn fits_floats(grid: Grid, is_whole: Bool) -> Bool {

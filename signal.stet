@@ -35,11 +35,9 @@ pub type Encoding = scaled(Scaled) | half(HalfFloat)
 
 pub type Signal {
   pub readonly name: Text,
-  pub readonly frame_size: Size,
   internal readonly field: Field,
   internal readonly encoding: Encoding,
 }
-  claim @field.placement.end() <= @frame_size
   claim suits(@encoding, @field)
 
 // Whether each raw value that the encoding makes fits the field.
@@ -50,15 +48,10 @@ internal spec fn suits(encoding: Encoding, field: Field) -> Bool {
   }
 }
 
-internal fn Signal.new(
-  name: Str,
-  frame_size: Size,
-  field: Field,
-  take encoding: Encoding,
-) -> Signal {
-  proved require field.placement.end() <= frame_size, suits(encoding, field)
+internal fn Signal.new(name: Str, field: Field, take encoding: Encoding) -> Signal {
+  proved require suits(encoding, field)
 
-  Signal { name, frame_size, field, encoding }
+  Signal { name, field, encoding }
 }
 
 // Returns the declared min and max.
@@ -80,7 +73,7 @@ pub inline fn Signal.accepts(self, value: F64) -> Bool {
 // Writes a physical value into a frame's bytes.
 pub fn Signal.pack(self, value: F64, edit bytes: [u8]) fails Refusal {
   claim never panics
-  claim succeeds == (bytes.size == @frame_size and @accepts(value))
+  claim succeeds == (bytes.size == @field.frame_size and @accepts(value))
   claim if succeeds { @changed_only_itself(old bytes, bytes) } else { bytes == old bytes }
   claim if succeeds {
     match @encoding {
@@ -89,7 +82,7 @@ pub fn Signal.pack(self, value: F64, edit bytes: [u8]) fails Refusal {
     }
   }
 
-  check_size(bytes, @frame_size)
+  check_size(bytes, @field.frame_size)
   if not @accepts(value) { fail :out_of_range(@name, value) }
   @field.store(@to_raw(value), edit bytes)
 }
@@ -97,7 +90,7 @@ pub fn Signal.pack(self, value: F64, edit bytes: [u8]) fails Refusal {
 // Reads a physical value from a frame's bytes. It may be outside the signal's range.
 pub fn Signal.unpack(self, bytes: [u8]) -> F64 fails Refusal {
   claim never panics
-  claim succeeds == (bytes.size == @frame_size)
+  claim succeeds == (bytes.size == @field.frame_size)
   claim if succeeds { identical(result, @to_physical(@field.load(bytes))) }
 
   @to_physical(@unpack_raw(bytes))
@@ -106,21 +99,21 @@ pub fn Signal.unpack(self, bytes: [u8]) -> F64 fails Refusal {
 // Writes any raw value that fits the signal's width. A half's raw value is its bit pattern.
 pub fn Signal.pack_raw(self, raw: i128, edit bytes: [u8]) fails Refusal {
   claim never panics
-  claim succeeds == (bytes.size == @frame_size and @field.width().fits(raw))
+  claim succeeds == (bytes.size == @field.frame_size and @field.width().fits(raw))
   claim if succeeds { @changed_only_itself(old bytes, bytes) } else { bytes == old bytes }
   claim if succeeds { @field.load(bytes) == raw }
 
-  check_size(bytes, @frame_size)
+  check_size(bytes, @field.frame_size)
   if not @field.width().fits(raw) { fail :too_wide(@name, raw) }
   @field.store(raw, edit bytes)
 }
 
 pub fn Signal.unpack_raw(self, bytes: [u8]) -> i128 fails Refusal {
   claim never panics
-  claim succeeds == (bytes.size == @frame_size)
+  claim succeeds == (bytes.size == @field.frame_size)
   claim if succeeds { result == @field.load(bytes) }
 
-  check_size(bytes, @frame_size)
+  check_size(bytes, @field.frame_size)
   @field.load(bytes)
 }
 
@@ -148,7 +141,9 @@ internal inline fn check_size(bytes: [u8], expected: Size) fails Refusal {
 }
 
 pub spec fn Signal.changed_only_itself(self, before: [u8], after: [u8]) -> Bool {
-  before.size == @frame_size and after.size == @frame_size and every bit in 0..8 * @frame_size {
-    @field.placement.covers(bit) or plain.is_set(after, bit) == plain.is_set(before, bit)
-  }
+  before.size == @field.frame_size
+    and after.size == @field.frame_size
+    and every bit in 0..8 * @field.frame_size {
+      @field.placement.covers(bit) or plain.is_set(after, bit) == plain.is_set(before, bit)
+    }
 }

@@ -4,15 +4,15 @@ import ./placement { Placement }
 fn exact(text: Str) -> Number { Number.parse(text) else panic("that isn't a number") }
 
 fn speed() -> Signal {
-  field = Field { placement: Placement { start: 3, length: 12, order: :big }, is_signed: true }
+  field = Field(Placement { start: 3, length: 12, order: :big }, is_signed: true, frame_size: 3)
   range = Range { min: exact("-20"), max: exact("20") }
-  Signal("speed", 3, field, :scaled(Scaled(field.width(), exact("0.01"), exact("0"), range)))
+  Signal("speed", field, :scaled(Scaled(field.width(), exact("0.01"), exact("0"), range)))
 }
 
 fn gain() -> Signal {
-  field = Field { placement: Placement { start: 4, length: 16, order: :little }, is_signed: false }
+  field = Field(Placement { start: 4, length: 16, order: :little }, is_signed: false, frame_size: 3)
   halves = HalfFloat.of(Range { min: exact("-8"), max: exact("8") }) else panic("refused")
-  Signal("gain", 3, field, :half(halves))
+  Signal("gain", field, :half(halves))
 }
 
 test "a scaled value is packed among other bits" {

@@ -32,7 +32,7 @@ proof fn loads_fit(field: Field, loaded: u64) {
 pub proof fn ignores_other_bits(field: Field, before: [u8], after: [u8]) {
   spec placement = field.placement
 
-  require placement.end() <= before.size, placement.end() <= after.size
+  require before.size == field.frame_size, after.size == field.frame_size
   require every index in 0..placement.length {
     plain.is_set(before, placement.position(index))
       == plain.is_set(after, placement.position(index))
@@ -42,4 +42,23 @@ pub proof fn ignores_other_bits(field: Field, before: [u8], after: [u8]) {
 
   keeps_low_bits(plain.load(placement, before), plain.load(placement, after), placement.length)
   keeps_low_bits(plain.load(placement, after), plain.load(placement, after), placement.length)
+}
+
+// A bit of the frame is outside the window, or is one of its word's bits, and then it's the
+// signal's if it's under the mask.
+proof fn locates_bit(window: Window, placement: Placement, bit: Int) {
+  spec byte = bit / 8 - window.at
+  spec k = 8 * (if window.is_big { window.size - 1 - byte } else { byte }) + bit % 8
+
+  require window.shows(placement), bit >= 0
+
+  claim if 0 <= byte < window.size {
+    0 <= k < 8 * window.size
+      and window.frame_bit(k) == bit
+      and (placement.covers(bit) or not has_bit(window.mask, k - window.shift))
+  }
+
+  prove if 0 <= byte < window.size and 0 <= k - window.shift < placement.length {
+    placement.position(k - window.shift) == bit
+  }
 }
