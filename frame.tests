@@ -7,6 +7,8 @@ fn exact(text: Str) -> Number { Number.parse(text) else panic("that isn't a numb
 
 // An unsigned signal in a frame of 4 bytes, whose physical value is its raw value.
 fn counter(name: Str, start: Size, length: Length, order: ByteOrder) -> Signal {
+  require Placement { start, length, order }.end() <= 4
+
   field = Field(Placement { start, length, order }, is_signed: false, frame_size: 4)
   range = Range { min: exact("0"), max: exact("{field.width().highest()}") }
   Signal(name, field, :scaled(Scaled(field.width(), exact("1"), exact("0"), range)))

@@ -30,7 +30,15 @@ pub type Scaled {
 } where first <= last
 
 pub fn Scaled.new(width: Width, scale: Scale, offset: Number, range: Range) -> Scaled fails Fault {
-  claim if succeeds { Grid(scale, offset, range).is_reached(width) }
+  spec exact = Grid(scale, offset, range)
+
+  claim (fails :out_of_reach(_, _)) == not exact.is_reached(width)
+
+  // No step that packing can choose is beyond the declared range, or too wide for the signal.
+  claim if succeeds {
+    every raw in result.first..=result.last { exact.is_in_range(raw) }
+  }
+
   claim if succeeds { width.fits(result.first) and width.fits(result.last) }
 
   grid = Grid(scale, offset, range)

@@ -64,6 +64,11 @@ pub fn Signal.range(self) -> (F64, F64) {
 
 // Whether `pack` takes this value. A logger can ask it of a value that was unpacked.
 pub inline fn Signal.accepts(self, value: F64) -> Bool {
+  spec is_in_range = @range().0 <= value <= @range().1
+
+  claim if is_in_range { result }
+  claim if @encoding is :scaled(_) { result == is_in_range }
+
   match @encoding {
     :scaled(steps) => steps.min <= value <= steps.max
     :half(halves) => halves.accepts(value)

@@ -40,8 +40,13 @@ pub proof fn ignores_other_bits(field: Field, before: [u8], after: [u8]) {
 
   claim field.load(before) == field.load(after)
 
-  keeps_low_bits(plain.load(placement, before), plain.load(placement, after), placement.length)
-  keeps_low_bits(plain.load(placement, after), plain.load(placement, after), placement.length)
+  // Without this step, the proof takes a long search.
+  same_bits_are_equal(plain.load(placement, before), plain.load(placement, after))
+}
+
+proof fn same_bits_are_equal(a: u64, b: u64) {
+  require every index in 0..64 { has_bit(a, index) == has_bit(b, index) }
+  claim a == b by bits
 }
 
 // A bit of the frame is outside the window, or is one of its word's bits, and then it's the
