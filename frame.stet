@@ -64,7 +64,6 @@ internal fn Layout.reserve(edit self, placement: Placement, line: Int) -> List<O
 
   var overlaps = List<Overlap>()
   for index in 0..placement.length {
-    invariant every done in 0..index { @owners.has(placement.position(done)) }
     invariant every bit: Int {
       if (old @owners).has(bit) { @owners.has(bit) }
     }
@@ -120,6 +119,7 @@ pub fn Frame.pack_into(self, values: [F64], edit bytes: [u8]) fails Refusal {
   }
 
   for i, signal in @signals {
+    // No two signals share a bit, so storing one leaves the earlier ones as they were.
     invariant @carries(bytes, values, i) and @kept_unused_bits(old bytes, bytes)
 
     spec before = bytes
@@ -135,9 +135,7 @@ pub fn Frame.pack_into(self, values: [F64], edit bytes: [u8]) fails Refusal {
 // Returns each signal's value.
 pub fn Frame.unpack(self, bytes: [u8]) -> List<F64> fails Refusal {
   claim succeeds == (bytes.size == @size)
-  claim if succeeds {
-    result.size == @signals.size and @reads_as(bytes, result, @signals.size)
-  }
+  claim if succeeds { @reads_as(bytes, result) }
 
   var values = List.filled(@signals.size, 0.0)
   @unpack_into(bytes, edit values)
@@ -148,15 +146,11 @@ pub fn Frame.unpack(self, bytes: [u8]) -> List<F64> fails Refusal {
 pub fn Frame.unpack_into(self, bytes: [u8], edit values: [F64]) fails Refusal {
   claim never panics
   claim succeeds == (bytes.size == @size and values.size == @signals.size)
-  claim if succeeds { @reads_as(bytes, values, @signals.size) }
+  claim if succeeds { @reads_as(bytes, values) }
 
   check_size(bytes, @size)
   @check_count(values)
-  for i, signal in @signals {
-    invariant @reads_as(bytes, values, i)
-
-    values[i] = signal.to_physical(signal.field.load(bytes))
-  }
+  for i, signal in @signals { values[i] = signal.to_physical(signal.field.load(bytes)) }
 }
 
 inline fn Frame.check_count(self, values: [F64]) fails Refusal {
@@ -179,14 +173,11 @@ pub spec fn Frame.carries(self, bytes: [u8], values: [F64], count: Int) -> Bool 
     }
 }
 
-// Whether the first `count` values are the physical form of what their signals hold.
-pub spec fn Frame.reads_as(self, bytes: [u8], values: [F64], count: Int) -> Bool {
-  bytes.size == @size
-    and count <= values.size
-    and values.size == @signals.size
-    and every i in 0..count {
-      identical(values[i], @signals[i].to_physical(@signals[i].field.load(bytes)))
-    }
+// Whether each value is the physical form of what its signal holds.
+pub spec fn Frame.reads_as(self, bytes: [u8], values: [F64]) -> Bool {
+  bytes.size == @size and values.size == @signals.size and every i, signal in @signals {
+    identical(values[i], signal.to_physical(signal.field.load(bytes)))
+  }
 }
 
 pub spec fn Frame.kept_unused_bits(self, before: [u8], after: [u8]) -> Bool {

@@ -22,14 +22,6 @@ pub fn store(placement: Placement, bits: u64, edit frame: [u8]) {
   }
 
   for index in 0..placement.length {
-    invariant every done in 0..index {
-      is_set(frame, placement.position(done)) == has_bit(bits, done)
-    }
-
-    invariant every bit in 0..8 * frame.size {
-      placement.covers(bit) or is_set(frame, bit) == is_set(old frame, bit)
-    }
-
     set_bit(edit frame, placement.position(index), (bits >> index) & 1 == 1)
   }
 }
@@ -43,10 +35,6 @@ pub fn load(placement: Placement, frame: [u8]) -> u64 {
 
   var bits = u64(0)
   for index in 0..placement.length {
-    invariant every done in 0..64 {
-      has_bit(bits, done) == (done < index and is_set(frame, placement.position(done)))
-    }
-
     if is_set(frame, placement.position(index)) { bits |= u64(1) << index }
   }
 
