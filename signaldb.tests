@@ -100,3 +100,15 @@ test "the summary has every frame" {
   expect text.starts_with("frame drive, id 0x101, 6 bytes\n")
   expect text.ends_with("\n\nframe heartbeat, 0 bytes\n  no signals\n")
 }
+
+test "a 64-bit signal needs a range that floats can follow, and its raw value keeps every bit" {
+  counter = "frame f size=9\nsignal n start=4 length=64 little unsigned scale=1 min=0"
+  expect problems("{counter} max=18446744073709551615")
+    == "line 2: a 64-bit float can't hold each step from `min` to `max`, so narrow the range or the offset"
+
+  serial = compile("{counter} max=9e15").frames[0].signals[0]
+  var bytes = [u8(0); 9]
+  serial.pack_raw(u64.max_value() - 1, edit bytes)
+  expect bytes == [0xe0, 0xff, 0xff, 0xff, 0xff, 0xff, 0xff, 0xff, 0x0f]
+  expect serial.unpack_raw(bytes) == u64.max_value() - 1
+}
