@@ -14,3 +14,15 @@
 5. A scaled signal is rejected if its raw range can't reach both ends of its physical range.
 6. A value that a signal can't carry is refused. It's never wrapped or saturated, and the frame stays as it was.
 7. Every problem in a file is reported at once, each with its line.
+
+## Other rules
+- A signal is at most 64 bits long, so that its raw value fits a machine word. A frame may be empty, and its size is only limited by what Stet can count (2^56).
+- Frames' names, frames' ids, and the names of one frame's signals must each be unique. A name is any printable UTF-8 word without `=` or `#`, and case matters.
+- `id`, `size`, `start` and `length` may be decimal, or hex after `0x`. The other numbers are decimal, with an optional exponent, and must be 0 or within a 64-bit float's normal range.
+- A scale may be negative, and `min` may equal `max`.
+- Floats can follow a range if its larger end plus the offset, both without their signs, comes to at most 2^48 steps and under half the largest float, or to at most 2^53 when the scale and the offset are whole numbers.
+- A value that falls midway between two steps, as floats compute it, goes to the even raw value.
+- A half's rounding may take an end of its range just outside it. `pack` accepts that rounded end too, so that whatever it packed can be replayed.
+- A check is skipped if it needs a setting that couldn't be read. A scaling gets only the first that applies of: out of reach, no step in range, too many steps.
+- An overlap is reported on the later signal's line, once for each signal that was first to take one of its bits.
+- Bytes that aren't UTF-8 are allowed in comments.

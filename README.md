@@ -1,2 +1,88 @@
 # signaldb
-Compiles a text file of bus frames and their signals into tables that pack physical values into frames and unpack them again.
+Compiles a text file of bus frames and their signals into tables that pack physical values into frames and unpack them again. A signal is a scaled integer or a half float, in either byte order. A file whose signals overlap, stick out of their frame or can't carry their range is rejected, with every problem and its line.
+
+## Using it
+Add the package to your project with `stet add PATH/TO/signaldb local/signaldb`.
+
+```stet
+import codec
+import local/signaldb
+
+const definitions = """
+  frame drive id=0x101 size=4
+    signal speed start=0  length=12 little signed scale=0.01 min=-5 max=5  # m/s
+    signal gain  start=23 length=16 big    signed half       min=-8 max=8
+  """
+
+fn main() -> u8 {
+  database = signaldb.compile(definitions) catch rejected {
+    for problem in rejected.problems { Console.print("{problem}") }
+    return 1
+  }
+
+  drive = database.frame("drive") else panic("the definitions have a drive frame")
+  bytes = drive.pack([1.25, -2.0])
+  Console.print("{codec.hex(bytes)} holds {drive.unpack(bytes)}")
+  Console.print(database.summary())
+  0
+}
+```
+```text
+7d00c000 holds [1.25, -2]
+frame drive, id 0x101, 4 bytes
+  byte  7    6    5    4    3    2    1   0
+  0     A7   A6   A5   A4   A3   A2   A1  A0
+  1     .    .    .    .    A11  A10  A9  A8
+  2     B15  B14  B13  B12  B11  B10  B9  B8
+  3     B7   B6   B5   B4   B3   B2   B1  B0
+
+     signal  start  length  order   sign    scale  offset  min  max
+  A  speed   0      12      little  signed  0.01   0       -5   5
+  B  gain    23     16      big     -       half   -       -8   8
+```
+In the map, A7 is bit 7 of signal A's raw value, and a dot is an unused bit. demo/ has a longer program, which `stet run demo/main.stet` builds and runs.
+
+| Call | What it does |
+|-|-|
+| `compile(text)` | Returns a `Database`, or fails with every problem. It takes text or bytes. |
+| `database.frames`, `.frame(name)`, `.frame_with_id(id)` | Find frames. |
+| `database.summary()` | Draws each frame's bit map. |
+| `frame.pack(values)`, `.unpack(bytes)` | Convert a whole frame, with a value for each signal in the file's order. Unused bits are packed as 0. |
+| `frame.pack_into(values, edit bytes)`, `.unpack_into(bytes, edit values)` | Do the same in your own buffers, and leave unused bits alone. |
+| `frame.signals`, `.signal(name)` | Find signals. |
+| `signal.pack(value, edit bytes)`, `.unpack(bytes)` | Write or read one signal's physical value. |
+| `signal.pack_raw(raw, edit bytes)`, `.unpack_raw(bytes)` | Write or read any raw value that fits the width. A half's is its bit pattern, from 0 to 65535. |
+| `signal.range()`, `.accepts(value)` | Give the declared range, and say whether `pack` takes a value. |
+
+Packing refuses NaN and values outside the signal's range. Unpacking reports whatever the bytes hold, in range or not. The bytes must be exactly the frame's size. In bench/, packing takes about 7 ns a signal, unpacking 4 ns, and compiling 100,000 signals 0.2 s.
+
+## The file
+A line is `frame NAME` or `signal NAME`, followed by settings in any order. A signal belongs to the frame above it. Indentation is free, and `#` begins a comment.
+
+| Line | Setting | Meaning |
+|-|-|-|
+| frame | `size=8` | Its size in bytes. |
+| frame | `id=0x101` | Its number on the bus. Optional. |
+| signal | `start=0 length=12` | Its start bit, and from 1 to 64 bits. |
+| signal | `little` or `big` | Its byte order. |
+| signal | `signed` or `unsigned` | Whether the raw value is in two's complement. For a half, whether `min` may be negative. |
+| signal | `scale=0.5 offset=-40` | The physical value is raw × scale + offset. The offset is 0 if it's left out. |
+| signal | `half` | In place of a scale: an IEEE 754 half float, of length 16. |
+| signal | `min=-40 max=85` | Its physical range, with both ends included. |
+
+Bits are numbered as in a DBC file: bit 0 is the lowest of byte 0, and bit 8 the lowest of byte 1. A little-endian signal starts at its least significant bit, and a big-endian one at its most significant. So the first two bytes are `start=0 length=16 little` or `start=7 length=16 big`.
+
+## What's proved
+- No two signals in a compiled frame share a bit, and each lies wholly inside the frame.
+- Any raw value that fits a signal's width is accepted, and unpacks as itself, in both byte orders.
+- Packing a signal changes no other bit. After packing a whole frame, each signal holds its own value's raw form. A refusal changes nothing.
+- Packing a byte or a word at a time puts each bit where packing one bit at a time would.
+- A half carries exactly the bits that Stet's `half` library rounds the value to.
+- A scaling is refused as out of reach exactly when its raw range doesn't cover the declared range, and packing never picks a step outside that range. Both are worked out in exact arithmetic, on the numbers as they were read.
+- Packing and unpacking one signal never panic, and nor do `pack_into` and `unpack_into`.
+
+## What's only tested
+- Reading the file, reading its numbers and bringing them to a common unit, finding frames, and the summary.
+- That each problem is reported on the right line, and that a sound file is accepted with all its signals. Generated layouts are compared with a separate model, which also checks that bits are numbered as above.
+- The float arithmetic: that a value goes to the nearest step in its range, and that each such step survives unpacking and packing again.
+- That the `half` library rounds correctly, on every finite half and around every tie.
