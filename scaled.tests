@@ -41,6 +41,29 @@ test verdict {
   8, false, "1e307 -1.7e308 -1.7e308 1.7e308"   => "too many steps"
 }
 
+// Each limit of floats is tried from both sides, and with each number that it depends on.
+test verdict {
+  // 2^48 steps, counting the larger end and the offset without their signs.
+  64, true, "0.001 1e15 0 1"                     => "too many steps"
+  64, true, "0.001 -1e15 0 1"                    => "too many steps"
+  64, true, "0.5 0 0 140737488355328"            => "0..281474976710656"
+  64, true, "0.5 0 0 140737488355328.1"          => "too many steps"
+  64, true, "-0.5 0 -140737488355328 0"          => "0..281474976710656"
+  64, true, "-0.5 0 -140737488355328.1 0"        => "too many steps"
+  64, true, "0.5 -140737488355327 0 1"           => "281474976710654..281474976710656"
+  64, true, "0.5 -140737488355327 0 1.1"         => "too many steps"
+  // 2^53, if the scale and the offset are both whole, however they're written.
+  64, false, "1 0.5 0.5 9007199254740000"        => "too many steps"
+  64, false, "1.5 0 0 9007199254740000"          => "too many steps"
+  64, false, "10e-1 2.00 2.5 9007199254740990"   => "1..9007199254740988"
+  64, false, "10e-1 2.00 2.5 9007199254740990.5" => "too many steps"
+  64, false, "2 0 0 9007199254740994"            => "too many steps"
+  // Half the largest float.
+  8, false, "1e307 0 0 8.98e307"                 => "0..8"
+  8, false, "1e307 0 0 8.99e307"                 => "too many steps"
+  8, false, "1e307 -5e307 0 4e307"               => "too many steps"
+}
+
 test "a step comes out as the decimal that a person would write" {
   volts = scaled(12, false, "0.1 -0.2 -0.2 409.3")
   for raw in 0..4096 {
@@ -96,6 +119,25 @@ test "each step in a range survives the trip to a float" (
       value = signal.to_physical(raw)
       expect signal.min <= value <= signal.max
       expect signal.to_raw(value) == raw
+    }
+  }
+}
+
+type Tenths = Int where 0 <= it <= 9
+
+// This doesn't know the limits. It only asks that no scaling that gets past them loses a step.
+test "a scaling that's accepted keeps its steps apart" (step: Step, tenths: Tenths) {
+  for scale in ["{step}", "{step}.{tenths}", "{step}e-3"] {
+    for offset_bits in [0, 30, 44, 48, 50, 52, 53, 56] {
+      for end_bits in [10, 38, 44, 48, 50, 52, 53, 56] {
+        (offset, end) = ("{(1 << offset_bits) - 1}.{tenths}", (1 << end_bits) - 1)
+        signal = scaled(64, true, "{scale} {offset} -{end} {end}") catch _ { continue }
+        for near in 0..8 {
+          for raw in [signal.first + near, signal.last - near] {
+            expect signal.to_raw(signal.to_physical(raw)) == raw
+          }
+        }
+      }
     }
   }
 }
