@@ -13,10 +13,14 @@ pub data Width { length: Length, is_signed: Bool }
 
 // Raw values are i128s, since no narrower type holds both a signed and an unsigned 64-bit one.
 pub fn Width.lowest(self) -> i128 {
+  claim result == if @is_signed { -(1 << (@length - 1)) } else { 0 }
+
   if @is_signed { -i128(u64(1) << (@length - 1)) } else { 0 }
 }
 
 pub fn Width.highest(self) -> i128 {
+  claim result == (1 << if @is_signed { @length - 1 } else { @length }) - 1
+
   all_ones = u64.max_value() >> (64 - @length)
   if @is_signed { all_ones >> 1 } else { all_ones }
 }

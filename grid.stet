@@ -4,7 +4,9 @@ part proofs/grid
 
 import big { Integer }
 import ./field { Width }
+import ./fraction
 import ./number { Number, Range, Scale }
+import ./scaling { Scaling }
 
 must only panic explicitly
 
@@ -13,6 +15,7 @@ pub data Grid { scale: Integer, offset: Integer, min: Integer, max: Integer, pla
 
 pub fn Grid.new(scale: Scale, offset: Number, range: Range) -> Grid {
   claim result.scale.value() != 0
+  claim result.stands_for(Scaling.of(scale, offset, range))
 
   places = max(max(scale.places, offset.places), max(range.min.places, range.max.places))
   Grid {
@@ -22,6 +25,15 @@ pub fn Grid.new(scale: Scale, offset: Number, range: Range) -> Grid {
     max: range.max.in_units(places),
     places,
   }
+}
+
+pub spec fn Grid.unit(self) -> Int { big.power(10, @places) }
+
+pub spec fn Grid.stands_for(self, scaling: Scaling) -> Bool {
+  scaling.scale.equals(@scale.value(), @unit())
+    and scaling.offset.equals(@offset.value(), @unit())
+    and scaling.min.equals(@min.value(), @unit())
+    and scaling.max.equals(@max.value(), @unit())
 }
 
 pub spec fn Grid.physical(self, raw: Int) -> Int { raw * @scale.value() + @offset.value() }
@@ -57,14 +69,14 @@ pub fn Grid.steps_in_range(self, width: Width) -> (i128, i128)? {
     first <= last and width.fits(first) and width.fits(last)
   }
 
-  claim every raw: Int {
+  claim every raw: i128 {
     @is_in_range(raw) == (result is some((first, last)) and first <= raw <= last)
   }
 
   (near, far) = if @scale.negative { (@max, @min) } else { (@min, @max) }
   first = floor_div(@offset.sub(near), @scale).neg()
   last = floor_div(far.sub(@offset), @scale)
-  prove every raw: Int { @is_in_range(raw) == (first.value() <= raw <= last.value()) } by {
+  prove every raw: i128 { @is_in_range(raw) == (first.value() <= raw <= last.value()) } by {
     lies_between(self, raw, first.value(), last.value())
   }
 

@@ -2,12 +2,17 @@
 // and a sound signal would be rejected.
 
 import big { Integer }
+import ./fraction { Fraction, counts_compare }
 
 must only panic explicitly
 
 // The number is `units` / 10^`places`, with as few places as it needs, and `float` is nearest to
 // it.
 pub type Number { units: Integer, pub readonly places: Size, pub readonly float: F64 }
+
+pub spec fn Number.exact(self) -> Fraction {
+  Fraction { top: @units.value(), bottom: big.power(10, @places) }
+}
 
 pub type Scale = Number where not it.is_zero()
 
@@ -45,15 +50,22 @@ pub fn Number.zero() -> Number { Number { units: Integer.from_int(0), places: 0,
 pub fn Number.is_zero(self) -> Bool { @units.is_zero() }
 
 pub fn Number.is_above(self, other: Number) -> Bool {
+  claim result == not @exact().is_at_most(other.exact())
+
   places = max(@places, other.places)
-  @in_units(places).compare(other.in_units(places)) > 0
+  (own, others) = (@in_units(places), other.in_units(places))
+  spec unit = big.power(10, places)
+  proof counts_compare(@exact(), own.value(), other.exact(), others.value(), unit)
+  own.compare(others) > 0
 }
 
 // Returns the number as a count of 10^-places.
 pub fn Number.in_units(self, places: Size) -> Integer {
   require places >= @places
   claim (result.value() == 0) == @is_zero()
+  claim @exact().equals(result.value(), big.power(10, places))
 
+  proof big.exponents_add(10, @places, places - @places)
   @units.mul(power_of_ten(places - @places))
 }
 
@@ -72,6 +84,7 @@ fn split_at_point(units: Integer, places: Size) -> (Text, Text) {
 
 pub fn power_of_ten(power: Size) -> Integer {
   claim result.value() > 0
+  claim result.value() == big.power(10, power)
 
   Integer.from_int(10).pow(power)
 }

@@ -2,9 +2,10 @@
 
 import big { Integer }
 import ./field { Width }
-import ./grid { Grid }
+import ./grid { Grid, judges_alike }
 import ./number { Number, Range, Scale }
 import ./problem { Fault }
+import ./scaling { Scaling }
 
 must only panic explicitly
 
@@ -30,18 +31,21 @@ pub type Scaled {
 } where first <= last
 
 pub fn Scaled.new(width: Width, scale: Scale, offset: Number, range: Range) -> Scaled fails Fault {
-  spec exact = Grid(scale, offset, range)
+  spec exact = Scaling.of(scale, offset, range)
 
   claim (fails :out_of_reach(_, _)) == not exact.is_reached(width)
 
-  // No step that packing can choose is beyond the declared range, or too wide for the signal.
+  // Packing chooses among exactly the steps in the declared range, and none is too wide.
   claim if succeeds {
-    every raw in result.first..=result.last { exact.is_in_range(raw) }
+    every raw: i128 {
+      exact.is_in_range(raw) == (result.first <= raw <= result.last)
+    }
   }
 
   claim if succeeds { width.fits(result.first) and width.fits(result.last) }
 
   grid = Grid(scale, offset, range)
+  proof judges_alike(grid, exact, width)
   if not grid.is_reached(width) {
     (low, high) = grid.reach(width)
     fail :out_of_reach(

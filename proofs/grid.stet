@@ -24,3 +24,36 @@ proof fn reached_steps_fit(grid: Grid, raw: Int, lowest: Int, highest: Int) {
   require grid.max.value() <= max(grid.physical(lowest), grid.physical(highest))
   claim lowest <= raw <= highest
 }
+
+// A grid puts each step on the same side of each end as the numbers that it stands for do.
+pub proof fn compares_alike(grid: Grid, scaling: Scaling, raw: Int) {
+  spec step = scaling.physical(raw)
+  spec count = grid.physical(raw)
+
+  require grid.stands_for(scaling)
+
+  claim step.is_at_most(scaling.min) == (count <= grid.min.value())
+  claim step.is_at_most(scaling.max) == (count <= grid.max.value())
+  claim scaling.min.is_at_most(step) == (grid.min.value() <= count)
+  claim scaling.max.is_at_most(step) == (grid.max.value() <= count)
+
+  (scale, offset, unit) = (grid.scale.value(), grid.offset.value(), grid.unit())
+  fraction.count_multiplies(scaling.scale, scale, raw, unit)
+  fraction.counts_add(scaling.scale.times(raw), raw * scale, scaling.offset, offset, unit)
+  fraction.counts_compare(step, count, scaling.min, grid.min.value(), unit)
+  fraction.counts_compare(step, count, scaling.max, grid.max.value(), unit)
+  fraction.counts_compare(scaling.min, grid.min.value(), step, count, unit)
+  fraction.counts_compare(scaling.max, grid.max.value(), step, count, unit)
+}
+
+pub proof fn judges_alike(grid: Grid, scaling: Scaling, width: Width) {
+  require grid.stands_for(scaling)
+  claim grid.is_reached(width) == scaling.is_reached(width) by {
+    compares_alike(grid, scaling, width.lowest())
+    compares_alike(grid, scaling, width.highest())
+  }
+
+  claim every raw: i128 { grid.is_in_range(raw) == scaling.is_in_range(raw) } by {
+    compares_alike(grid, scaling, raw)
+  }
+}
