@@ -99,6 +99,10 @@ fn floor_div(dividend: Integer, divisor: Integer) -> Integer {
 
 // Bounds the size of each number that converting a value in the range passes through.
 pub fn Grid.span(self) -> Integer {
+  claim result.value() == max(size(@min), size(@max)) + size(@offset)
+
   larger = if @min.abs().compare(@max.abs()) > 0 { @min } else { @max }
   larger.abs().add(@offset.abs())
 }
+
+pub spec fn size(count: Integer) -> Int { max(count.value(), -count.value()) }

@@ -11,6 +11,8 @@ must only panic explicitly
 pub type Number { units: Integer, pub readonly places: Size, pub readonly float: F64 }
 
 pub spec fn Number.exact(self) -> Fraction {
+  claim (result.bottom == 1) == (@places == 0)
+
   Fraction { top: @units.value(), bottom: big.power(10, @places) }
 }
 

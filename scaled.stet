@@ -1,8 +1,11 @@
 // Converts between a scaled signal's physical and raw values.
 
+part proofs/scaled
+
 import big { Integer }
 import ./field { Width }
-import ./grid { Grid, judges_alike }
+import ./fraction { Fraction }
+import ./grid { Grid, judges_alike, size, spans_alike }
 import ./number { Number, Range, Scale }
 import ./problem { Fault }
 import ./scaling { Scaling }
@@ -33,15 +36,10 @@ pub type Scaled {
 pub fn Scaled.new(width: Width, scale: Scale, offset: Number, range: Range) -> Scaled fails Fault {
   spec exact = Scaling.of(scale, offset, range)
 
+  claim succeeds == exact.is_sound(width)
   claim (fails :out_of_reach(_, _)) == not exact.is_reached(width)
-
-  // Packing chooses among exactly the steps in the declared range, and none is too wide.
-  claim if succeeds {
-    every raw: i128 {
-      exact.is_in_range(raw) == (result.first <= raw <= result.last)
-    }
-  }
-
+  claim (fails :no_step_in_range) == (exact.is_reached(width) and not exact.has_step())
+  claim if succeeds { result.follows(scale, offset, range) }
   claim if succeeds { width.fits(result.first) and width.fits(result.last) }
 
   grid = Grid(scale, offset, range)
@@ -55,6 +53,8 @@ pub fn Scaled.new(width: Width, scale: Scale, offset: Number, range: Range) -> S
   }
 
   (first, last) = grid.steps_in_range(width) else fail :no_step_in_range
+  prove exact.is_in_range(first)
+  proof limits_alike(grid, exact)
   if not fits_floats(grid, is_whole: scale.places == 0 and offset.places == 0) {
     fail :too_many_steps
   }
@@ -68,6 +68,17 @@ pub fn Scaled.new(width: Width, scale: Scale, offset: Number, range: Range) -> S
     first: Int.of(first) else panic("a span that fits floats has at most 2^53 steps"),
     last: Int.of(last) else panic("a span that fits floats has at most 2^53 steps"),
   }
+}
+
+// Whether it has these numbers, and packing chooses among exactly the steps in their range.
+pub spec fn Scaled.follows(self, scale: Number, offset: Number, range: Range) -> Bool {
+  opaque
+
+  identical((@scale, @offset), (scale.float, offset.float))
+    and identical((@min, @max), (range.min.float, range.max.float))
+    and every raw: i128 {
+      Scaling.of(scale, offset, range).is_in_range(raw) == (@first <= raw <= @last)
+    }
 }
 
 // Returns the raw value of the nearest step in the range. If an end of the range lies between two
@@ -95,7 +106,8 @@ fn fits_floats(grid: Grid, is_whole: Bool) -> Bool {
   span = grid.span()
   unit = number.power_of_ten(grid.places)
   if is_whole and span.compare(unit.mul_int(exact_float_limit)) <= 0 { return true }
-  has_headroom = span.mul_int(2).divide_to_float(unit) is not none
+  half_largest_float = unit.mul_int(exact_float_limit - 1).shl(970)
+  has_headroom = span.compare(half_largest_float) < 0
   has_headroom and span.compare(grid.scale.abs().mul_int(max_rounded_steps)) <= 0
 }
 

@@ -64,6 +64,12 @@ test verdict {
   8, false, "1e307 -5e307 0 4e307"               => "too many steps"
 }
 
+test "half the largest float is the first span that's too large" {
+  largest = Integer.from_float(F64.max_value()) else panic("it's finite")
+  expect verdict(8, false, "1e307 0 0 {largest.shr(1).sub_int(1)}") == "0..8"
+  expect verdict(8, false, "1e307 0 0 {largest.shr(1)}") == "too many steps"
+}
+
 test "a step comes out as the decimal that a person would write" {
   volts = scaled(12, false, "0.1 -0.2 -0.2 409.3")
   for raw in 0..4096 {

@@ -1,6 +1,7 @@
 // The rules for a scaled signal, in terms of the four numbers that its line gives. Only claims use
 // these, and they share no arithmetic with the code that they judge.
 
+import big
 import ./field { Width }
 import ./fraction { Fraction }
 import ./number { Number, Range }
@@ -27,4 +28,27 @@ pub spec fn Scaling.is_reached(self, width: Width) -> Bool {
   (first, last) = (@physical(width.lowest()), @physical(width.highest()))
   (first.is_at_most(@min) or last.is_at_most(@min))
     and (@max.is_at_most(first) or @max.is_at_most(last))
+}
+
+// An i128 holds the raw values of every width.
+pub spec fn Scaling.has_step(self) -> Bool {
+  any raw: i128 { @is_in_range(raw) }
+}
+
+// The larger end of the range plus the offset, both without their signs.
+pub spec fn Scaling.span(self) -> Fraction {
+  larger = if @min.abs().is_at_most(@max.abs()) { @max } else { @min }
+  larger.abs().plus(@offset.abs())
+}
+
+// Whether the span is within the limits that NOTES.md gives for floats to follow a range.
+pub spec fn Scaling.fits_floats(self) -> Bool {
+  is_whole = @scale.bottom == 1 and @offset.bottom == 1
+  half_largest_float = Fraction.whole(((1 << 53) - 1) * big.power(2, 970))
+  if is_whole and @span().is_at_most(Fraction.whole(1 << 53)) { return true }
+  @span().is_at_most(@scale.abs().times(1 << 48)) and not half_largest_float.is_at_most(@span())
+}
+
+pub spec fn Scaling.is_sound(self, width: Width) -> Bool {
+  @is_reached(width) and @has_step() and @fits_floats()
 }

@@ -57,3 +57,20 @@ pub proof fn judges_alike(grid: Grid, scaling: Scaling, width: Width) {
     compares_alike(grid, scaling, raw)
   }
 }
+
+pub proof fn spans_alike(grid: Grid, scaling: Scaling) {
+  spec low = size(grid.min)
+  spec high = size(grid.max)
+
+  require grid.stands_for(scaling)
+
+  claim scaling.span().equals(max(low, high) + size(grid.offset), grid.unit())
+
+  unit = grid.unit()
+  fraction.count_of_abs(scaling.min, grid.min.value(), unit)
+  fraction.count_of_abs(scaling.max, grid.max.value(), unit)
+  fraction.count_of_abs(scaling.offset, grid.offset.value(), unit)
+  fraction.counts_compare(scaling.min.abs(), low, scaling.max.abs(), high, unit)
+  fraction.counts_add(scaling.min.abs(), low, scaling.offset.abs(), size(grid.offset), unit)
+  fraction.counts_add(scaling.max.abs(), high, scaling.offset.abs(), size(grid.offset), unit)
+}
