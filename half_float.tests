@@ -18,6 +18,17 @@ test "every finite half, and both sides of every tie between two of them" {
   }
 }
 
+test "the infinities and every NaN unpack as themselves" {
+  expect to_physical(0x7c00) == F64.infinity() and to_physical(0xfc00) == -F64.infinity()
+  for pattern in 0x7c01..0x8000 {
+    expect to_physical(u16(pattern)).is_nan() and to_physical(u16(pattern + 0x8000)).is_nan()
+  }
+}
+
+test "a zero keeps its sign" {
+  expect to_physical(0).bits() == 0 and to_physical(0x8000).bits() == u64(1) << 63
+}
+
 fn between(low: Str, high: Str) -> HalfFloat? {
   HalfFloat.of(Range { min: try Number.parse(low), max: try Number.parse(high) })
 }
@@ -31,4 +42,10 @@ test "outside the range, only its rounded ends are accepted" {
   ratio = between("0.1", "0.3") else panic("refused")
   expect [0.1, 0.3, 0.0999755859375, 0.300048828125].all(value => ratio.accepts(value))
   expect not [0.09999, 0.30001, F64.nan(), F64.infinity()].any(value => ratio.accepts(value))
+}
+
+test "the widest half refuses what would round to its ends from outside" {
+  widest = between("-65504", "65504") else panic("refused")
+  expect widest.accepts(65_504.0) and widest.accepts(-65_504.0)
+  expect not [65_504.01, -65_504.01, 65_520.0, -F64.infinity()].any(value => widest.accepts(value))
 }

@@ -2,7 +2,7 @@
 
 import half { F16 }
 import ./field { Field }
-import ./half_float { HalfFloat }
+import ./half_float { HalfFloat, is_within_halves, rounded }
 import ./plain
 import ./scaled { Scaled }
 
@@ -65,9 +65,13 @@ pub fn Signal.range(self) -> (F64, F64) {
 // Whether `pack` takes this value. A logger can ask it of a value that was unpacked.
 pub inline fn Signal.accepts(self, value: F64) -> Bool {
   spec is_in_range = @range().0 <= value <= @range().1
+  spec is_rounded_end = value == rounded(@range().0) or value == rounded(@range().1)
 
-  claim if is_in_range { result }
-  claim if @encoding is :scaled(_) { result == is_in_range }
+  claim result == (is_in_range or (@encoding is :half(_) and is_rounded_end))
+  claim if value.is_nan() { not result }
+  claim if result and @encoding is :half(_) {
+    is_within_halves(value) and is_within_halves(rounded(value))
+  }
 
   match @encoding {
     :scaled(steps) => steps.min <= value <= steps.max
@@ -124,6 +128,7 @@ pub fn Signal.unpack_raw(self, bytes: [u8]) -> i128 fails Refusal {
 
 internal inline fn Signal.to_raw(self, value: F64) -> Int {
   claim @field.width().fits(result)
+  claim if @encoding is :half(_) { result == F16.from_f64(value).bits() }
 
   match @encoding {
     :scaled(steps) => steps.to_raw(value)
@@ -133,6 +138,7 @@ internal inline fn Signal.to_raw(self, value: F64) -> Int {
 
 internal inline fn Signal.to_physical(self, raw: i128) -> F64 {
   proved require @field.width().fits(raw)
+  claim if @encoding is :half(_) { identical(result, F64(F16.from_bits(u16(raw)).to_f32())) }
 
   match @encoding {
     :scaled(steps) => steps.to_physical(raw)
