@@ -8,7 +8,7 @@ import ./placement { Placement }
 import ./problem { Fault, Problem, Rejected }
 import ./scaled { Scaled }
 import ./signal { Encoding, Signal }
-import ./syntax { FrameLine, SignalLine }
+import ./syntax { FrameLine, Line, SignalLine, Statement }
 
 must only panic explicitly
 
@@ -27,10 +27,10 @@ pub fn compile_frames(text: Str) -> List<Frame> fails Rejected {
   var compiler = Compiler {}, problems = List<Problem>()
   for index, content in text.lines() {
     line = index + 1
-    (code, _) = content.cut('#')
-    for fault in take compiler.read_line(code.words().list(), line) {
-      problems.push(Problem { line, fault })
-    }
+    Line { statement, faults: found } = syntax.read_line(content) else continue
+    var faults = found
+    compiler.add(statement, line, edit faults)
+    for fault in take faults { problems.push(Problem { line, fault }) }
   }
 
   if not problems.is_empty() { fail Rejected { problems } }
@@ -38,26 +38,22 @@ pub fn compile_frames(text: Str) -> List<Frame> fails Rejected {
   compiler.frames
 }
 
-fn Compiler.read_line(edit self, words: [Str], line: Int) -> List<Fault> {
-  var faults = List<Fault>()
-  keyword = words.first() else return faults
-  match keyword {
-    "frame" => @open_frame(syntax.read_frame(words[1..], edit faults), line, edit faults)
-    "signal" => {
-      if @open is none { faults.push(:outside_any_frame) }
-      declared = syntax.read_signal(words[1..], edit faults)
-      if @open is none { @open_unknown_frame() }
+// Checks a line against those above it, and adds what's wrong to the faults that reading it found.
+fn Compiler.add(edit self, statement: Statement, line: Int, edit faults: List<Fault>) {
+  match statement {
+    :frame(header) => @open_frame(header, line, edit faults)
+    :signal(declared) => {
+      if @open is none {
+        faults.insert(0, :outside_any_frame)
+        @open_unknown_frame()
+      }
+
       if edit @open is some(frame) { frame.add(declared, line, edit faults) }
     }
-    else => {
-      faults.push(:unknown_line(keyword))
-
-      // If this was meant as a frame, the signals below it mustn't be checked against the last one.
-      if words.any(word => word.starts_with("size=")) { @open_unknown_frame() }
-    }
+    // The signals below it mustn't be checked against the last frame.
+    :misspelled_frame => @open_unknown_frame()
+    :unknown => {}
   }
-
-  faults
 }
 
 fn Compiler.open_frame(edit self, header: FrameLine, line: Int, edit faults: List<Fault>) {

@@ -1,4 +1,4 @@
-// Reads the words that follow `frame` or `signal` on a line.
+// Reads one line of a file, without regard to the others.
 //
 // Reading never stops at a fault. Whatever couldn't be read is none, and has added a fault, so the
 // checks that don't depend on it can still run.
@@ -8,6 +8,11 @@ import ./placement { ByteOrder, Length }
 import ./problem { Fault, Setting }
 
 must only panic explicitly
+
+pub data Line { statement: Statement, faults: List<Fault> }
+
+// A line with an unknown keyword is taken for a misspelled frame if it has a size.
+pub type Statement = frame(FrameLine) | signal(SignalLine) | misspelled_frame | unknown
 
 pub data FrameLine { name: Text?, id: u64?, size: Size? }
 
@@ -42,7 +47,48 @@ const signal_settings: List<Setting> = [
   :max,
 ]
 
-pub fn read_frame(words: [Str], edit faults: List<Fault>) -> FrameLine {
+// Returns none for a line that's blank, or only has a comment.
+pub fn read_line(content: Str) -> Line? {
+  // A line that lacks anything has a fault, so a later check can't be skipped silently.
+  claim if result is some(line) and line.faults.is_empty() { line.statement.is_complete() }
+
+  (code, _) = content.cut('#')
+  words = code.words().list()
+  keyword = try words.first()
+  var faults = List<Fault>()
+  statement: Statement = match keyword {
+    "frame" => :frame(read_frame(words[1..], edit faults))
+    "signal" => :signal(read_signal(words[1..], edit faults))
+    else => {
+      faults.push(:unknown_line(keyword))
+      if words.any(word => word.starts_with("size=")) { :misspelled_frame } else { :unknown }
+    }
+  }
+
+  Line { statement, faults }
+}
+
+pub spec fn Statement.is_complete(self) -> Bool {
+  match self {
+    :frame(header) => header.name is not none and header.size is not none
+    :signal(declared) => declared.is_complete()
+    :misspelled_frame | :unknown => false
+  }
+}
+
+pub spec fn SignalLine.is_complete(self) -> Bool {
+  @name is not none
+    and @start is not none
+    and @length is not none
+    and @order is not none
+    and @is_signed is not none
+    and @range is not none
+    and @kind is not none
+}
+
+fn read_frame(words: [Str], edit faults: List<Fault>) -> FrameLine {
+  claim if faults.is_empty() { result.name is not none and result.size is not none }
+
   (name, settings) = read_words(words, frame_settings, edit faults)
   FrameLine {
     name,
@@ -51,7 +97,9 @@ pub fn read_frame(words: [Str], edit faults: List<Fault>) -> FrameLine {
   }
 }
 
-pub fn read_signal(words: [Str], edit faults: List<Fault>) -> SignalLine {
+fn read_signal(words: [Str], edit faults: List<Fault>) -> SignalLine {
+  claim if faults.is_empty() { result.is_complete() }
+
   (name, settings) = read_words(words, signal_settings, edit faults)
   SignalLine {
     name,
@@ -65,6 +113,9 @@ pub fn read_signal(words: [Str], edit faults: List<Fault>) -> SignalLine {
 }
 
 fn read_range(settings: Settings, edit faults: List<Fault>) -> Range? {
+  claim faults.size >= old faults.size
+  claim if faults.is_empty() and not settings.has_repeats() { result is not none }
+
   low = settings.read(:min, edit faults, Number.parse)
   high = settings.read(:max, edit faults, Number.parse)
   range = Range { min: try low, max: try high }
@@ -77,6 +128,9 @@ fn read_range(settings: Settings, edit faults: List<Fault>) -> Range? {
 }
 
 fn read_kind(settings: Settings, edit faults: List<Fault>) -> Kind? {
+  claim faults.size >= old faults.size
+  claim if faults.is_empty() and not settings.has_repeats() { result is not none }
+
   if settings.has(:half) {
     if not settings.has(:scale) and not settings.has(:offset) { return :half }
     faults.push(:scaled_half)
@@ -116,8 +170,14 @@ fn read_name(word: Str, edit faults: List<Fault>) -> Text? {
 }
 
 fn read_settings(words: [Str], allowed: [Setting], edit faults: List<Fault>) -> Settings {
+  claim faults.size >= old faults.size
+  claim if faults.is_empty() { not result.has_repeats() }
+
   var values = Map<Setting, Text?>()
   for word in words {
+    invariant faults.size >= old faults.size
+    invariant if faults.is_empty() { not Settings { values }.has_repeats() }
+
     if setting_of(word) is some((setting, value)) and allowed.has(setting) {
       if values.has(setting) {
         faults.push(:repeated(setting))
@@ -145,6 +205,10 @@ fn setting_of(word: Str) -> (Setting, Str)? {
       if setting is :order | :sign | :half { none } else { (setting, try value) }
     }
   }
+}
+
+spec fn Settings.has_repeats(self) -> Bool {
+  any setting: Setting { @values.get(setting) is some(none) }
 }
 
 fn Settings.has(self, setting: Setting) -> Bool { @values.has(setting) }

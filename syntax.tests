@@ -77,3 +77,26 @@ test "one fault doesn't hide another" {
     :bad_value(:offset, ""),
   ]
 }
+
+fn kind_of_line(content: Str) -> Text {
+  line = read_line(content) else return "blank"
+  kind = match line.statement {
+    :frame(_) => "frame"
+    :signal(_) => "signal"
+    :misspelled_frame => "misspelled frame"
+    :unknown => "unknown"
+  }
+
+  if line.faults.is_empty() { kind } else { "faulty {kind}" }
+}
+
+test kind_of_line {
+  " \t"                                => "blank"
+  "# frame a size=1"                   => "blank"
+  " frame a size=1# size=2"            => "frame"
+  "frame a # size=1"                   => "faulty frame"
+  "signal a {placed} half min=0 max=1" => "signal"
+  "signal"                             => "faulty signal"
+  "Frame a size=1"                     => "faulty misspelled frame"
+  "signl a {placed}"                   => "faulty unknown"
+}
