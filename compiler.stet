@@ -1,11 +1,14 @@
 // Turns a file's lines into frames. It carries on past each fault, and skips only the checks that
 // need something which couldn't be read.
 
+part proofs/compiler
+
 import ./field { Field, Width }
 import ./frame { Frame, Layout }
 import ./half_float { HalfFloat }
-import ./placement { Placement }
+import ./placement { Placement, ends_inside }
 import ./problem { Fault, Problem, Rejected }
+import ./rules { Rule, Section, mentions }
 import ./scaled { Scaled }
 import ./signal { Encoding, Signal }
 import ./syntax { FrameLine, Line, SignalLine, Statement }
@@ -24,13 +27,33 @@ type Compiler {
 type OpenFrame { header: FrameLine, layout: Layout, signal_names: Map<Text, Int> }
 
 pub fn compile_frames(text: Str) -> List<Frame> fails Rejected {
+  spec lines = text.lines()
+
+  claim succeeds == rules.is_sound(lines)
+  claim if fails rejected { rules.is_full_report(rejected.problems, lines) }
+
   var compiler = Compiler {}, problems = List<Problem>()
+  spec var above = List<Section>()
   for index, content in text.lines() {
+    invariant identical(above, rules.sections_of(lines[..index]))
+    invariant compiler.tracks(above, index + 1)
+    invariant every number: Int {
+      every rule: Rule {
+        rules.is_reported(problems, number, rule)
+          == (number <= index and rules.line_breaks(lines, number, rule))
+      }
+    }
+
     line = index + 1
     Line { statement, faults: found } = syntax.read_line(content) else continue
     var faults = found
-    compiler.add(statement, line, edit faults)
-    for fault in take faults { problems.push(Problem { line, fault }) }
+    compiler.add(statement, line, edit faults, proof_only(above))
+    report(faults, line, edit problems)
+    spec above = rules.extended(above, statement)
+  }
+
+  prove if problems.first() is some(first) {
+    rules.is_reported(problems, first.line, rules.rule_of(first.fault))
   }
 
   if not problems.is_empty() { fail Rejected { problems } }
@@ -38,17 +61,53 @@ pub fn compile_frames(text: Str) -> List<Frame> fails Rejected {
   compiler.frames
 }
 
+fn report(take faults: List<Fault>, line: Int, edit problems: List<Problem>) {
+  claim every number: Int {
+    every rule: Rule {
+      rules.is_reported(problems, number, rule)
+        == (rules.is_reported(old problems, number, rule)
+          or (number == line and mentions(old faults, rule)))
+    }
+  }
+
+  for at, fault in take faults {
+    invariant every number: Int {
+      every rule: Rule {
+        rules.is_reported(problems, number, rule)
+          == (rules.is_reported(old problems, number, rule)
+            or (number == line and mentions((old faults)[..at], rule)))
+      }
+    }
+
+    problems.push(Problem { line, fault })
+  }
+}
+
 // Checks a line against those above it, and adds what's wrong to the faults that reading it found.
-fn Compiler.add(edit self, statement: Statement, line: Int, edit faults: List<Fault>) {
+fn Compiler.add(
+  edit self,
+  statement: Statement,
+  line: Int,
+  edit faults: List<Fault>,
+  above: ProofOnly<List<Section>>,
+) {
+  proved require @tracks(above, line)
+  claim @tracks(rules.extended(above, statement), line + 1)
+  claim every rule: Rule {
+    mentions(faults, rule) == (mentions(old faults, rule) or rules.breaks(above, statement, rule))
+  }
+
   match statement {
-    :frame(header) => @open_frame(header, line, edit faults)
+    :frame(header) => @open_frame(header, line, edit faults, above)
     :signal(declared) => {
       if @open is none {
         faults.insert(0, :outside_any_frame)
         @open_unknown_frame()
       }
 
-      if edit @open is some(frame) { frame.add(declared, line, edit faults) }
+      spec section = above.last()
+        else Section { header: FrameLine { name: none, id: none, size: none }, signals: [] }
+      if edit @open is some(frame) { frame.add(declared, line, edit faults, proof_only(section)) }
     }
     // The signals below it mustn't be checked against the last frame.
     :misspelled_frame => @open_unknown_frame()
@@ -56,7 +115,20 @@ fn Compiler.add(edit self, statement: Statement, line: Int, edit faults: List<Fa
   }
 }
 
-fn Compiler.open_frame(edit self, header: FrameLine, line: Int, edit faults: List<Fault>) {
+fn Compiler.open_frame(
+  edit self,
+  header: FrameLine,
+  line: Int,
+  edit faults: List<Fault>,
+  above: ProofOnly<List<Section>>,
+) {
+  proved require @tracks(above, line)
+  claim @tracks(above + [Section { header, signals: [] }], line + 1)
+  claim every rule: Rule {
+    mentions(faults, rule)
+      == (mentions(old faults, rule) or rules.frame_breaks(above, header, rule))
+  }
+
   if header.name is some(name) and earlier_use(edit @frame_names, name, line) is some(first) {
     faults.push(:name_in_use(first))
   }
@@ -83,13 +155,27 @@ fn OpenFrame.new(header: FrameLine) -> OpenFrame {
   OpenFrame { header, layout: Layout(header.size else 0), signal_names: Map() }
 }
 
-fn OpenFrame.add(edit self, declared: SignalLine, line: Int, edit faults: List<Fault>) {
+fn OpenFrame.add(
+  edit self,
+  declared: SignalLine,
+  line: Int,
+  edit faults: List<Fault>,
+  section: ProofOnly<Section>,
+) {
+  proved require @tracks(section, line)
+  claim @tracks(section.with_signal(declared), line + 1)
+  claim every rule: Rule {
+    mentions(faults, rule)
+      == (mentions(old faults, rule) or rules.signal_breaks(section, declared, rule))
+  }
+
   if declared.name is some(name) and earlier_use(edit @signal_names, name, line) is some(first) {
     faults.push(:name_in_use(first))
   }
 
   encoding = check_encoding(declared, edit faults)
   placement = placement_of(declared) else return
+  proof ends_inside(placement, @layout.size)
   if @header.size is some(size) and placement.end() > size {
     faults.push(:outside_frame(placement.end()))
   }
@@ -99,7 +185,14 @@ fn OpenFrame.add(edit self, declared: SignalLine, line: Int, edit faults: List<F
     none => @layout.reserve(placement, line)
   }
 
-  for overlap in overlaps { faults.push(:overlap(overlap)) }
+  spec before = faults
+  for at, overlap in overlaps {
+    invariant every rule: Rule {
+      mentions(faults, rule) == (mentions(before, rule) or (at > 0 and rule is :no_overlap))
+    }
+
+    faults.push(:overlap(overlap))
+  }
 }
 
 fn placement_of(declared: SignalLine) -> Placement? {
@@ -126,6 +219,9 @@ fn signal_of(
 // Returns none if the signal couldn't carry its range, or there isn't enough to tell.
 fn check_encoding(declared: SignalLine, edit faults: List<Fault>) -> Encoding? {
   claim if result is some(encoding) { is_made_for(encoding, declared) }
+  claim every rule: Rule {
+    mentions(faults, rule) == (mentions(old faults, rule) or rules.encoding_breaks(declared, rule))
+  }
 
   match try declared.kind {
     :half => :half(try check_half(declared, edit faults))

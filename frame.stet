@@ -42,12 +42,22 @@ spec fn is_taken(placement: Placement, owners: Map<Int, Int>) -> Bool {
   every index in 0..placement.length { owners.has(placement.position(index)) }
 }
 
+internal spec fn Layout.uses(self, bit: Int) -> Bool { @owners.has(bit) }
+
+internal spec fn Layout.is_free(self, placement: Placement) -> Bool {
+  every index in 0..placement.length { not @uses(placement.position(index)) }
+}
+
 internal fn Layout.new(size: Size) -> Layout { Layout { size, signals: [], owners: Map() } }
 
 // Adds a signal, unless it overlaps earlier ones. Returns an overlap for each of those.
 internal fn Layout.add(edit self, take signal: Signal, line: Int) -> List<Overlap> {
   proved require signal.field.frame_size == @size
   claim @size == old @size
+  claim result.is_empty() == (old self).is_free(signal.field.placement)
+  claim every bit: Int {
+    @uses(bit) == ((old self).uses(bit) or signal.field.placement.covers(bit))
+  }
 
   overlaps = @reserve(signal.field.placement, line)
   if overlaps.is_empty() { @signals.push(signal) }
@@ -58,6 +68,11 @@ internal fn Layout.add(edit self, take signal: Signal, line: Int) -> List<Overla
 internal fn Layout.reserve(edit self, placement: Placement, line: Int) -> List<Overlap> {
   claim @size == old @size and identical(@signals, old @signals)
   claim is_taken(placement, @owners)
+  claim result.is_empty() == (old self).is_free(placement)
+  claim every bit: Int {
+    @uses(bit) == ((old self).uses(bit) or placement.covers(bit))
+  }
+
   claim if result.is_empty() {
     every signal in @signals { placement.avoids(signal.field.placement) }
   }
@@ -65,12 +80,12 @@ internal fn Layout.reserve(edit self, placement: Placement, line: Int) -> List<O
   var overlaps = List<Overlap>()
   for index in 0..placement.length {
     invariant every bit: Int {
-      if (old @owners).has(bit) { @owners.has(bit) }
+      @owners.has(bit)
+        == ((old @owners).has(bit) or any done in 0..index { placement.position(done) == bit })
     }
 
-    invariant if overlaps.is_empty() {
-      every done in 0..index { not (old @owners).has(placement.position(done)) }
-    }
+    invariant overlaps.is_empty()
+      == every done in 0..index { not (old @owners).has(placement.position(done)) }
 
     bit = placement.position(index)
     if @owners.get(bit) is some(owner) {

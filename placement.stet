@@ -42,6 +42,17 @@ fn mirror(bit: Int) -> Int {
   bit / 8 * 8 + 7 - bit % 8
 }
 
+pub spec fn Placement.is_inside(self, frame_size: Int) -> Bool {
+  every index in 0..@length { 0 <= @position(index) < 8 * frame_size }
+}
+
+pub proof fn ends_inside(placement: Placement, frame_size: Int) {
+  claim placement.is_inside(frame_size) == (placement.end() <= frame_size)
+
+  prove placement.end()
+    == max(placement.position(0), placement.position(placement.length - 1)) / 8 + 1
+}
+
 pub spec fn Placement.covers(self, bit: Int) -> Bool {
   any index in 0..@length { @position(index) == bit }
 }

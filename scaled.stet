@@ -39,6 +39,10 @@ pub fn Scaled.new(width: Width, scale: Scale, offset: Number, range: Range) -> S
   claim succeeds == exact.is_sound(width)
   claim (fails :out_of_reach(_, _)) == not exact.is_reached(width)
   claim (fails :no_step_in_range) == (exact.is_reached(width) and not exact.has_step())
+  claim if fails fault {
+    fault is :out_of_reach(_, _) | :no_step_in_range | :too_many_steps
+  }
+
   claim if succeeds { result.follows(scale, offset, range) }
   claim if succeeds { width.fits(result.first) and width.fits(result.last) }
 
