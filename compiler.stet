@@ -30,6 +30,7 @@ pub fn compile_frames(text: Str) -> List<Frame> fails Rejected {
   spec lines = text.lines()
 
   claim succeeds == rules.is_sound(lines)
+  claim if succeeds { rules.are_frames_of(result, rules.sections_of(lines)) }
   claim if fails rejected { rules.is_full_report(rejected.problems, lines) }
 
   var compiler = Compiler {}, problems = List<Problem>()
@@ -37,6 +38,7 @@ pub fn compile_frames(text: Str) -> List<Frame> fails Rejected {
   for index, content in text.lines() {
     invariant identical(above, rules.sections_of(lines[..index]))
     invariant compiler.tracks(above, index + 1)
+    invariant if problems.is_empty() { compiler.holds(above) }
     invariant every number: Int {
       every rule: Rule {
         rules.is_reported(problems, number, rule)
@@ -62,6 +64,7 @@ pub fn compile_frames(text: Str) -> List<Frame> fails Rejected {
 }
 
 fn report(take faults: List<Fault>, line: Int, edit problems: List<Problem>) {
+  claim problems.size == old problems.size + old faults.size
   claim every number: Int {
     every rule: Rule {
       rules.is_reported(problems, number, rule)
@@ -93,6 +96,11 @@ fn Compiler.add(
 ) {
   proved require @tracks(above, line)
   claim @tracks(rules.extended(above, statement), line + 1)
+  claim faults.size >= old faults.size
+  claim if faults.is_empty() and statement.is_complete() and (old self).holds(above) {
+    @holds(rules.extended(above, statement))
+  }
+
   claim every rule: Rule {
     mentions(faults, rule) == (mentions(old faults, rule) or rules.breaks(above, statement, rule))
   }
@@ -124,6 +132,11 @@ fn Compiler.open_frame(
 ) {
   proved require @tracks(above, line)
   claim @tracks(above + [Section { header, signals: [] }], line + 1)
+  claim faults.size >= old faults.size
+  claim if Statement.frame(header).is_complete() and (old self).holds(above) {
+    @holds(above + [Section { header, signals: [] }])
+  }
+
   claim every rule: Rule {
     mentions(faults, rule)
       == (mentions(old faults, rule) or rules.frame_breaks(above, header, rule))
@@ -164,6 +177,11 @@ fn OpenFrame.add(
 ) {
   proved require @tracks(section, line)
   claim @tracks(section.with_signal(declared), line + 1)
+  claim faults.size >= old faults.size
+  claim if faults.is_empty() and declared.is_complete() and (old self).holds(section) {
+    @holds(section.with_signal(declared))
+  }
+
   claim every rule: Rule {
     mentions(faults, rule)
       == (mentions(old faults, rule) or rules.signal_breaks(section, declared, rule))
@@ -207,6 +225,17 @@ fn signal_of(
 ) -> Signal? {
   proved require declared.length == placement.length
   proved require if encoding is some(found) { is_made_for(found, declared) }
+  claim if result is some(signal) {
+    signal.field.placement == placement and signal.field.frame_size == frame_size
+  }
+
+  claim if declared.is_complete()
+      and rules.place_of(declared) == placement
+      and placement.end() <= frame_size
+      and old encoding is some(found)
+      and rules.is_encoding_of(found, declared) {
+    result is some(signal) and rules.is_signal_of(signal, declared)
+  }
 
   if placement.end() > frame_size { return none }
   sound = try encoding
@@ -219,6 +248,9 @@ fn signal_of(
 // Returns none if the signal couldn't carry its range, or there isn't enough to tell.
 fn check_encoding(declared: SignalLine, edit faults: List<Fault>) -> Encoding? {
   claim if result is some(encoding) { is_made_for(encoding, declared) }
+  claim if result is some(encoding) { rules.is_encoding_of(encoding, declared) }
+  claim if faults.is_empty() and declared.is_complete() { result is not none }
+  claim faults.size >= old faults.size
   claim every rule: Rule {
     mentions(faults, rule) == (mentions(old faults, rule) or rules.encoding_breaks(declared, rule))
   }

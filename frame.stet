@@ -30,7 +30,7 @@ pub spec fn are_disjoint(signals: [Signal]) -> Bool {
 // that an overlap with it is reported at once, and not after the other fault is mended.
 internal type Layout {
   pub readonly size: Size,
-  signals: List<Signal>,
+  pub readonly signals: List<Signal>,
   // The line of the first signal to take each bit. It's a map since a frame may be of any size.
   owners: Map<Int, Int>,
 }
@@ -54,6 +54,10 @@ internal fn Layout.new(size: Size) -> Layout { Layout { size, signals: [], owner
 internal fn Layout.add(edit self, take signal: Signal, line: Int) -> List<Overlap> {
   proved require signal.field.frame_size == @size
   claim @size == old @size
+  claim identical(
+    @signals,
+    if result.is_empty() { old @signals + [old signal] } else { old @signals },
+  )
   claim result.is_empty() == (old self).is_free(signal.field.placement)
   claim every bit: Int {
     @uses(bit) == ((old self).uses(bit) or signal.field.placement.covers(bit))

@@ -2,10 +2,12 @@
 // from each line as `syntax.read_line` reads it, and keeps none of the compiler's state.
 
 import ./field { Width }
+import ./frame { Frame }
 import ./half_float { is_within_halves }
 import ./placement { Placement }
 import ./problem { Fault, Problem }
 import ./scaling { Scaling }
+import ./signal { Encoding, Signal }
 import ./syntax { FrameLine, SignalLine, Statement }
 
 // A frame's line, and the lines of its signals.
@@ -177,5 +179,40 @@ pub spec fn half_breaks(declared: SignalLine, rule: Rule) -> Bool {
     :half_range => not (is_within_halves(range.min.float) and is_within_halves(range.max.float))
     :half_sign => declared.is_signed == false and range.min.float < 0.0
     else => false
+  }
+}
+
+// Whether the frames are those that the sections declare, in their order and with none left out.
+pub spec fn are_frames_of(frames: [Frame], sections: [Section]) -> Bool {
+  frames.size == sections.size and every i in 0..frames.size { is_frame_of(frames[i], sections[i]) }
+}
+
+pub spec fn is_frame_of(frame: Frame, section: Section) -> Bool {
+  section.header.name == frame.name
+    and section.header.id == frame.id
+    and section.header.size == frame.size
+    and are_signals_of(frame.signals, section.signals)
+}
+
+pub spec fn are_signals_of(signals: [Signal], lines: [SignalLine]) -> Bool {
+  signals.size == lines.size and every i in 0..signals.size { is_signal_of(signals[i], lines[i]) }
+}
+
+pub spec fn is_signal_of(signal: Signal, declared: SignalLine) -> Bool {
+  opaque
+
+  declared.name == signal.name
+    and place_of(declared) == signal.field.placement
+    and is_encoding_of(signal.encoding, declared)
+    // A half's raw value is its bit pattern, which Signal's own claim keeps unsigned.
+    and (signal.encoding is :half(_) or declared.is_signed == signal.field.is_signed)
+}
+
+pub spec fn is_encoding_of(encoding: Encoding, declared: SignalLine) -> Bool {
+  range = declared.range else return false
+  match encoding {
+    :half(halves) => declared.kind is some(:half) and halves.follows(range)
+    :scaled(steps) =>
+      declared.kind is some(:scaled(scale, offset)) and steps.follows(scale, offset, range)
   }
 }

@@ -5,6 +5,7 @@ pub module
 import ./compiler
 import ./frame
 import ./problem
+import ./rules
 import ./signal
 import ./summary
 
@@ -30,6 +31,12 @@ pub type Database {
 // Compiles a file of definitions, or fails with every problem in it. It takes bytes, so that a
 // comment may be in another encoding than UTF-8.
 pub fn compile(definitions: [u8]) -> Database fails Rejected {
+  spec lines = definitions.utf8_lossy().lines()
+
+  claim succeeds == rules.is_sound(lines)
+  claim if succeeds { rules.are_frames_of(result.frames, rules.sections_of(lines)) }
+  claim if fails rejected { rules.is_full_report(rejected.problems, lines) }
+
   frames = compiler.compile_frames(definitions.utf8_lossy())
   var by_name = Map<Text, Int>(), by_id = Map<u64, Int>()
   for index, each in frames {

@@ -23,3 +23,16 @@ spec fn OpenFrame.tracks(self, section: Section, line: Int) -> Bool {
     and (every _, first in @signal_names { first < line })
     and (every bit: Int { @layout.uses(bit) == section.uses(bit) })
 }
+
+// While a file has no problem, nothing that it declares is left out or changed.
+spec fn Compiler.holds(self, above: [Section]) -> Bool {
+  open = @open else return above.is_empty() and @frames.is_empty()
+  section = above.last() else return false
+  rules.are_frames_of(@frames, above[..above.size - 1]) and open.holds(section)
+}
+
+spec fn OpenFrame.holds(self, section: Section) -> Bool {
+  @header.name is not none
+    and @header.size is not none
+    and rules.are_signals_of(@layout.signals, section.signals)
+}
