@@ -1,0 +1,85 @@
+// The files that must never be accepted, described without the help of rules.stet, so that a rule
+// which is misstated there is caught. `compile` fails unless a file `is_sound`. Lines count from 0.
+
+import ./field { Width }
+import ./placement { Placement }
+import ./rules
+import ./scaling { Scaling }
+import ./syntax { SignalLine }
+
+pub proof fn overlap_is_unsound(lines: [Str], first: Int, second: Int, bit: Int) {
+  require share_a_frame(lines, first, second), uses(lines[first], bit), uses(lines[second], bit)
+  claim not rules.is_sound(lines)
+
+  stays_open(lines, first, second, bit)
+  prove rules.line_breaks(lines, second + 1, :no_overlap)
+}
+
+pub proof fn bit_outside_its_frame_is_unsound(lines: [Str], header: Int, at: Int, bit: Int) {
+  require share_a_frame(lines, header, at), ends_before(lines[header], bit), uses(lines[at], bit)
+  claim not rules.is_sound(lines)
+
+  stays_open(lines, header, at, bit)
+  prove rules.line_breaks(lines, at + 1, :inside_frame)
+}
+
+pub proof fn short_reach_is_unsound(lines: [Str], at: Int) {
+  require 0 <= at < lines.size, falls_short(lines[at])
+  claim not rules.is_sound(lines)
+
+  prove rules.line_breaks(lines, at + 1, :reach)
+}
+
+// Whether only signals and blank lines come between the two.
+spec fn share_a_frame(lines: [Str], first: Int, second: Int) -> Bool {
+  0 <= first < second < lines.size and every at in first + 1..second {
+    syntax.read_line(lines[at]) is none or signal_on(lines[at]) is not none
+  }
+}
+
+spec fn signal_on(content: Str) -> SignalLine? {
+  line = try syntax.read_line(content)
+  if line.statement is :signal(declared) { declared } else { none }
+}
+
+spec fn uses(content: Str, bit: Int) -> Bool {
+  signal_on(content)
+      is some(SignalLine { start: some(start), length: some(length), order: some(order), .. })
+    and Placement { start, length, order }.covers(bit)
+}
+
+spec fn ends_before(content: Str, bit: Int) -> Bool {
+  line = syntax.read_line(content) else return false
+  line.statement is :frame(header) and header.size is some(size) and 8 * size <= bit
+}
+
+// Whether every raw value stands for more than `min`, or every one for less than `max`.
+spec fn falls_short(content: Str) -> Bool {
+  declared = signal_on(content) else return false
+  some(:scaled(scale, offset)) = declared.kind else return false
+  length = declared.length else return false
+  is_signed = declared.is_signed else return false
+  range = declared.range else return false
+  (width, scaling) = (Width { length, is_signed }, Scaling.of(scale, offset, range))
+  (every raw: i128 {
+    not (width.fits(raw) and scaling.physical(raw).is_at_most(scaling.min))
+  })
+    or (every raw: i128 {
+      not (width.fits(raw) and scaling.max.is_at_most(scaling.physical(raw)))
+    })
+}
+
+// The open section keeps its header and its bits until the next frame.
+proof fn stays_open(lines: [Str], first: Int, second: Int, bit: Int) {
+  spec above = rules.sections_of(lines[..second])
+
+  require share_a_frame(lines, first, second)
+  decreases second
+
+  claim if uses(lines[first], bit) { above.last() is some(open) and open.uses(bit) }
+  claim if ends_before(lines[first], bit) {
+    above.last() is some(open) and open.header.size is some(size) and 8 * size <= bit
+  }
+
+  if second > first + 1 { stays_open(lines, first, second - 1, bit) }
+}
