@@ -109,6 +109,11 @@ internal fn Layout.finish(take self, name: Str, id: u64?) -> Frame {
 }
 
 pub fn Frame.signal(self, name: Str) -> read Signal? {
+  claim (result is not none) == @signals.any(signal => signal.name == name)
+  claim if result is some(found) {
+    found.name == name and @signals.any(signal => identical(signal, found))
+  }
+
   @signals.first_where(signal => signal.name == name)
 }
 

@@ -18,10 +18,21 @@ pub data Placement { start: Size, length: Length, order: ByteOrder }
 pub fn Placement.position(self, index: Int) -> Int {
   require 0 <= index < @length
   claim 0 <= result < 8 * @end()
+  claim (result == @start) == (index == if @order is :big { @length - 1 } else { 0 })
 
   match @order {
     :little => @start + index
     :big => mirror(mirror(@start) + @length - 1 - index)
+  }
+}
+
+// The walk that the top of this file describes, from the start bit onward.
+pub proof fn follows_the_walk(placement: Placement, index: Int) {
+  require 1 <= index < placement.length
+  claim match placement.order {
+    :little => placement.position(index) == placement.position(index - 1) + 1
+    :big => placement.position(index - 1)
+      == placement.position(index) + if placement.position(index) % 8 == 0 { 15 } else { -1 }
   }
 }
 

@@ -27,6 +27,15 @@ pub type Database {
   by_name: Map<Text, Int>,
   by_id: Map<u64, Int>,
 }
+  claim are_indexed(@frames, @by_name, @by_id)
+
+spec fn are_indexed(frames: [Frame], by_name: Map<Text, Int>, by_id: Map<u64, Int>) -> Bool {
+  (every name, index in by_name { frames.get(index) is some(found) and found.name == name })
+    and (every id, index in by_id { frames.get(index) is some(found) and found.id == id })
+    and every each in frames {
+      by_name.has(each.name) and if each.id is some(id) { by_id.has(id) } else { true }
+    }
+}
 
 // Compiles a file of definitions, or fails with every problem in it. It takes bytes, so that a
 // comment may be in another encoding than UTF-8.
@@ -40,6 +49,8 @@ pub fn compile(definitions: [u8]) -> Database fails Rejected {
   frames = compiler.compile_frames(definitions.utf8_lossy())
   var by_name = Map<Text, Int>(), by_id = Map<u64, Int>()
   for index, each in frames {
+    invariant are_indexed(frames[..index], by_name, by_id)
+
     by_name[each.name] = index
     if each.id is some(id) { by_id[id] = index }
   }
@@ -47,9 +58,23 @@ pub fn compile(definitions: [u8]) -> Database fails Rejected {
   Database { frames, by_name, by_id }
 }
 
-pub fn Database.frame(self, name: Str) -> read Frame? { @frame_at(try @by_name.get(name)) }
+pub fn Database.frame(self, name: Str) -> read Frame? {
+  claim (result is not none) == @frames.any(each => each.name == name)
+  claim if result is some(found) {
+    found.name == name and @frames.any(each => identical(each, found))
+  }
 
-pub fn Database.frame_with_id(self, id: u64) -> read Frame? { @frame_at(try @by_id.get(id)) }
+  @frame_at(try @by_name.get(name))
+}
+
+pub fn Database.frame_with_id(self, id: u64) -> read Frame? {
+  claim (result is not none) == @frames.any(each => each.id == id)
+  claim if result is some(found) {
+    found.id == id and @frames.any(each => identical(each, found))
+  }
+
+  @frame_at(try @by_id.get(id))
+}
 
 // Returns each frame's bit map and signals, as text for a reviewer.
 pub fn Database.summary(self) -> Text { @frames.map(summary.of_frame).join("\n") }
