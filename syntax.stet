@@ -3,6 +3,8 @@
 // Reading never stops at a fault. Whatever couldn't be read is none, and has added a fault, so the
 // checks that don't depend on it can still run.
 
+part wording
+
 import ./number { Number, Range, Scale }
 import ./placement { ByteOrder, Length }
 import ./problem { Fault, Setting }
@@ -49,11 +51,14 @@ const signal_settings: List<Setting> = [
 
 // Returns none for a line that's blank, or only has a comment.
 pub fn read_line(content: Str) -> Line? {
-  // A line that lacks anything has a fault, so a later check can't be skipped silently.
-  claim if result is some(line) and line.faults.is_empty() { line.statement.is_complete() }
+  claim (result is none) == words_of(content).is_empty()
 
-  (code, _) = content.cut('#')
-  words = code.words().list()
+  // A line that lacks anything has a fault, so a later check can't be skipped silently.
+  claim if result is some(line) and line.faults.is_empty() {
+    line.statement.is_complete() and line.statement.is_written_as(words_of(content))
+  }
+
+  words = words_of(content)
   keyword = try words.first()
   var faults = List<Fault>()
   statement: Statement = match keyword {
@@ -68,26 +73,15 @@ pub fn read_line(content: Str) -> Line? {
   Line { statement, faults }
 }
 
-pub spec fn Statement.is_complete(self) -> Bool {
-  match self {
-    :frame(header) => header.name is not none and header.size is not none
-    :signal(declared) => declared.is_complete()
-    :misspelled_frame | :unknown => false
-  }
-}
-
-pub spec fn SignalLine.is_complete(self) -> Bool {
-  @name is not none
-    and @start is not none
-    and @length is not none
-    and @order is not none
-    and @is_signed is not none
-    and @range is not none
-    and @kind is not none
+fn words_of(content: Str) -> List<Str> {
+  (code, _) = content.cut('#')
+  code.words().list()
 }
 
 fn read_frame(words: [Str], edit faults: List<Fault>) -> FrameLine {
-  claim if faults.is_empty() { result.name is not none and result.size is not none }
+  claim if faults.is_empty() {
+    result.name is not none and result.size is not none and result.is_written_as(words)
+  }
 
   (name, settings) = read_words(words, frame_settings, edit faults)
   FrameLine {
@@ -98,7 +92,7 @@ fn read_frame(words: [Str], edit faults: List<Fault>) -> FrameLine {
 }
 
 fn read_signal(words: [Str], edit faults: List<Fault>) -> SignalLine {
-  claim if faults.is_empty() { result.is_complete() }
+  claim if faults.is_empty() { result.is_complete() and result.is_written_as(words) }
 
   (name, settings) = read_words(words, signal_settings, edit faults)
   SignalLine {
@@ -171,12 +165,14 @@ fn read_name(word: Str, edit faults: List<Fault>) -> Text? {
 
 fn read_settings(words: [Str], allowed: [Setting], edit faults: List<Fault>) -> Settings {
   claim faults.size >= old faults.size
-  claim if faults.is_empty() { not result.has_repeats() }
+  claim if faults.is_empty() { not result.has_repeats() and result.are_from(words) }
 
   var values = Map<Setting, Text?>()
-  for word in words {
+  for at, word in words {
     invariant faults.size >= old faults.size
-    invariant if faults.is_empty() { not Settings { values }.has_repeats() }
+    invariant if faults.is_empty() {
+      not Settings { values }.has_repeats() and Settings { values }.are_from(words[..at])
+    }
 
     if setting_of(word) is some((setting, value)) and allowed.has(setting) {
       if values.has(setting) {
@@ -195,6 +191,15 @@ fn read_settings(words: [Str], allowed: [Setting], edit faults: List<Fault>) -> 
 
 // A setting is `key=value`, or a single word that is its own value.
 fn setting_of(word: Str) -> (Setting, Str)? {
+  claim if result is some((setting, value)) {
+    match setting {
+      :order => value == word and (word == "little" or word == "big")
+      :sign => value == word and (word == "signed" or word == "unsigned")
+      :half => word == "half"
+      else => word == setting.name + "=" + value
+    }
+  }
+
   match word {
     "little" | "big" => (:order, word)
     "signed" | "unsigned" => (:sign, word)
@@ -205,10 +210,6 @@ fn setting_of(word: Str) -> (Setting, Str)? {
       if setting is :order | :sign | :half { none } else { (setting, try value) }
     }
   }
-}
-
-spec fn Settings.has_repeats(self) -> Bool {
-  any setting: Setting { @values.get(setting) is some(none) }
 }
 
 fn Settings.has(self, setting: Setting) -> Bool { @values.has(setting) }
