@@ -121,6 +121,11 @@ pub fn Frame.signal(self, name: Str) -> read Signal? {
 pub fn Frame.pack(self, values: [F64]) -> List<u8> fails Refusal {
   claim succeeds == @accepts_all(values)
   claim if succeeds { @carries(result, values, @signals.size) }
+  claim if succeeds {
+    every bit in 0..8 * @size {
+      not plain.is_set(result, bit) or any signal in @signals { signal.field.placement.covers(bit) }
+    }
+  }
 
   var bytes = List.filled(@size, u8(0))
   @pack_into(values, edit bytes)

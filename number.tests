@@ -38,3 +38,14 @@ test "the exact number and its float agree" (digits: i32, exponent: i8) {
   expect number.units.divide_to_float(power_of_ten(number.places)) == number.float
   expect Number.parse("{number}") == number
 }
+
+test "every power of ten that a float holds is read exactly" {
+  for power in -307..=307 {
+    written = if power < 0 { "0.{"0".repeat(-power - 1)}7" } else { "7{"0".repeat(power)}" }
+    expect reads_as("7e{power}") == written and reads_as("-{written}") == "-{written}"
+  }
+}
+
+test "zero has no sign" {
+  expect Number.parse(each("0", "-0.0")) is some(zero) and zero.float.bits() == 0
+}

@@ -84,7 +84,20 @@ test "a value goes to the nearest step in the range" {
 
 test "a raw value outside the range is reported as it is" {
   expect scaled(8, false, "0.5 0 0 100").to_physical(255) == 127.5
+  expect scaled(8, true, "0.5 0 0 10").to_physical(-128) == -64.0
+  expect scaled(64, false, "-2 4096 0 9").to_physical(u64(1) << 63) == -18_446_744_073_709_547_520.0
   expect scaled(64, false, "1 0 0 9").to_physical(u64.max_value()) == 18_446_744_073_709_551_616.0
+}
+
+// The powers of ten are on both sides of where `formula_of` stops using whole numbers.
+test "any raw value unpacks as raw * scale + offset" (bits: u64, step: Step, base: i8, power: i8) {
+  numbers = "{step}e{power} {base}e{power} {base}e{power} {base}e{power}"
+  for is_signed in [false, true] {
+    raw = if is_signed { i128(Int.wrap(bits)) } else { i128(bits) }
+    expected = exact("{raw * step + base}e{power}").float
+    span = exact("{max(raw * step, -raw * step) + Int(base).abs()}e{power}").float
+    expect (scaled(64, is_signed, numbers).to_physical(raw) - expected).abs() <= span * 1e-15
+  }
 }
 
 type Step = i8 where it != 0

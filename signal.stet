@@ -138,7 +138,10 @@ internal inline fn Signal.to_raw(self, value: F64) -> Int {
 
 internal inline fn Signal.to_physical(self, raw: i128) -> F64 {
   proved require @field.width().fits(raw)
-  claim if @encoding is :half(_) { identical(result, F64(F16.from_bits(u16(raw)).to_f32())) }
+  claim match @encoding {
+    :scaled(steps) => identical(result, steps.to_physical(raw))
+    :half(_) => identical(result, F64(F16.from_bits(u16(raw)).to_f32()))
+  }
 
   match @encoding {
     :scaled(steps) => steps.to_physical(raw)
