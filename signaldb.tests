@@ -1,3 +1,5 @@
+import random
+
 const rig = """
   # A test rig.
   frame drive id=0x101 size=6
@@ -111,4 +113,26 @@ test "a 64-bit signal needs a range that floats can follow, and its raw value ke
   serial.pack_raw(u64.max_value() - 1, edit bytes)
   expect bytes == [0xe0, 0xff, 0xff, 0xff, 0xff, 0xff, 0xff, 0xff, 0x0f]
   expect serial.unpack_raw(bytes) == u64.max_value() - 1
+}
+
+test "a line that's well written is read, however it's laid out" (seed: u64, pad: u8) {
+  var rng = random.new(seed), text = ""
+  for content in rig.lines() {
+    var words = content.cut('#').0.words().list()
+    if words.size > 2 { rng.shuffle(edit words[2..]) }
+    gap = [" ", "\t", "  \t"][pad % 3]
+    text.add(gap + words.join(gap) + ["\n", "\r\n", "#half\n", "\n\n"][rng.below(4)])
+  }
+
+  expect compile(text).summary() == compile(rig).summary()
+}
+
+test "a scaling whose offset is too much for floats is rejected" {
+  numbers = each(
+    "signed scale=0.001 offset=1e15 min=0 max=1",
+    "unsigned scale=1 offset=0.5 min=0.5 max=9007199254740000",
+  )
+  expect compile("frame f size=8\nsignal s start=0 length=64 little {numbers}") fails Rejected {
+    problems: [Problem { line: 2, fault: :too_many_steps }],
+  }
 }

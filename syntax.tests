@@ -40,6 +40,41 @@ test "a frame's faults are all reported" {
   ]
 }
 
+test "an id may be any 64-bit number, in decimal or in hex" {
+  var faults = List<Fault>()
+  id = each("18446744073709551615", "0xffffffffffffffff", "0XFFFFFFFFFFFFFFFF")
+  expect read_frame(["a", "size=0", "id={id}"], edit faults).id == u64.max_value()
+  expect faults == []
+}
+
+test "a whole number has only digits, and has to fit" {
+  expect whole_number(
+    each(
+      "",
+      "0x",
+      "+1",
+      "-0",
+      "1.0",
+      "1e1",
+      "0x-1",
+      "0x1g",
+      "18446744073709551616",
+      "0x10000000000000000",
+    )
+  ) is none
+}
+
+test "any setting in place of the name is still read" {
+  var faults = List<Fault>()
+  expect read_frame(["size=8"], edit faults).size == 8 and faults == [:missing_name]
+}
+
+test "a repeated setting has neither value" {
+  var faults = List<Fault>()
+  expect read_frame(["a", "size=1", "size=2"], edit faults).size is none
+  expect faults == [:repeated(:size)]
+}
+
 test "each fault in a signal's words has its message" {
   for (line, message) in [
     ("a {placed} half min=0 max=1", ""),
@@ -52,6 +87,8 @@ test "each fault in a signal's words has its message" {
     ("a {placed} half min=0 max=1 little", "`little` or `big` is given more than once"),
     ("a {placed} half min=0", "`max` is missing"),
     ("a {placed} half min=2 max=1", "`min` is above `max`"),
+    ("a {placed} half min=1 max=1.0", ""),
+    ("a {placed} half scale=1 min=0 max=1", "a half can't have a `scale` or an `offset`"),
     ("a {placed} half offset=0 min=0 max=1", "a half can't have a `scale` or an `offset`"),
     ("a {placed} offset=0 min=0 max=1", "`scale` or `half` is missing"),
     (

@@ -151,3 +151,54 @@ test "a packed command is near its value, inside its range, and can be replayed"
     expect (carried - value).abs() <= size * if is_near_an_end { 1.0 } else { 0.500001 }
   }
 }
+
+test "an overlap names each signal that was first to take one of the bits" (
+  drafts: List<Draft>,
+  size: FrameSize,
+) {
+  signals = drafts.map(draft => modeled(draft, size))
+  var expected = List<(Int, Int)>(), found = List<(Int, Int)>()
+  for i, signal in signals {
+    for bit in signal.bits {
+      owner = signals[..i].find_where(other => other.bits.has(bit)) else continue
+      expected.push_unique((i + 2, owner + 2))
+    }
+  }
+
+  _ = signaldb.compile(file_of(signals, size)) catch rejected {
+    for problem in rejected.problems {
+      if problem.fault is :overlap(overlap) { found.push((problem.line, overlap.line)) }
+    }
+  }
+
+  expect found.sorted() == expected.sorted()
+}
+
+// Reads a summary's bit map back, as the cell of each bit from bit 0 up.
+fn cells_of(summary: Str) -> List<Text> {
+  var cells = List<Text>()
+  for row in summary.lines()[2..] {
+    words = row.words().list()
+    label = words.first() else break
+    (from, to) = label.cut('-')
+    first = from.to_int() else panic("a row begins with its first byte")
+    last = (to else from).to_int() else panic("and perhaps its last")
+    expect 8 * first == cells.size and words.size == 9
+    for _ in first..=last {
+      for cell in reverse words[1..] { cells.push(cell) }
+    }
+  }
+
+  cells
+}
+
+test "the summary shows each bit where the model has it" (drafts: List<Draft>, size: FrameSize) {
+  signals = copy sound_ones(drafts, size).first_items(26)
+  if signals.is_empty() { return }
+  var expected = List<Text>.filled(8 * size, ".")
+  for i, signal in signals {
+    for index, bit in signal.bits.reversed() { expected[bit] = "{Char(u8(Int('A') + i))}{index}" }
+  }
+
+  expect cells_of(signaldb.compile(file_of(signals, size)).summary()) == expected
+}
