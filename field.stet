@@ -66,6 +66,8 @@ pub inline fn Field.store(self, raw: i128, edit frame: [u8]) {
 }
 
 pub inline fn Field.load(self, frame: [u8]) -> i128 {
+  // The plain `require` tells tests that damage their inputs that no caller passes another size.
+  require frame.size == @frame_size
   proved require frame.size == @frame_size
   claim result == @from_bits(plain.load(@placement, frame))
   claim @width().fits(result)
