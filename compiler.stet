@@ -73,17 +73,7 @@ fn report(take faults: List<Fault>, line: Int, edit problems: List<Problem>) {
     }
   }
 
-  for at, fault in take faults {
-    invariant every number: Int {
-      every rule: Rule {
-        rules.is_reported(problems, number, rule)
-          == (rules.is_reported(old problems, number, rule)
-            or (number == line and mentions((old faults)[..at], rule)))
-      }
-    }
-
-    problems.push(Problem { line, fault })
-  }
+  for fault in take faults { problems.push(Problem { line, fault }) }
 }
 
 // Checks a line against those above it, and adds what's wrong to the faults that reading it found.

@@ -88,9 +88,6 @@ internal fn Layout.reserve(edit self, placement: Placement, line: Int) -> List<O
         == ((old @owners).has(bit) or any done in 0..index { placement.position(done) == bit })
     }
 
-    invariant overlaps.is_empty()
-      == every done in 0..index { not (old @owners).has(placement.position(done)) }
-
     bit = placement.position(index)
     if @owners.get(bit) is some(owner) {
       if not overlaps.any(overlap => overlap.line == owner) {

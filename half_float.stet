@@ -52,7 +52,6 @@ pub inline fn HalfFloat.accepts(self, value: F64) -> Bool {
 
   proof rounds_within_halves(@min)
   proof rounds_within_halves(@max)
-  proof rounds_within_halves(value)
   @min <= value <= @max or value == @rounded_min or value == @rounded_max
 }
 

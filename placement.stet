@@ -59,9 +59,6 @@ pub spec fn Placement.is_inside(self, frame_size: Int) -> Bool {
 
 pub proof fn ends_inside(placement: Placement, frame_size: Int) {
   claim placement.is_inside(frame_size) == (placement.end() <= frame_size)
-
-  prove placement.end()
-    == max(placement.position(0), placement.position(placement.length - 1)) / 8 + 1
 }
 
 pub spec fn Placement.covers(self, bit: Int) -> Bool {

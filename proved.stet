@@ -26,8 +26,6 @@ pub proof fn bit_outside_its_frame_is_unsound(lines: [Str], header: Int, at: Int
 pub proof fn short_reach_is_unsound(lines: [Str], at: Int) {
   require 0 <= at < lines.size, falls_short(lines[at])
   claim not rules.is_sound(lines)
-
-  prove rules.line_breaks(lines, at + 1, :reach)
 }
 
 // Whether only signals and blank lines come between the two.

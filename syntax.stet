@@ -169,7 +169,6 @@ fn read_settings(words: [Str], allowed: [Setting], edit faults: List<Fault>) -> 
 
   var values = Map<Setting, Text?>()
   for at, word in words {
-    invariant faults.size >= old faults.size
     invariant if faults.is_empty() {
       not Settings { values }.has_repeats() and Settings { values }.are_from(words[..at])
     }

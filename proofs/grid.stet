@@ -38,8 +38,12 @@ pub proof fn compares_alike(grid: Grid, scaling: Scaling, raw: Int) {
   claim scaling.max.is_at_most(step) == (grid.max.value() <= count)
 
   (scale, offset, unit) = (grid.scale.value(), grid.offset.value(), grid.unit())
+
+  // The step is `count` of the grid's units,
   fraction.count_multiplies(scaling.scale, scale, raw, unit)
   fraction.counts_add(scaling.scale.times(raw), raw * scale, scaling.offset, offset, unit)
+
+  // so it compares with each end as that count does.
   fraction.counts_compare(step, count, scaling.min, grid.min.value(), unit)
   fraction.counts_compare(step, count, scaling.max, grid.max.value(), unit)
   fraction.counts_compare(scaling.min, grid.min.value(), step, count, unit)
@@ -67,6 +71,8 @@ pub proof fn spans_alike(grid: Grid, scaling: Scaling) {
   claim scaling.span().equals(max(low, high) + size(grid.offset), grid.unit())
 
   unit = grid.unit()
+
+  // Dropping the signs, choosing the larger end and adding the offset each carry over to counts.
   fraction.count_of_abs(scaling.min, grid.min.value(), unit)
   fraction.count_of_abs(scaling.max, grid.max.value(), unit)
   fraction.count_of_abs(scaling.offset, grid.offset.value(), unit)

@@ -15,13 +15,17 @@ proof fn limits_alike(grid: Grid, scaling: Scaling) {
   claim Fraction.whole(limit).is_at_most(scaling.span()) == (limit * unit <= span)
 
   spans_alike(grid, scaling)
+
+  // The limit for whole numbers.
   fraction.count_of_whole(1 << 53, unit)
   fraction.counts_compare(scaling.span(), span, Fraction.whole(1 << 53), (1 << 53) * unit, unit)
 
+  // The limit on steps.
   fraction.count_of_abs(scaling.scale, grid.scale.value(), unit)
   fraction.count_multiplies(scaling.scale.abs(), size(grid.scale), 1 << 48, unit)
   fraction.counts_compare(scaling.span(), span, steps, (1 << 48) * size(grid.scale), unit)
 
+  // Half the largest float.
   fraction.count_of_whole(limit, unit)
   fraction.counts_compare(Fraction.whole(limit), limit * unit, scaling.span(), span, unit)
 }
