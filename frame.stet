@@ -172,7 +172,7 @@ pub fn Frame.unpack(self, bytes: [u8]) -> List<F64> fails Refusal {
 pub fn Frame.unpack_into(self, bytes: [u8], edit values: [F64]) fails Refusal {
   claim never panics
   claim succeeds == (bytes.size == @size and values.size == @signals.size)
-  claim if succeeds { @reads_as(bytes, values) }
+  claim if succeeds { @reads_as(bytes, values) } else { identical(values, old values) }
 
   check_size(bytes, @size)
   @check_count(values)

@@ -56,6 +56,9 @@ internal fn Signal.new(name: Str, field: Field, take encoding: Encoding) -> Sign
 
 // Returns the declared min and max.
 pub fn Signal.range(self) -> (F64, F64) {
+  claim if @encoding is :scaled(steps) { identical(result, (steps.min, steps.max)) }
+  claim if @encoding is :half(halves) { identical(result, (halves.min, halves.max)) }
+
   match @encoding {
     :scaled(steps) => (steps.min, steps.max)
     :half(halves) => (halves.min, halves.max)
@@ -128,7 +131,10 @@ pub fn Signal.unpack_raw(self, bytes: [u8]) -> i128 fails Refusal {
 
 internal inline fn Signal.to_raw(self, value: F64) -> Int {
   claim @field.width().fits(result)
-  claim if @encoding is :half(_) { result == F16.from_f64(value).bits() }
+  claim match @encoding {
+    :scaled(steps) => steps.first <= result <= steps.last and result == steps.to_raw(value)
+    :half(_) => result == F16.from_f64(value).bits()
+  }
 
   match @encoding {
     :scaled(steps) => steps.to_raw(value)
