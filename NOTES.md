@@ -21,8 +21,11 @@
 - `id`, `size`, `start` and `length` may be decimal, or hex after `0x`. The other numbers are decimal, with an optional exponent, and must be 0 or within a 64-bit float's normal range.
 - A scale may be negative, and `min` may equal `max`.
 - Floats can follow a range if its larger end plus the offset, both without their signs, comes to at most 2^48 steps and under half the largest float, or to at most 2^53 when the scale and the offset are whole numbers.
-- A value that falls midway between two steps, as floats compute it, goes to the even raw value.
+- A value that falls midway between two steps, as floats compute it, goes to the even raw value. Near the limits above, floats can take a value that's only close to midway for that, so it may go to the farther of its two steps.
+- A half's range is checked against 65504 once its ends are rounded to 64-bit floats.
 - A half's rounding may take an end of its range just outside it. `pack` accepts that rounded end too, so that whatever it packed can be replayed.
 - A check is skipped if it needs a setting that couldn't be read. A scaling gets only the first that applies of: out of reach, no step in range, too many steps.
 - An overlap is reported on the later signal's line, once for each signal that was first to take one of its bits.
+- Of the signals above a file's first frame, only the first is reported as having no frame. A line with an unknown keyword and a `size=` is taken for a misspelled frame, so the signals below it aren't checked against the frame before.
+- A line ends at LF or CR LF. A CR alone is a space, so it doesn't end a comment.
 - Bytes that aren't UTF-8 are allowed in comments.

@@ -73,16 +73,29 @@ A line is `frame NAME` or `signal NAME`, followed by settings in any order. A si
 Bits are numbered as in a DBC file: bit 0 is the lowest of byte 0, and bit 8 the lowest of byte 1. A little-endian signal starts at its least significant bit, and a big-endian one at its most significant. So the first two bytes are `start=0 length=16 little` or `start=7 length=16 big`.
 
 ## What's proved
-- No two signals in a compiled frame share a bit, and each lies wholly inside the frame.
+**Compiling.** These are claims on `compile`, about a file's lines as they were read. rules.stet states the rules, and scaling.stet those for a scale.
+- A file is accepted exactly when every line could be read and none breaks a rule. So one with an overlap, a bit outside its frame or a scaling out of reach is rejected.
+- An accepted file gives all of its frames and signals, in order, and no others. Each frame has its line's name, id and size. Each signal has its line's name, start, length, order and range, and is a half or has its line's sign, scale and offset. That its float arithmetic follows that scale and offset is only tested.
+- In a rejected file, each rule that a line breaks is reported on that line, and no other is. All the ways to write a line wrongly count as one rule here.
+- A line that's read without a fault has every setting that it needs, each taken from the word that names it.
+- A scaling is out of reach exactly when its raw range doesn't cover the declared range. One that does is accepted exactly when it has a step in the range and is within the limits of floats in NOTES.md. All of that is in exact fractions of the four numbers.
+- A frame or a signal is found exactly when there's one with that name, or a frame with that id, and what's found has it.
+
+**Packing and unpacking.**
+- No two signals in a compiled frame share a bit, and each lies wholly inside the frame. Its bits are numbered as above.
 - Any raw value that fits a signal's width is accepted, and unpacks as itself, in both byte orders.
-- Packing a signal changes no other bit. After packing a whole frame, each signal holds its own value's raw form. A refusal changes nothing.
+- Packing a signal changes no other bit. After packing a whole frame, each signal holds its own value's raw form, and unused bits are 0, or with `pack_into` as they were. A refusal changes nothing.
 - Packing a byte or a word at a time puts each bit where packing one bit at a time would.
-- A half carries exactly the bits that Stet's `half` library rounds the value to.
-- A scaling is refused as out of reach exactly when its raw range doesn't cover the declared range, and packing never picks a step outside that range. Both are worked out in exact arithmetic, on the numbers as they were read.
+- A signal accepts exactly the values in its range, whose ends are taken as floats, and never NaN. A half also accepts those ends as it rounds them, and nothing beyond 65504.
+- Packing a scaled value never picks a step outside the declared range.
+- A half carries exactly the bits that Stet's `half` library rounds the value to, which are never an infinity or a NaN unless they come from `pack_raw`. Each pattern unpacks as the value that IEEE 754 gives it.
 - Packing and unpacking one signal never panic, and nor do `pack_into` and `unpack_into`.
 
 ## What's only tested
-- Reading the file, reading its numbers and bringing them to a common unit, finding frames, and the summary.
-- That each problem is reported on the right line, and that a sound file is accepted with all its signals. Generated layouts are compared with a separate model, which also checks that bits are numbered as above.
-- The float arithmetic: that a value goes to the nearest step in its range, and that each such step survives unpacking and packing again.
-- That the `half` library rounds correctly, on every finite half and around every tie.
+- Splitting a line into words, and turning digits into a number and its float.
+- That a well-written line is read without a fault, and which faults a badly written one gets.
+- The order of the problems, and what each says beyond its rule, such as which bit overlaps with which line. Generated layouts are compared with a separate model.
+- The float arithmetic of a scaled signal: that a raw value unpacks as raw × scale + offset and a value goes to the nearest step in its range, both to within rounding, and that each such step survives unpacking and packing again. So the limits of floats are proved to be applied, but only tested to be tight enough.
+- That the `half` library rounds to the nearest half, on every finite half and around every tie, and that a zero keeps its sign.
+- The summary.
+- That `compile` never panics.
