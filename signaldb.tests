@@ -38,6 +38,13 @@ test "files from other editors are read" {
   expect problems(concat(["frame ", [u8(0xb0)], " size=1"])).starts_with("line 1: the name")
 }
 
+test "a comment ends at a CR, and doesn't hide the lines below it" {
+  flag = "start=0 length=1 little unsigned scale=1 min=0 max=1"
+  expect compile("# A bus.\rframe a size=1\rframe b size=1\r").frames.size == 2
+  expect problems("frame a size=1  # Flags.\rsignal x {flag}\rsignal y {flag}\r")
+    == "line 3: bit 0 already belongs to the signal on line 2"
+}
+
 test "every problem is reported at once, with its line" {
   expect problems("""
     signal stray start=0 length=1 little unsigned scale=1 min=0 max=1
