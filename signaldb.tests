@@ -134,6 +134,27 @@ test "a line that's well written is read, however it's laid out" (seed: u64, pad
   expect compile(text).summary() == compile(rig).summary()
 }
 
+type LineEnd = lf | cr_lf | cr
+
+test "no line is lost or misnumbered, however the lines end" (lines: List<(LineEnd, Bool)>) {
+  var sound = "", faulty = ""
+  for i, (end, has_comment) in lines {
+    comment = if has_comment { " # A remark." } else { "" }
+    ending = match end {
+      :lf => "\n"
+      :cr_lf => "\r\n"
+      :cr => "\r"
+    }
+
+    sound.add("frame f{i} size=1{comment}{ending}")
+    faulty.add("frame f{i}{comment}{ending}")
+  }
+
+  expect compile(sound).frames.map(each => each.name) == List.filled_by(lines.size, i => "f{i}")
+  expect problems(faulty)
+    == List.filled_by(lines.size, i => "line {i + 1}: `size` is missing").join("\n")
+}
+
 test "a scaling whose offset is too much for floats is rejected" {
   numbers = each(
     "signed scale=0.001 offset=1e15 min=0 max=1",
