@@ -92,7 +92,7 @@ Bits are numbered as in a DBC file: bit 0 is the lowest of byte 0, and bit 8 the
 - Packing and unpacking one signal never panic, and nor do `pack_into` and `unpack_into`.
 
 ## What's only tested
-- Splitting a line into words, and turning digits into a number and its float.
+- Splitting a file into lines and a line into words, and turning digits into a number and its float.
 - That a well-written line is read without a fault, and which faults a badly written one gets.
 - The order of the problems, and what each says beyond its rule, such as which bit overlaps with which line. Generated layouts are compared with a separate model.
 - The float arithmetic of a scaled signal: that a raw value unpacks as raw × scale + offset and a value goes to the nearest step in its range, both to within rounding, and that each such step survives unpacking and packing again. So the limits of floats are proved to be applied, but only tested to be tight enough.

@@ -40,13 +40,13 @@ spec fn are_indexed(frames: [Frame], by_name: Map<Text, Int>, by_id: Map<u64, In
 // Compiles a file of definitions, or fails with every problem in it. It takes bytes, so that a
 // comment may be in another encoding than UTF-8.
 pub fn compile(definitions: [u8]) -> Database fails Rejected {
-  spec lines = definitions.utf8_lossy().lines()
+  spec lines = text_of(definitions).lines()
 
   claim succeeds == rules.is_sound(lines)
   claim if succeeds { rules.are_frames_of(result.frames, rules.sections_of(lines)) }
   claim if fails rejected { rules.is_full_report(rejected.problems, lines) }
 
-  frames = compiler.compile_frames(definitions.utf8_lossy())
+  frames = compiler.compile_frames(text_of(definitions))
   var by_name = Map<Text, Int>(), by_id = Map<u64, Int>()
   for index, each in frames {
     invariant are_indexed(frames[..index], by_name, by_id)
@@ -56,6 +56,11 @@ pub fn compile(definitions: [u8]) -> Database fails Rejected {
   }
 
   Database { frames, by_name, by_id }
+}
+
+// Ends every line with LF. Editors show a lone CR as a line's end, so a comment has to stop there.
+fn text_of(definitions: [u8]) -> Text {
+  definitions.utf8_lossy().replace("\r\n", "\n").replace("\r", "\n")
 }
 
 pub fn Database.frame(self, name: Str) -> read Frame? {
