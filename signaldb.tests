@@ -164,3 +164,15 @@ test "a scaling whose offset is too much for floats is rejected" {
     problems: [Problem { line: 2, fault: :too_many_steps }],
   }
 }
+
+test "a step just outside the range doesn't pass for the range's end" {
+  // The scale is 360 / 255 as a calculator gives it, so raw 255 is 360.000000000000015.
+  heading = "start=0 length=8 little unsigned scale=1.411764705882353 min=0 max=360"
+  compass = compile("frame f size=1\nsignal s {heading}").frames[0]
+  expect compass.pack(compass.unpack([255])) fails :out_of_range("s", _)
+  expect compass.pack(compass.unpack([254])) == [254]
+
+  count = "start=7 length=64 big unsigned scale=1 min=0 max=9007199254740992"
+  counter = compile("frame f size=8\nsignal s {count}").frames[0]
+  expect counter.unpack(((u64(1) << 53) + 1).be_bytes()) == [9_007_199_254_740_994.0]
+}
