@@ -95,6 +95,9 @@ pub inline fn Scaled.to_raw(self, value: F64) -> Int {
 }
 
 pub inline fn Scaled.to_physical(self, raw: i128) -> F64 {
+  // A value in the range can be packed again, so it has to come from a step that packing can pick.
+  claim if @min <= result <= @max { @first <= raw <= @last }
+
   // Converting and comparing an i128 is slow, and only the top half of a u64 needs one.
   steps = Int.of(raw) else return @formula.apply(F64(raw))
   value = @formula.apply(F64(steps))

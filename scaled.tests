@@ -167,3 +167,27 @@ test "whole numbers are exact all the way to 2^53" {
     expect counter.to_raw(counter.to_physical(raw)) == raw
   }
 }
+
+type Closeness = Int where 1 <= it <= 30
+
+// Each end of the range stops short of a step by a hair, which floats may be too coarse to show.
+test "a step outside the range unpacks outside it, on its own side" (
+  step: Step,
+  base: i8,
+  start: i16,
+  closeness: Closeness,
+) {
+  (before, after) = (Int(start), Int(start) + 3)
+  (low, high) = if step > 0 { (before, after) } else { (after, before) }
+  tenth = number.power_of_ten(closeness)
+  ends = [(low, 1), (high, -1)].map(((raw, hair)) => tenth.mul_int(raw * step + base).add_int(hair))
+  power = -1 - closeness
+  signal = scaled(32, true, "{step}e-1 {base}e-1 {ends[0]}e{power} {ends[1]}e{power}")
+
+  expect signal.to_physical(low) < signal.min and signal.to_physical(high) > signal.max
+  for raw in before..=after {
+    value = signal.to_physical(raw)
+    expect (value - F64.from_decimal(raw * step + base, -1)).abs() <= 1e-9
+    if before < raw < after { expect signal.to_raw(value) == raw }
+  }
+}
