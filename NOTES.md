@@ -22,6 +22,7 @@
 - A scale may be negative, and `min` may equal `max`.
 - Floats can follow a range if its larger end plus the offset, both without their signs, comes to at most 2^48 steps and under half the largest float, or to at most 2^53 when the scale and the offset are whole numbers.
 - A value that falls midway between two steps, as floats compute it, goes to the even raw value. Near the limits above, floats can take a value that's only close to midway for that, so it may go to the farther of its two steps.
+- A step that's outside the range by less than floats can show unpacks as the next float past that end, such as 360.00000000000006 for `max=360`.
 - A half's range is checked against 65504 once its ends are rounded to 64-bit floats.
 - A half's rounding may take an end of its range just outside it. `pack` accepts that rounded end too, so that whatever it packed can be replayed.
 - A check is skipped if it needs a setting that couldn't be read. A scaling gets only the first that applies of: out of reach, no step in range, too many steps.

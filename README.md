@@ -87,7 +87,7 @@ Bits are numbered as in a DBC file: bit 0 is the lowest of byte 0, and bit 8 the
 - Packing a signal changes no other bit. After packing a whole frame, each signal holds its own value's raw form, and unused bits are 0, or with `pack_into` as they were. A refusal changes nothing.
 - Packing a byte or a word at a time puts each bit where packing one bit at a time would.
 - A signal accepts exactly the values in its range, whose ends are taken as floats, and never NaN. A half also accepts those ends as it rounds them, and nothing beyond 65504.
-- Packing a scaled value never picks a step outside the declared range.
+- Packing a scaled value never picks a step outside the declared range, and such a step never unpacks as a value that `pack` accepts.
 - A half carries exactly the bits that Stet's `half` library rounds the value to, which are never an infinity or a NaN unless they come from `pack_raw`. Each pattern unpacks as the value that IEEE 754 gives it.
 - Packing and unpacking one signal never panic, and nor do `pack_into` and `unpack_into`.
 

@@ -9,6 +9,7 @@ must only panic explicitly
 // The number is `units` / 10^`places`, with as few places as it needs, and `float` is nearest to
 // it.
 pub type Number { units: Integer, pub readonly places: Size, pub readonly float: F64 }
+  claim @float.is_finite()
 
 pub spec fn Number.exact(self) -> Fraction {
   claim (result.bottom == 1) == (@places == 0)

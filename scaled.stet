@@ -32,6 +32,7 @@ pub type Scaled {
   pub readonly first: Int,
   pub readonly last: Int,
 } where first <= last
+  claim @min.is_finite() and @max.is_finite()
 
 pub fn Scaled.new(width: Width, scale: Scale, offset: Number, range: Range) -> Scaled fails Fault {
   spec exact = Scaling.of(scale, offset, range)
@@ -99,11 +100,21 @@ pub inline fn Scaled.to_physical(self, raw: i128) -> F64 {
   claim if @min <= result <= @max { @first <= raw <= @last }
 
   // Converting and comparing an i128 is slow, and only the top half of a u64 needs one.
-  steps = Int.of(raw) else return @formula.apply(F64(raw))
+  steps = Int.of(raw) else return @kept_outside(raw, @formula.apply(F64(raw)))
   value = @formula.apply(F64(steps))
 
   // Rounding mustn't push a step out of the range, or it couldn't be packed again.
-  if @first <= steps <= @last { value.clamp(@min, @max) } else { value }
+  if @first <= steps <= @last { value.clamp(@min, @max) } else { @kept_outside(raw, value) }
+}
+
+// Rounding mustn't pull a step into the range either, or it would be packed again as another one.
+inline fn Scaled.kept_outside(self, raw: i128, value: F64) -> F64 {
+  is_above = (raw > @last) == (@scale > 0.0)
+  if is_above {
+    max(value, @max.nextafter(F64.infinity()))
+  } else {
+    min(value, @min.nextafter(-F64.infinity()))
+  }
 }
 
 inline fn Formula.apply(self, steps: F64) -> F64 { (steps * @step + @base) / @divisor }
