@@ -73,6 +73,19 @@ test "every problem is reported at once, with its line" {
       """
 }
 
+test "each signal above the first frame is reported" {
+  expect problems("""
+    signal x start=0 length=8 little unsigned scale=1 min=0 max=1
+    signal y start=7 length=8 little unsigned scale=1 min=0 max=1
+    frame a size=2
+    """)
+    == """
+      line 1: there's no `frame` line above this signal
+      line 2: there's no `frame` line above this signal
+      line 2: bit 7 already belongs to the signal on line 1
+      """
+}
+
 test "a broken line neither hides problems nor invents them" {
   expect problems("""
     frame a size=eight
