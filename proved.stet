@@ -28,6 +28,19 @@ pub proof fn short_reach_is_unsound(lines: [Str], at: Int) {
   claim not rules.is_sound(lines)
 }
 
+// `compile` reports each rule that a line breaks, so no such signal waits for a second run.
+pub proof fn signal_without_a_frame_is_reported(lines: [Str], at: Int) {
+  require 0 <= at < lines.size, signal_on(lines[at]) is not none
+  require not has_a_frame(lines[..at])
+  claim rules.line_breaks(lines, at + 1, :in_a_frame)
+}
+
+spec fn has_a_frame(lines: [Str]) -> Bool {
+  any content in lines {
+    syntax.read_line(content) is some(line) and line.statement is :frame(_) | :misspelled_frame
+  }
+}
+
 // Whether only signals and blank lines come between the two.
 spec fn share_a_frame(lines: [Str], first: Int, second: Int) -> Bool {
   0 <= first < second < lines.size and every at in first + 1..second {
