@@ -27,6 +27,6 @@
 - A half's rounding may take an end of its range just outside it. `pack` accepts that rounded end too, so that whatever it packed can be replayed.
 - A check is skipped if it needs a setting that couldn't be read. A scaling gets only the first that applies of: out of reach, no step in range, too many steps.
 - An overlap is reported on the later signal's line, once for each signal that was first to take one of its bits.
-- Of the signals above a file's first frame, only the first is reported as having no frame. A line with an unknown keyword and a `size=` is taken for a misspelled frame, so the signals below it aren't checked against the frame before.
+- The signals above a file's first frame are also checked against each other. A line with an unknown keyword and a `size=` is taken for a misspelled frame, so the signals below it aren't checked against the frame before.
 - A line ends at LF, CR LF or CR. Nothing else ends a comment, not even Unicode's line separator U+2028.
 - Bytes that aren't UTF-8 are allowed in comments.

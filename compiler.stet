@@ -19,6 +19,8 @@ must only panic explicitly
 type Compiler {
   frames: List<Frame> = [],
   open: OpenFrame? = none,
+  // Signals above the first frame open a nameless one, so `open` doesn't tell this.
+  has_frame: Bool = false,
   frame_names: Map<Text, Int> = Map(),
   frame_ids: Map<u64, Int> = Map(),
 }
@@ -98,17 +100,18 @@ fn Compiler.add(
   match statement {
     :frame(header) => @open_frame(header, line, edit faults, above)
     :signal(declared) => {
-      if @open is none {
-        faults.insert(0, :outside_any_frame)
-        @open_unknown_frame()
-      }
+      if not @has_frame { faults.insert(0, :outside_any_frame) }
+      if @open is none { @open_unknown_frame() }
 
       spec section = above.last()
         else Section { header: FrameLine { name: none, id: none, size: none }, signals: [] }
       if edit @open is some(frame) { frame.add(declared, line, edit faults, proof_only(section)) }
     }
     // The signals below it mustn't be checked against the last frame.
-    :misspelled_frame => @open_unknown_frame()
+    :misspelled_frame => {
+      @open_unknown_frame()
+      @has_frame = true
+    }
     :unknown => {}
   }
 }
@@ -142,6 +145,7 @@ fn Compiler.open_frame(
 
   @close_frame()
   @open = OpenFrame(header)
+  @has_frame = true
 }
 
 fn Compiler.open_unknown_frame(edit self) {

@@ -33,6 +33,8 @@ pub proof fn signal_without_a_frame_is_reported(lines: [Str], at: Int) {
   require 0 <= at < lines.size, signal_on(lines[at]) is not none
   require not has_a_frame(lines[..at])
   claim rules.line_breaks(lines, at + 1, :in_a_frame)
+
+  stays_stray(lines[..at])
 }
 
 spec fn has_a_frame(lines: [Str]) -> Bool {
@@ -93,4 +95,13 @@ proof fn stays_open(lines: [Str], first: Int, second: Int, bit: Int) {
   }
 
   if second > first + 1 { stays_open(lines, first, second - 1, bit) }
+}
+
+// Only a frame's line, even a misspelled one, ends the stray section.
+proof fn stays_stray(lines: [Str]) {
+  decreases lines.size
+
+  claim rules.has_frame(rules.sections_of(lines)) == has_a_frame(lines)
+
+  if not lines.is_empty() { stays_stray(lines[..lines.size - 1]) }
 }

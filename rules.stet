@@ -10,8 +10,8 @@ import ./scaling { Scaling }
 import ./signal { Encoding, Signal }
 import ./syntax { FrameLine, SignalLine, Statement }
 
-// A frame's line, and the lines of its signals.
-pub spec data Section { header: FrameLine, signals: List<SignalLine> }
+// A frame's line, and the lines of its signals. Those above the first frame are a stray section.
+pub spec data Section { header: FrameLine, signals: List<SignalLine>, is_stray: Bool = false }
 
 pub spec fn sections_of(lines: [Str]) -> List<Section> {
   last = lines.last() else return []
@@ -25,7 +25,9 @@ pub spec fn extended(above: [Section], statement: Statement) -> List<Section> {
     :frame(header) => above + [Section { header, signals: [] }]
     :misspelled_frame => above + [Section { header: unknown, signals: [] }]
     :signal(declared) => {
-      open = above.last() else return [Section { header: unknown, signals: [declared] }]
+      open =
+        above.last() else return [Section { header: unknown, signals: [declared], is_stray: true }]
+
       above[..above.size - 1] + [open.with_signal(declared)]
     }
     :unknown => above
@@ -33,7 +35,7 @@ pub spec fn extended(above: [Section], statement: Statement) -> List<Section> {
 }
 
 pub spec fn Section.with_signal(self, declared: SignalLine) -> Section {
-  Section { header: @header, signals: @signals + [declared] }
+  Section { ..self, signals: @signals + [declared] }
 }
 
 pub spec type Rule =
@@ -105,12 +107,15 @@ pub spec fn breaks(above: [Section], statement: Statement, rule: Rule) -> Bool {
   match statement {
     :frame(header) => frame_breaks(above, header, rule)
     :signal(declared) => {
-      open = above.last() else return rule is :in_a_frame or encoding_breaks(declared, rule)
+      if rule is :in_a_frame { return not has_frame(above) }
+      open = above.last() else return encoding_breaks(declared, rule)
       signal_breaks(open, declared, rule)
     }
     :misspelled_frame | :unknown => false
   }
 }
+
+pub spec fn has_frame(above: [Section]) -> Bool { above.last() is some(open) and not open.is_stray }
 
 pub spec fn frame_breaks(above: [Section], header: FrameLine, rule: Rule) -> Bool {
   match rule {

@@ -3,7 +3,7 @@
 part of compiler
 
 spec fn Compiler.tracks(self, above: [Section], line: Int) -> Bool {
-  @has_keys_of(above, line) and match @open {
+  @has_keys_of(above, line) and @has_frame == rules.has_frame(above) and match @open {
     some(open) => above.last() is some(section) and open.tracks(section, line)
     none => above.is_empty()
   }
