@@ -105,6 +105,14 @@ test "a broken line neither hides problems nor invents them" {
       """
 }
 
+test "a message doesn't pass a file's control characters on to the terminal" {
+  // These begin a terminal's command, and reverse the text that follows.
+  expect problems("frame a\u{9b}2J size=\u{202e}1") == """
+    line 1: the name "a\\u\{9b}2J" has a character that can't be printed
+    line 1: `size` has to be a count of bytes, not "\\u\{202e}1"
+    """
+}
+
 test "a huge frame costs no more to compile than a small one" {
   expect problems("""
     frame a size=1000000000000000
