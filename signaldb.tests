@@ -197,3 +197,19 @@ test "a step just outside the range doesn't pass for the range's end" {
   counter = compile("frame f size=8\nsignal s {count}").frames[0]
   expect counter.unpack(((u64(1) << 53) + 1).be_bytes()) == [9_007_199_254_740_994.0]
 }
+
+test "no character that's unsafe to print gets from a file into a message or a summary" {
+  for code in 0..=0x10ffff {
+    char = Char.of(u32(code)) else continue
+    if not char.is_unsafe_to_print() { continue }
+
+    // It goes at the end of each word in turn.
+    words = rig.split(' ').list()
+    for at, word in words {
+      if word.is_empty() { continue }
+      file = "{words[..=at].join(" ")}{char} {words[at + 1..].join(" ")}"
+      shown = compile(file).summary() catch rejected { "{rejected}" }
+      expect shown.char_list().filter(each => each != '\n' and each.is_unsafe_to_print()) == []
+    }
+  }
+}
