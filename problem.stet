@@ -1,6 +1,6 @@
 // What can be wrong with a file of definitions.
 
-import json
+import error
 
 // What a line can say after its name.
 pub table Setting | title: Str               | expects: Str {
@@ -62,19 +62,18 @@ pub type Fault =
 
 Fault is Shown {
   fn text(self) -> Text {
-    // Words from the file are quoted, so that a control character in one can't reach a terminal.
     match self {
-      :unknown_line(word) => "a line has to begin with `frame` or `signal`, not {json.quote(word)}"
+      :unknown_line(word) => "a line has to begin with `frame` or `signal`, not {quoted(word)}"
       :outside_any_frame => "there's no `frame` line above this signal"
       :name_in_use(line) => "the name is already used on line {line}"
       :id_in_use(line) => "the id is already used on line {line}"
-      :unknown_word(word) => "{json.quote(word)} doesn't belong on this line"
+      :unknown_word(word) => "{quoted(word)} doesn't belong on this line"
       :missing_name => "the name is missing"
-      :bad_name(name) => "the name {json.quote(name)} has a character that can't be printed"
+      :bad_name(name) => "the name {quoted(name)} has a character that can't be printed"
       :missing(setting) => "{setting.title} is missing"
       :repeated(setting) => "{setting.title} is given more than once"
       :bad_value(setting, value) =>
-        "{setting.title} has to be {setting.expects}, not {json.quote(value)}"
+        "{setting.title} has to be {setting.expects}, not {quoted(value)}"
       :min_above_max => "`min` is above `max`"
       :missing_encoding => "`scale` or `half` is missing"
       :scaled_half => "a half can't have a `scale` or an `offset`"
@@ -92,3 +91,6 @@ Fault is Shown {
     }
   }
 }
+
+// Shows a word from the file, with escapes for the characters that could act on a terminal.
+fn quoted(word: Str) -> Text { "\"{error.printable(word, max_bytes: Int.max_value())}\"" }

@@ -81,7 +81,7 @@ test "each fault in a signal's words has its message" {
     ("{placed} half min=0 max=1", "the name is missing"),
     (
       "a\u{1b} {placed} half min=0 max=1",
-      `the name "a\u001b" has a character that can't be printed`,
+      `the name "a\u{1b}" has a character that can't be printed`,
     ),
     ("a {placed} half min=0 max=1 half=1", `"half=1" doesn't belong on this line`),
     ("a {placed} half min=0 max=1 little", "`little` or `big` is given more than once"),
