@@ -54,7 +54,7 @@ In the map, A7 is bit 7 of signal A's raw value, and a dot is an unused bit. dem
 | `signal.pack_raw(raw, edit bytes)`, `.unpack_raw(bytes)` | Write or read any raw value that fits the width. A half's is its bit pattern, from 0 to 65535. |
 | `signal.range()`, `.accepts(value)` | Give the declared range, and say whether `pack` takes a value. |
 
-Packing refuses NaN and values outside the signal's range. Unpacking reports whatever the bytes hold, in range or not. The bytes must be exactly the frame's size. In bench/, packing takes about 7 ns a signal, unpacking 4 ns, and compiling 100,000 signals 0.2 s.
+Packing refuses NaN and values outside the signal's range. Unpacking reports whatever the bytes hold, in range or not. The bytes must be exactly the frame's size, and `frame.pack` allocates that many. In bench/, packing takes about 7 ns a signal, unpacking 4 ns, and compiling 100,000 signals 0.2 s.
 
 ## The file
 A line is `frame NAME` or `signal NAME`, followed by settings in any order. A signal belongs to the frame above it. Indentation is free, and `#` begins a comment.
@@ -76,7 +76,7 @@ Bits are numbered as in a DBC file: bit 0 is the lowest of byte 0, and bit 8 the
 **Compiling.** These are claims on `compile`, about a file's lines as they were read. rules.stet states the rules, and scaling.stet those for a scale.
 - A file is accepted exactly when every line could be read and none breaks a rule. So one with an overlap, a bit outside its frame or a scaling out of reach is rejected.
 - An accepted file gives all of its frames and signals, in order, and no others. Each frame has its line's name, id and size. Each signal has its line's name, start, length, order and range, and is a half or has its line's sign, scale and offset. That its float arithmetic follows that scale and offset is only tested.
-- In a rejected file, each rule that a line breaks is reported on that line, and no other is. All the ways to write a line wrongly count as one rule here.
+- In a rejected file, each rule that a line breaks is reported on that line, and no other is. All the ways to write a line wrongly count as one rule here, and the checks that NOTES.md says are skipped don't count.
 - A line that's read without a fault has every setting that it needs, each taken from the word that names it.
 - A scaling is out of reach exactly when its raw range doesn't cover the declared range. One that does is accepted exactly when it has a step in the range and is within the limits of floats in NOTES.md. All of that is in exact fractions of the four numbers.
 - A frame or a signal is found exactly when there's one with that name, or a frame with that id, and what's found has it.
@@ -93,7 +93,7 @@ Bits are numbered as in a DBC file: bit 0 is the lowest of byte 0, and bit 8 the
 
 ## What's only tested
 - Splitting a file into lines and a line into words, and turning digits into a number and its float.
-- That a well-written line is read without a fault, and which faults a badly written one gets.
+- That a well-written line is read without a fault, and which faults a badly written one gets. That includes refusing a repeated setting, or a misspelled one such as `ofset=-40`.
 - The order of the problems, and what each says beyond its rule, such as which bit overlaps with which line. Generated layouts are compared with a separate model.
 - The float arithmetic of a scaled signal: that a raw value unpacks as raw × scale + offset and a value goes to the nearest step in its range, both to within rounding, and that each such step survives unpacking and packing again. So the limits of floats are proved to be applied, but only tested to be tight enough.
 - That the `half` library rounds to the nearest half, on every finite half and around every tie, and that a zero keeps its sign.
