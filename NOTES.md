@@ -1,35 +1,37 @@
 # Notes
 
 ## Open questions about the spec
-- **Which bit does a big-endian signal's start name?** The spec doesn't say. It's the most significant one, as in DBC files.
-- **Must the ends of a range fall exactly on a step?** "Reach both ends" is read as "cover both ends", so they needn't. A value near such an end is packed as the nearest step *inside* the range, so that a command never goes past its declared limit.
-- **How should a scale such as 360 / 255 be written?** No decimal gives it exactly. Rounded down, it's rejected as out of reach. Rounded up, raw 255 is just past `max=360`, so 360 packs as raw 254, or 358.6, without a warning. Today the cure is a slightly larger `max`. The alternatives are to pack the nearest step even when it's outside the range, or to allow fractions in the file.
-- **Which fields "cannot round-trip"?** Besides those that can't reach their range: a scale of zero, a range with no step in it, a half that isn't 16 bits long or whose range passes 65504, and a range with more steps than a 64-bit float can tell apart. So a 64-bit counter has to declare a narrower range than its width allows, though the raw calls still carry all 64 bits.
-- **Are the limits of floats, below, in the right place?** They reject some ranges that floats could follow, such as `scale=0.5 max=1e15`. They also let a value go to the farther of its two steps: with `scale=3`, 6755399441055748 packs as …750 and not …747. Exact arithmetic would cure the second, but slow packing down.
 - **Should a half be rejected if its range is too narrow for halves?** It isn't. With `min=0 max=1e-10`, every value packs as 0.
-- **How far does "every problem at once" go on a line that's already faulty?** The checks that are skipped, below, show up on the next run. So an unreadable `max` hides an unsigned half's negative `min`. The alternative is to check each end of a range by itself.
-- **What is an unsigned half?** Every signal says whether it's signed, so an unsigned half is an ordinary half whose range may not go below zero. It still packs -0 with its sign bit set.
 
 ## Rules that must always hold
 1. No two signals in a frame share a bit, and every signal lies wholly inside its frame. A file that breaks either rule is rejected.
 2. Any raw value that fits a signal's width comes back from the packed frame, in both byte orders.
 3. Packing a signal leaves every other bit of the frame unchanged.
 4. A half-float signal carries exactly the bit pattern of the value rounded to half precision.
-5. A scaled signal is rejected if its raw range can't reach both ends of its physical range.
+5. A scaled signal is rejected if its raw range can't reach both ends of its physical range, judged exactly, with fractions as with decimals.
 6. A value that a signal can't carry is refused. It's never wrapped or saturated, and the frame stays as it was.
 7. Every problem in a file is reported at once, each with its line.
+8. Two ways of writing the same number give the same problems, the same bytes and the same values.
 
 ## Other rules
+- A big-endian signal's start is its most significant bit, as in DBC files.
 - A signal is at most 64 bits long, so that its raw value fits a machine word. A frame may be empty, and its size is only limited by what Stet can count (2^56).
 - Frames' names, frames' ids, and the names of one frame's signals must each be unique. A name is any printable UTF-8 word without `=` or `#`, and case matters. So do invisible characters, such as a zero-width space.
 - `id`, `size`, `start` and `length` may be decimal, or hex after `0x`. The other numbers are decimal, with an optional exponent, and must be 0 or within a 64-bit float's normal range.
+- `scale`, `offset`, `min` and `max` may also be `A/B`, where A and B are such decimals and B is above 0. The quotient too must be 0 or within the normal range. That's judged, as for a decimal, by the float nearest to it. Anything else with a `/` is a bad value.
+- Every rule judges the number and not how it's written, so `6/2` is a whole number. Only the summary's table shows a fraction as it was written, even `offset=0/5`.
+- A message gives a number exactly: as a decimal if one will do, and otherwise as a fraction in lowest terms.
 - A scale may be negative, and `min` may equal `max`.
-- Floats can follow a range if its larger end plus the offset, both without their signs, comes to at most 2^48 steps and under half the largest float, or to at most 2^53 when the scale and the offset are whole numbers.
-- A value that falls midway between two steps, as floats compute it, goes to the even raw value. Near the limits above, floats can take a value that's only close to midway for that, so it may go to the farther of its two steps.
+- The ends of a range needn't fall on a step. A value near such an end is packed as the nearest step *inside* the range, so that a command never goes past its declared limit.
+- If that step is more than half a step from the end, judged exactly, the summary has a line for the end under the frame's table. It gives the step's value as a message would. The lines are in the signals' order, with `min` before `max`.
+- The fields that "cannot round-trip" are those that can't reach their range, a scale of zero, a range with no step in it, a half that isn't 16 bits long or whose range passes 65504, and a range that floats can't follow. So a 64-bit counter has to declare a narrower range than its width allows, though the raw calls still carry all 64 bits.
+- Floats can follow a range if its larger end plus the offset, both without their signs, comes to at most 2^48 steps and under half the largest float, or to at most 2^53 when the scale and the offset are whole numbers. So `scale=0.5 max=1e15` is rejected.
+- A value that falls midway between two steps, as floats compute it, goes to the even raw value. Near the limits above, floats can take a value that's only close to midway for that, so it may go to the farther of its two steps: with `scale=3`, 6755399441055748 packs as …750 and not …747.
 - A step that's outside the range by less than floats can show unpacks as the next float past that end, such as 360.00000000000006 for `max=360`.
+- An unsigned half is an ordinary half whose range may not go below zero. It still packs -0 with its sign bit set.
 - A half's range is checked against 65504 once its ends are rounded to 64-bit floats.
 - A half's rounding may take an end of its range just outside it. `pack` accepts that rounded end too, so that whatever it packed can be replayed.
-- A check is skipped if it needs a setting that couldn't be read. `min` and `max` count as one setting here. A scaling gets only the first that applies of: out of reach, no step in range, too many steps.
+- A check is skipped if it needs a setting that couldn't be read, and its problem waits for the next run. `min` and `max` count as one setting here, so an unreadable `max` hides an unsigned half's negative `min`. A scaling gets only the first that applies of: out of reach, no step in range, too many steps.
 - An overlap is reported on the later signal's line, once for each signal that was first to take one of its bits.
 - The signals above a file's first frame are also checked against each other. A line with an unknown keyword and a `size=` is taken for a misspelled frame, so the signals below it aren't checked against the frame before. Without a `size=`, they are.
 - A line ends at LF, CR LF or CR. Nothing else ends a comment, not even Unicode's line separator U+2028.
