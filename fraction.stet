@@ -4,6 +4,8 @@ pub spec data Fraction { top: Int, bottom: Int } where bottom > 0
 
 pub spec fn Fraction.whole(count: Int) -> Fraction { Fraction { top: count, bottom: 1 } }
 
+pub spec fn Fraction.is_whole(self) -> Bool { @top % @bottom == 0 }
+
 pub spec fn Fraction.abs(self) -> Fraction { Fraction { top: max(@top, -@top), bottom: @bottom } }
 
 pub spec fn Fraction.plus(self, other: Fraction) -> Fraction {

@@ -5,35 +5,36 @@ part proofs/grid
 import big { Integer }
 import ./field { Width }
 import ./fraction
-import ./number { Number, Range, Scale }
+import ./number { Denominator, Number, Range, Scale, least_common_multiple }
 import ./scaling { Scaling }
 
 must only panic explicitly
 
-// A raw value stands for `raw * scale + offset`. All four numbers are counts of 10^-`places`.
-pub data Grid { scale: Integer, offset: Integer, min: Integer, max: Integer, places: Size }
+// A raw value stands for `raw * scale + offset`. All four numbers are counts of 1 / `unit`.
+pub data Grid { scale: Integer, offset: Integer, min: Integer, max: Integer, unit: Denominator }
 
 pub fn Grid.new(scale: Scale, offset: Number, range: Range) -> Grid {
   claim result.scale.value() != 0
   claim result.stands_for(Scaling.of(scale, offset, range))
 
-  places = max(max(scale.places, offset.places), max(range.min.places, range.max.places))
+  unit = least_common_multiple(
+    least_common_multiple(scale.bottom, offset.bottom),
+    least_common_multiple(range.min.bottom, range.max.bottom),
+  )
   Grid {
-    scale: scale.in_units(places),
-    offset: offset.in_units(places),
-    min: range.min.in_units(places),
-    max: range.max.in_units(places),
-    places,
+    scale: scale.in_units(unit),
+    offset: offset.in_units(unit),
+    min: range.min.in_units(unit),
+    max: range.max.in_units(unit),
+    unit,
   }
 }
 
-pub spec fn Grid.unit(self) -> Int { big.power(10, @places) }
-
 pub spec fn Grid.stands_for(self, scaling: Scaling) -> Bool {
-  scaling.scale.equals(@scale.value(), @unit())
-    and scaling.offset.equals(@offset.value(), @unit())
-    and scaling.min.equals(@min.value(), @unit())
-    and scaling.max.equals(@max.value(), @unit())
+  scaling.scale.equals(@scale.value(), @unit.value())
+    and scaling.offset.equals(@offset.value(), @unit.value())
+    and scaling.min.equals(@min.value(), @unit.value())
+    and scaling.max.equals(@max.value(), @unit.value())
 }
 
 pub spec fn Grid.physical(self, raw: Int) -> Int { raw * @scale.value() + @offset.value() }

@@ -2,19 +2,19 @@
 // and a sound signal would be rejected.
 
 import big { Integer }
-import ./fraction { Fraction, counts_compare }
+import ./fraction { Fraction }
 
 must only panic explicitly
 
-// The number is `units` / 10^`places`, with as few places as it needs, and `float` is nearest to
-// it.
-pub type Number { units: Integer, pub readonly places: Size, pub readonly float: F64 }
+// The number is `top` / `bottom`, and `float` is nearest to it. The bottom is the smallest power of
+// ten that will do.
+pub type Number { top: Integer, pub readonly bottom: Denominator, pub readonly float: F64 }
   claim @float.is_finite()
 
-pub spec fn Number.exact(self) -> Fraction {
-  claim (result.bottom == 1) == (@places == 0)
+pub type Denominator = Integer where it.sign() > 0
 
-  Fraction { top: @units.value(), bottom: big.power(10, @places) }
+pub spec fn Number.exact(self) -> Fraction {
+  Fraction { top: @top.value(), bottom: @bottom.value() }
 }
 
 pub type Scale = Number where not it.is_zero()
@@ -23,7 +23,7 @@ pub type Scale = Number where not it.is_zero()
 pub data Range { min: Number, max: Number }
 
 Number is Shown {
-  fn text(self) -> Text { decimal_text(@units, @places) }
+  fn text(self) -> Text { exact_text(@top, @bottom) }
 }
 
 // Reads forms such as 12, -0.5 and 1e-3. Returns none for anything else, and for a number that's
@@ -44,49 +44,84 @@ pub fn Number.parse(text: Str) -> Number? {
   power = try exponent.checked_add(written.size - digits.size - fraction.size)
   shift = try Size.of(try power.checked_mul(power.sign()))
   units = try Integer.parse_decimal(digits, max_digits: digits.size)
-  if power < 0 { return Number { units, places: shift, float } }
-  Number { units: units.mul(power_of_ten(shift)), places: 0, float }
+  if power < 0 {
+    return Number { top: units, bottom: power_of_ten(shift), float }
+  }
+
+  Number { top: units.mul(power_of_ten(shift)), bottom: Integer.from_int(1), float }
 }
 
-pub fn Number.zero() -> Number { Number { units: Integer.from_int(0), places: 0, float: 0.0 } }
+pub fn Number.zero() -> Number {
+  Number { top: Integer.from_int(0), bottom: Integer.from_int(1), float: 0.0 }
+}
 
-pub fn Number.is_zero(self) -> Bool { @units.is_zero() }
+pub fn Number.is_zero(self) -> Bool { @top.is_zero() }
+
+pub fn Number.is_whole(self) -> Bool {
+  claim result == @exact().is_whole()
+
+  divided(@top, @bottom).remainder.is_zero()
+}
 
 pub fn Number.is_above(self, other: Number) -> Bool {
   claim result == not @exact().is_at_most(other.exact())
 
-  places = max(@places, other.places)
-  (own, others) = (@in_units(places), other.in_units(places))
-  spec unit = big.power(10, places)
-  proof counts_compare(@exact(), own.value(), other.exact(), others.value(), unit)
-  own.compare(others) > 0
+  @top.mul(other.bottom).compare(other.top.mul(@bottom)) > 0
 }
 
-// Returns the number as a count of 10^-places.
-pub fn Number.in_units(self, places: Size) -> Integer {
-  require places >= @places
+// Returns the number as a count of 1 / `unit`, which has to be a multiple of its bottom.
+pub fn Number.in_units(self, unit: Denominator) -> Integer {
   claim (result.value() == 0) == @is_zero()
-  claim @exact().equals(result.value(), big.power(10, places))
+  claim @exact().equals(result.value(), unit.value())
 
-  proof big.exponents_add(10, @places, places - @places)
-  @units.mul(power_of_ten(places - @places))
+  @top.mul(exact_quotient(unit, @bottom))
 }
 
-// Writes `units` / 10^`places` in full, without trailing zeros.
-pub fn decimal_text(units: Integer, places: Size) -> Text {
-  sign = if units.negative { "-" } else { "" }
-  (whole, fraction) = split_at_point(units, places)
+pub fn least_common_multiple(a: Denominator, b: Denominator) -> Denominator {
+  a.mul(exact_quotient(b, greatest_common_divisor(a, b)))
+}
+
+fn greatest_common_divisor(a: Integer, b: Denominator) -> Denominator {
+  Denominator.of(a.magnitude.gcd(b.magnitude).to_integer()) else panic("zero doesn't divide b")
+}
+
+fn exact_quotient(multiple: Integer, factor: Denominator) -> Integer {
+  claim result.value() * factor.value() == multiple.value()
+
+  division = divided(multiple, factor)
+  if not division.remainder.is_zero() { panic("a factor leaves no remainder") }
+  division.quotient
+}
+
+fn divided(top: Integer, bottom: Denominator) -> big.Division {
+  top.div_rem_floor(bottom) else panic("a denominator isn't zero")
+}
+
+// Writes `top` / `bottom` in full.
+pub fn exact_text(top: Integer, bottom: Denominator) -> Text {
+  decimal_text(top, bottom) else panic("every bottom is a power of ten")
+}
+
+// Writes `top` / `bottom` as a decimal without trailing zeros, unless it would never end.
+fn decimal_text(top: Integer, bottom: Denominator) -> Text? {
+  // A place is needed for each 2 or each 5 in the bottom, and a 5 takes up more than two bits.
+  twos = bottom.magnitude.trailing_zeros() else panic("a denominator isn't zero")
+  places = Size(max(twos, (bottom.magnitude.bit_length() - twos) / 2))
+  units = divided(top.mul(power_of_ten(places)), bottom)
+  if not units.remainder.is_zero() { return none }
+
+  sign = if top.negative { "-" } else { "" }
+  (whole, fraction) = split_at_point(units.quotient, places)
   if fraction.is_empty() { "{sign}{whole}" } else { "{sign}{whole}.{fraction}" }
 }
 
 fn split_at_point(units: Integer, places: Size) -> (Text, Text) {
-  parts = units.abs().div_rem_floor(power_of_ten(places)) else panic("a power of ten isn't zero")
+  parts = divided(units.abs(), power_of_ten(places))
   fraction = parts.remainder.decimal().pad_start(places, '0')
   (parts.quotient.decimal(), fraction.trim_end_chars("0"))
 }
 
-pub fn power_of_ten(power: Size) -> Integer {
-  claim result.value() > 0
+pub fn power_of_ten(power: Size) -> Denominator {
   claim result.value() == big.power(10, power)
 
   Integer.from_int(10).pow(power)

@@ -35,7 +35,7 @@ test "numbers that share a float are still told apart" {
 test "the exact number and its float agree" (digits: i32, exponent: i8) {
   number = Number.parse("{digits}e{exponent}") else panic("refused")
   expect number.float == F64.from_decimal(digits, exponent)
-  expect number.units.divide_to_float(power_of_ten(number.places)) == number.float
+  expect number.top.divide_to_float(number.bottom) == number.float
   expect Number.parse("{number}") == number
 }
 

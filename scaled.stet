@@ -51,16 +51,13 @@ pub fn Scaled.new(width: Width, scale: Scale, offset: Number, range: Range) -> S
   proof judges_alike(grid, exact, width)
   if not grid.is_reached(width) {
     (low, high) = grid.reach(width)
-    fail :out_of_reach(
-      number.decimal_text(low, grid.places),
-      number.decimal_text(high, grid.places),
-    )
+    fail :out_of_reach(number.exact_text(low, grid.unit), number.exact_text(high, grid.unit))
   }
 
   (first, last) = grid.steps_in_range(width) else fail :no_step_in_range
   prove exact.is_in_range(first)
   proof limits_alike(grid, exact)
-  if not fits_floats(grid, is_whole: scale.places == 0 and offset.places == 0) {
+  if not fits_floats(grid, is_whole: scale.is_whole() and offset.is_whole()) {
     fail :too_many_steps
   }
 
@@ -122,29 +119,24 @@ inline fn Formula.apply(self, steps: F64) -> F64 { (steps * @step + @base) / @di
 // Whether floats carry each step in the range to its physical value and back.
 fn fits_floats(grid: Grid, is_whole: Bool) -> Bool {
   span = grid.span()
-  unit = number.power_of_ten(grid.places)
-  if is_whole and span.compare(unit.mul_int(exact_float_limit)) <= 0 { return true }
-  half_largest_float = unit.mul_int(exact_float_limit - 1).shl(970)
+  if is_whole and span.compare(grid.unit.mul_int(exact_float_limit)) <= 0 { return true }
+  half_largest_float = grid.unit.mul_int(exact_float_limit - 1).shl(970)
   has_headroom = span.compare(half_largest_float) < 0
   has_headroom and span.compare(grid.scale.abs().mul_int(max_rounded_steps)) <= 0
 }
 
-// Prefers whole numbers over a power of ten, so that only the division rounds. Then 3 steps of 0.1
-// are 0.3, and not 0.30000000000000004.
+// Prefers whole numbers over a common denominator, so that only the division rounds. Then 3 steps
+// of 0.1 are 0.3, and not 0.30000000000000004.
 fn formula_of(scale: Number, offset: Number) -> Formula {
-  places = max(scale.places, offset.places)
-  whole_formula(scale, offset, places) else {
-    Formula { step: scale.float, base: offset.float, divisor: 1.0 }
-  }
+  whole_formula(scale, offset) else Formula { step: scale.float, base: offset.float, divisor: 1.0 }
 }
 
-fn whole_formula(scale: Number, offset: Number, places: Size) -> Formula? {
-  require places >= scale.places, places >= offset.places
-
+fn whole_formula(scale: Number, offset: Number) -> Formula? {
+  unit = number.least_common_multiple(scale.bottom, offset.bottom)
   Formula {
-    step: try exact_float(scale.in_units(places)),
-    base: try exact_float(offset.in_units(places)),
-    divisor: try exact_float(number.power_of_ten(places)),
+    step: try exact_float(scale.in_units(unit)),
+    base: try exact_float(offset.in_units(unit)),
+    divisor: try exact_float(unit),
   }
 }
 

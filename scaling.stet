@@ -43,7 +43,7 @@ pub spec fn Scaling.span(self) -> Fraction {
 
 // Whether the span is within the limits that NOTES.md gives for floats to follow a range.
 pub spec fn Scaling.fits_floats(self) -> Bool {
-  is_whole = @scale.bottom == 1 and @offset.bottom == 1
+  is_whole = @scale.is_whole() and @offset.is_whole()
   half_largest_float = Fraction.whole(((1 << 53) - 1) * big.power(2, 970))
   if is_whole and @span().is_at_most(Fraction.whole(1 << 53)) { return true }
   @span().is_at_most(@scale.abs().times(1 << 48)) and not half_largest_float.is_at_most(@span())

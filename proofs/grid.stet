@@ -37,7 +37,7 @@ pub proof fn compares_alike(grid: Grid, scaling: Scaling, raw: Int) {
   claim scaling.min.is_at_most(step) == (grid.min.value() <= count)
   claim scaling.max.is_at_most(step) == (grid.max.value() <= count)
 
-  (scale, offset, unit) = (grid.scale.value(), grid.offset.value(), grid.unit())
+  (scale, offset, unit) = (grid.scale.value(), grid.offset.value(), grid.unit.value())
 
   // The step is `count` of the grid's units,
   fraction.count_multiplies(scaling.scale, scale, raw, unit)
@@ -68,9 +68,9 @@ pub proof fn spans_alike(grid: Grid, scaling: Scaling) {
 
   require grid.stands_for(scaling)
 
-  claim scaling.span().equals(max(low, high) + size(grid.offset), grid.unit())
+  claim scaling.span().equals(max(low, high) + size(grid.offset), grid.unit.value())
 
-  unit = grid.unit()
+  unit = grid.unit.value()
 
   // Dropping the signs, choosing the larger end and adding the offset each carry over to counts.
   fraction.count_of_abs(scaling.min, grid.min.value(), unit)

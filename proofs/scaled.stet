@@ -4,7 +4,7 @@ part of scaled
 
 proof fn limits_alike(grid: Grid, scaling: Scaling) {
   spec span = max(size(grid.min), size(grid.max)) + size(grid.offset)
-  spec unit = grid.unit()
+  spec unit = grid.unit.value()
   spec steps = scaling.scale.abs().times(1 << 48)
   spec limit = ((1 << 53) - 1) * big.power(2, 970)
 
