@@ -70,6 +70,8 @@ A line is `frame NAME` or `signal NAME`, followed by settings in any order. A si
 | signal | `half` | In place of a scale: an IEEE 754 half float, of length 16. |
 | signal | `min=-40 max=85` | Its physical range, with both ends included. |
 
+`scale`, `offset`, `min` and `max` may each be a fraction, with no spaces, which means exactly that quotient. So a byte for 0 to 100 % has `scale=100/255`, and 3.3 V in 12 bits has `scale=3.3/4095`.
+
 Bits are numbered as in a DBC file: bit 0 is the lowest of byte 0, and bit 8 the lowest of byte 1. A little-endian signal starts at its least significant bit, and a big-endian one at its most significant. So the first two bytes are `start=0 length=16 little` or `start=7 length=16 big`.
 
 ## What's proved

@@ -1,4 +1,4 @@
-// A decimal number from a file, kept exactly. In floats, 3 steps of 0.3 would fall short of 0.9,
+// A number from a file, kept exactly. In floats, 3 steps of 0.3 would fall short of 0.9,
 // and a sound signal would be rejected.
 
 import big { Integer }
@@ -7,7 +7,8 @@ import ./fraction { Fraction }
 must only panic explicitly
 
 // The number is `top` / `bottom`, and `float` is nearest to it. The bottom is the smallest power of
-// ten that will do.
+// ten that will do, and if none will, the fraction is in lowest terms. So a number has one form,
+// and nothing that's worked out from it can depend on how it was written.
 pub type Number { top: Integer, pub readonly bottom: Denominator, pub readonly float: F64 }
   claim @float.is_finite()
 
@@ -26,9 +27,24 @@ Number is Shown {
   fn text(self) -> Text { exact_text(@top, @bottom) }
 }
 
-// Reads forms such as 12, -0.5 and 1e-3. Returns none for anything else, and for a number that's
-// too large or too small for an F64 to hold at full precision.
+// Reads forms such as 12, -0.5, 1e-3 and 3.3/4095. Returns none for anything else, and for a number
+// that's too large or too small for an F64 to hold at full precision.
 pub fn Number.parse(text: Str) -> Number? {
+  (before_slash, after_slash) = text.cut('/')
+  dividend = try parse_decimal(before_slash)
+  divisor = try parse_decimal(after_slash else return dividend)
+  quotient(dividend.top.mul(divisor.bottom), try Denominator.of(divisor.top.mul(dividend.bottom)))
+}
+
+fn quotient(top: Integer, bottom: Denominator) -> Number? {
+  if decimal_text(top, bottom) is some(decimal) { return parse_decimal(decimal) }
+  float = try top.divide_to_float(bottom)
+  if not float.is_finite() or float.abs() < F64.smallest_normal() { return none }
+  (least_top, least_bottom) = lowest_terms(top, bottom)
+  Number { top: least_top, bottom: least_bottom, float }
+}
+
+fn parse_decimal(text: Str) -> Number? {
   float = try text.to_float()
   lowered = text.lower_ascii()
   (mantissa, exponent_text) = lowered.cut('e')
@@ -81,6 +97,11 @@ pub fn least_common_multiple(a: Denominator, b: Denominator) -> Denominator {
   a.mul(exact_quotient(b, greatest_common_divisor(a, b)))
 }
 
+fn lowest_terms(top: Integer, bottom: Denominator) -> (Integer, Denominator) {
+  common = greatest_common_divisor(top, bottom)
+  (exact_quotient(top, common), exact_quotient(bottom, common))
+}
+
 fn greatest_common_divisor(a: Integer, b: Denominator) -> Denominator {
   Denominator.of(a.magnitude.gcd(b.magnitude).to_integer()) else panic("zero doesn't divide b")
 }
@@ -97,9 +118,11 @@ fn divided(top: Integer, bottom: Denominator) -> big.Division {
   top.div_rem_floor(bottom) else panic("a denominator isn't zero")
 }
 
-// Writes `top` / `bottom` in full.
+// Writes `top` / `bottom` as a decimal if one will do, and otherwise in lowest terms.
 pub fn exact_text(top: Integer, bottom: Denominator) -> Text {
-  decimal_text(top, bottom) else panic("every bottom is a power of ten")
+  if decimal_text(top, bottom) is some(decimal) { return decimal }
+  (least_top, least_bottom) = lowest_terms(top, bottom)
+  "{least_top}/{least_bottom}"
 }
 
 // Writes `top` / `bottom` as a decimal without trailing zeros, unless it would never end.

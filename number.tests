@@ -25,6 +25,76 @@ test reads_as {
   "1e-99999999999"         => "refused"
 }
 
+test reads_as {
+  "100/255"       => "20/51"
+  "3.3/4095"      => "11/13650"
+  "-160/+9"       => "-160/9"
+  "1e-3/7E2"      => "1/700000"
+  "2/8"           => "0.25"
+  "6/2"           => "3"
+  "1/.0625"       => "16"
+  "3/9375"        => "0.00032"
+  "-0/5"          => "0"
+  "1/0"           => "refused"
+  "0/0"           => "refused"
+  "1/-2"          => "refused"
+  "-1/-2"         => "refused"
+  "1/2/3"         => "refused"
+  "1//2"          => "refused"
+  "/2"            => "refused"
+  "1/"            => "refused"
+  "0x10/2"        => "refused"
+  "1/inf"         => "refused"
+  // The quotient and both of its parts have to be in a float's normal range.
+  "1e300/1e-300"  => "refused"
+  "1e300/3e-300"  => "refused"
+  "1e-300/1e10"   => "refused"
+  "1e-300/3e10"   => "refused"
+  "1e-300/3e300"  => "refused"
+  "1e309/1e10"    => "refused"
+  "1e-310/1e-300" => "refused"
+}
+
+test "a quotient is judged by its float at the ends of the normal range, as a decimal is" {
+  expect Number.parse("4.4501477170144024e-308/2")?.float == F64.smallest_normal()
+  expect Number.parse("6.6752215755216037e-308/3")?.float == F64.smallest_normal()
+  expect Number.parse("6.6752215755216031e-308/3") is none
+  expect Number.parse("5.3930794045869474e307/0.3")?.float == F64.max_value()
+  expect Number.parse("5.3930794045869475e307/0.3") is none
+}
+
+type Positive = u32 where it > 0
+
+test "a fraction means its quotient, and has the nearest float" (top: i32, bottom: Positive) {
+  number = Number.parse("{top}/{bottom}") else panic("refused")
+  expect number.top.mul_int(bottom) == number.bottom.mul_int(top)
+  expect number.float == F64(top) / F64(bottom)
+  expect number.is_whole() == (Int(top) % bottom == 0)
+}
+
+test "a number is the same however it's written" (
+  top: i32,
+  bottom: Positive,
+  factor: Positive,
+  power: i8,
+) {
+  number = Number.parse("{top}e{power}/{bottom}") else panic("refused")
+  expect Number.parse("{Int(top) * factor}/{i128(bottom) * factor}e{-Int(power)}") == number
+  expect Number.parse("{number}") == number
+  expect Number.parse("{Int(top) * factor}e{power}/{factor}") == Number.parse("{top}e{power}")
+}
+
+test "any power of 2 or 5 divides into a decimal, and a third of that isn't one" {
+  for base in [2, 5] {
+    for power in 0..400 {
+      bottom = Integer.from_int(base).pow(power)
+      units = Integer.from_int(10 / base).pow(power)
+      expect Number.parse("1/{bottom}") == Number.parse("{units}e-{power}")
+      expect reads_as("7/{bottom.mul_int(21)}") == "1/{bottom.mul_int(3)}"
+    }
+  }
+}
+
 test "numbers that share a float are still told apart" {
   tenth = Number.parse("0.1") else panic("refused")
   just_over = Number.parse("0.10000000000000000001") else panic("refused")

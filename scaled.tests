@@ -64,6 +64,24 @@ test verdict {
   8, false, "1e307 -5e307 0 4e307"               => "too many steps"
 }
 
+test verdict {
+  8, false, "1/7 0 0 37"                         => "reaches 0 to 255/7"
+  8, false, "1/7 0 0 255/7"                      => "0..255"
+  8, false, "1/7 0 0 36.42857142857142857143"    => "reaches 0 to 255/7"
+  8, false, "1/7 0 0 36.42857142857142857142"    => "0..254"
+  8, false, "2/8 0 0 64"                         => "reaches 0 to 63.75"
+  8, false, "0.25 0 0 64"                        => "reaches 0 to 63.75"
+  8, true, "1/6 -1/3 0 21"                       => "reaches -65/3 to 125/6"
+  8, false, "1/6 0 0 300/7"                      => "reaches 0 to 42.5"
+  8, false, "1/3 0 0.34 0.66"                    => "no step"
+  64, false, "6/2 0 0 9007199254740990"          => "0..3002399751580330"
+  64, false, "3 0 0 9007199254740990"            => "0..3002399751580330"
+  64, false, "0.3/0.1 14/7 7/3 9007199254740990" => "1..3002399751580329"
+  64, false, "7/3 0 0 9007199254740990"          => "too many steps"
+  64, false, "1/3 0 0 281474976710656/3"         => "0..281474976710656"
+  64, false, "1/3 0 0 281474976710657/3"         => "too many steps"
+}
+
 test "half the largest float is the first span that's too large" {
   largest = Integer.from_float(F64.max_value()) else panic("it's finite")
   expect verdict(8, false, "1e307 0 0 {largest.shr(1).sub_int(1)}") == "0..8"
@@ -102,14 +120,23 @@ test "any raw value unpacks as raw * scale + offset" (bits: u64, step: Step, bas
 
 type Step = i8 where it != 0
 
-test "small grids agree with trying every raw value" (scale: Step, offset: i8, a: i8, b: i8) {
+type Bottom = u8 where it > 0
+
+test "small grids agree with trying every raw value" (
+  scale: Step,
+  offset: i8,
+  a: i8,
+  b: i8,
+  bottom: Bottom,
+) {
+  unit = each("e-2", "/{bottom}")
   (low, high) = (Int(min(a, b)), Int(max(a, b)))
   for is_signed in [false, true] {
     raws = List.filled_by(16, i => if is_signed { i - 8 } else { i })
     values = raws.map(raw => raw * scale + offset)
     is_reached = values.any(value => value <= low) and values.any(value => value >= high)
     inside = raws.filter(raw => low <= raw * scale + offset <= high)
-    found = verdict(4, is_signed, "{scale}e-2 {offset}e-2 {low}e-2 {high}e-2")
+    found = verdict(4, is_signed, "{scale}{unit} {offset}{unit} {low}{unit} {high}{unit}")
     if not is_reached {
       expect found.starts_with("reaches")
     } else if inside.is_empty() {
@@ -137,6 +164,27 @@ test "each step in a range survives the trip to a float" (
     for raw in [signal.first + near, signal.last - near, signal.last - inward - near] {
       value = signal.to_physical(raw)
       expect signal.min <= value <= signal.max
+      expect signal.to_raw(value) == raw
+    }
+  }
+}
+
+// The range is as wide as is allowed, and a long bottom is too much for `whole_formula`.
+test "each step of a fraction survives the trip to a float" (
+  top: u32,
+  bottom: u64,
+  shift: i32,
+  is_reversed: Bool,
+) {
+  (step, unit) = (Int(top) + 1, i128(bottom) + 1)
+  limit = i128(step) * max_rounded_steps - Int(shift).abs()
+  scale = if is_reversed { -step } else { step }
+  signal = scaled(64, true, "{scale}/{unit} {shift}/{unit} -{limit}/{unit} {limit}/{unit}")
+  for near in 0..50 {
+    for raw in [signal.first + near, signal.last - near, near] {
+      value = signal.to_physical(raw)
+      expect (value - exact("{i128(raw) * scale + shift}/{unit}").float).abs()
+        <= signal.scale.abs() / 8.0
       expect signal.to_raw(value) == raw
     }
   }

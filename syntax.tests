@@ -115,6 +115,22 @@ test "one fault doesn't hide another" {
   ]
 }
 
+test "a bad fraction is one bad value" {
+  for value in ["1/0", "1/-2", "1/2/3", "/2", "1/", "0/5", "1e300/1e-300"] {
+    expect read_line("signal a {placed} scale={value} min=0 max=1")?.faults
+      == [Fault.bad_value(:scale, value)]
+  }
+
+  expect read_line("signal a start=0 length=16/2 big signed scale=1 min=0 max=1")?.faults
+    == [Fault.bad_value(:length, "16/2")]
+}
+
+test "the ends of a range are compared exactly, as fractions or as decimals" {
+  expect signal_faults("a {placed} scale=1 min=1/3 max=2/6") == ""
+  expect signal_faults("a {placed} scale=1 min=1/3 max=0.33333333333333333333")
+    == "`min` is above `max`"
+}
+
 fn kind_of_line(content: Str) -> Text {
   line = read_line(content) else return "blank"
   kind = match line.statement {
