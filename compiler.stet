@@ -236,7 +236,7 @@ fn signal_of(
 
   // A half's sign is inside its bit pattern, so its raw value is never negative.
   field = Field(placement, try declared.is_signed and sound is :scaled(_), frame_size)
-  Signal(try declared.name, field, sound)
+  Signal(try declared.name, field, sound, declared.fractions)
 }
 
 // Returns none if the signal couldn't carry its range, or there isn't enough to tell.

@@ -11,7 +11,7 @@ fn counter(name: Str, start: Size, length: Length, order: ByteOrder) -> Signal {
 
   field = Field(Placement { start, length, order }, is_signed: false, frame_size: 4)
   range = Range { min: exact("0"), max: exact("{field.width().highest()}") }
-  Signal(name, field, :scaled(Scaled(field.width(), exact("1"), exact("0"), range)))
+  Signal(name, field, :scaled(Scaled(field.width(), exact("1"), exact("0"), range)), [])
 }
 
 test "signals of both orders can touch without overlapping" {

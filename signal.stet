@@ -5,6 +5,7 @@ import ./field { Field }
 import ./half_float { HalfFloat, is_within_halves, rounded }
 import ./plain
 import ./scaled { Scaled }
+import ./syntax { Fractions }
 
 must only panic explicitly
 
@@ -37,6 +38,7 @@ pub type Signal {
   pub readonly name: Text,
   internal readonly field: Field,
   internal readonly encoding: Encoding,
+  internal readonly fractions: Fractions,
 }
   claim suits(@encoding, @field)
 
@@ -48,10 +50,15 @@ internal spec fn suits(encoding: Encoding, field: Field) -> Bool {
   }
 }
 
-internal fn Signal.new(name: Str, field: Field, take encoding: Encoding) -> Signal {
+internal fn Signal.new(
+  name: Str,
+  field: Field,
+  take encoding: Encoding,
+  take fractions: Fractions,
+) -> Signal {
   proved require suits(encoding, field)
 
-  Signal { name, field, encoding }
+  Signal { name, field, encoding, fractions }
 }
 
 // Returns the declared min and max.

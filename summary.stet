@@ -2,6 +2,7 @@
 
 import unicode
 import ./frame { Frame }
+import ./problem { Setting }
 import ./signal { Signal }
 
 must only panic explicitly
@@ -82,12 +83,18 @@ fn legend_row(key: Str, signal: Signal) -> List<Text> {
   match signal.encoding {
     :scaled(steps) => {
       sign = if signal.field.is_signed { "signed" } else { "unsigned" }
-      row.append([sign, "{steps.scale}", "{steps.offset}"])
+      row.append([sign, cell(signal, :scale, steps.scale), cell(signal, :offset, steps.offset)])
     }
     :half(_) => row.append(["-", "half", "-"])
   }
 
-  row + ["{low}", "{high}"]
+  row + [cell(signal, :min, low), cell(signal, :max, high)]
+}
+
+// Shows a fraction as it was written, and any other number as its float.
+fn cell(signal: Signal, setting: Setting, value: F64) -> Text {
+  (_, written) = signal.fractions.first_where(each => each.0 == setting) else return "{value}"
+  written
 }
 
 // Counts from 0 as a spreadsheet's columns do: A to Z, and then AA.

@@ -39,3 +39,19 @@ test "the map shows each bit of each signal, and the gaps" {
 test "a frame with no signals takes two lines" {
   expect summary_of("frame ping size=1") == "frame ping, 1 byte\n  no signals\n"
 }
+
+test "a fraction is shown as it was written" {
+  text = summary_of("""
+    frame engine size=4
+      signal throttle start=0  length=8  little unsigned scale=100/255 min=0 max=1e2
+      signal heat     start=8  length=8  little unsigned max=2e2/2 min=0/5 offset=-160/9 scale=5/9
+      signal lambda   start=16 length=16 little signed   half min=0.50 max=+4/3.0
+    """)
+  expect text.cut_text("\n\n").1 == """
+         signal    start  length  order   sign      scale    offset  min  max
+      A  throttle  0      8       little  unsigned  100/255  0       0    100
+      B  heat      8      8       little  unsigned  5/9      -160/9  0/5  2e2/2
+      C  lambda    16     16      little  -         half     -       0.5  +4/3.0
+
+    """
+}

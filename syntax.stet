@@ -26,10 +26,14 @@ pub data SignalLine {
   is_signed: Bool?,
   range: Range?,
   kind: Kind?,
+  fractions: Fractions,
 }
 
 // A scaled signal has a scale and an offset.
 pub type Kind = half | scaled(Scale, Number)
+
+// The settings that were written as fractions, with their text. Only the summary uses them.
+pub type Fractions = List<(Setting, Text)>
 
 // Each setting on a line, with its value. One that was repeated has none, since either may be
 // meant.
@@ -103,6 +107,7 @@ fn read_signal(words: [Str], edit faults: List<Fault>) -> SignalLine {
     is_signed: settings.read(:sign, edit faults, text => some(text == "signed")),
     range: read_range(settings, edit faults),
     kind: read_kind(settings, edit faults),
+    fractions: settings.fractions(),
   }
 }
 
@@ -212,6 +217,12 @@ fn setting_of(word: Str) -> (Setting, Str)? {
 }
 
 fn Settings.has(self, setting: Setting) -> Bool { @values.has(setting) }
+
+fn Settings.fractions(self) -> Fractions {
+  @values.filter_map((setting, value) => {
+    if value is some(text) and text.has('/') { (setting, text) } else { none }
+  })
+}
 
 fn Settings.read<T: Owned>(
   self,
