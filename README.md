@@ -46,7 +46,7 @@ In the map, A7 is bit 7 of signal A's raw value, and a dot is an unused bit. dem
 |-|-|
 | `compile(text)` | Returns a `Database`, or fails with every problem. It takes text or bytes. |
 | `database.frames`, `.frame(name)`, `.frame_with_id(id)` | Find frames. |
-| `database.summary()` | Draws each frame's bit map. |
+| `database.summary()` | Draws each frame's bit map, and lists its signals. |
 | `frame.pack(values)`, `.unpack(bytes)` | Convert a whole frame, with a value for each signal in the file's order. Unused bits are packed as 0. |
 | `frame.pack_into(values, edit bytes)`, `.unpack_into(bytes, edit values)` | Do the same in your own buffers, and leave unused bits alone. |
 | `frame.signals`, `.signal(name)` | Find signals. |
@@ -71,6 +71,8 @@ A line is `frame NAME` or `signal NAME`, followed by settings in any order. A si
 | signal | `min=-40 max=85` | Its physical range, with both ends included. |
 
 `scale`, `offset`, `min` and `max` may each be a fraction, with no spaces, which means exactly that quotient. So a byte for 0 to 100 % has `scale=100/255`, and 3.3 V in 12 bits has `scale=3.3/4095`.
+
+Packing never picks a step outside the range, so a rounded scale can cost a signal its end. Where an end is more than half a step from the nearest step inside the range, the summary says so under the frame's table. With `scale=0.392157 max=100`, it has the line ``throttle: `max` is packed as 99.607878``.
 
 Bits are numbered as in a DBC file: bit 0 is the lowest of byte 0, and bit 8 the lowest of byte 1. A little-endian signal starts at its least significant bit, and a big-endian one at its most significant. So the first two bytes are `start=0 length=16 little` or `start=7 length=16 big`.
 

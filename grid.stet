@@ -43,13 +43,18 @@ pub spec fn Grid.is_in_range(self, raw: Int) -> Bool {
   @min.value() <= @physical(raw) <= @max.value()
 }
 
+pub fn Grid.step_at(self, raw: i128) -> Integer {
+  claim result.value() == @physical(raw)
+
+  Integer.from_i128(raw).mul(@scale).add(@offset)
+}
+
 // Returns the smallest and the largest physical value that a raw value of this width stands for.
 pub fn Grid.reach(self, width: Width) -> (Integer, Integer) {
   claim result.0.value() == min(@physical(width.lowest()), @physical(width.highest()))
   claim result.1.value() == max(@physical(width.lowest()), @physical(width.highest()))
 
-  first = Integer.from_i128(width.lowest()).mul(@scale).add(@offset)
-  last = Integer.from_i128(width.highest()).mul(@scale).add(@offset)
+  (first, last) = (@step_at(width.lowest()), @step_at(width.highest()))
   if first.compare(last) <= 0 { (first, last) } else { (last, first) }
 }
 

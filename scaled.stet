@@ -7,7 +7,7 @@ import ./field { Width }
 import ./fraction { Fraction }
 import ./grid { Grid, judges_alike, size, spans_alike }
 import ./number { Number, Range, Scale }
-import ./problem { Fault }
+import ./problem { Fault, Setting }
 import ./scaling { Scaling }
 
 must only panic explicitly
@@ -22,6 +22,10 @@ const max_rounded_steps = 1 << 48
 // A raw value stands for `(raw * step + base) / divisor`.
 data Formula { step: F64, base: F64, divisor: F64 }
 
+// An end of a range that's more than half a step from the nearest step in the range, and that
+// step's value, written out exactly.
+pub data FarEnd { end: Setting, packed_as: Text }
+
 // The raw values from `first` to `last` are those that stand for a value from `min` to `max`.
 pub type Scaled {
   formula: Formula,
@@ -31,6 +35,7 @@ pub type Scaled {
   pub readonly max: F64,
   pub readonly first: Int,
   pub readonly last: Int,
+  pub readonly far_ends: List<FarEnd>,
 } where first <= last
   claim @min.is_finite() and @max.is_finite()
 
@@ -69,7 +74,29 @@ pub fn Scaled.new(width: Width, scale: Scale, offset: Number, range: Range) -> S
     max: range.max.float,
     first: Int.of(first) else panic("a span that fits floats has at most 2^53 steps"),
     last: Int.of(last) else panic("a span that fits floats has at most 2^53 steps"),
+    far_ends: far_ends_of(grid, first, last),
   }
+}
+
+fn far_ends_of(grid: Grid, first: i128, last: i128) -> List<FarEnd> {
+  (lowest, highest) = if grid.scale.negative { (last, first) } else { (first, last) }
+  var found = List<FarEnd>()
+  if far_step(grid, grid.min, lowest) is some(packed_as) {
+    found.push(FarEnd { end: :min, packed_as })
+  }
+
+  if far_step(grid, grid.max, highest) is some(packed_as) {
+    found.push(FarEnd { end: :max, packed_as })
+  }
+
+  found
+}
+
+// Returns the value of a raw value's step, if that's more than half a step from `end`.
+fn far_step(grid: Grid, end: Integer, raw: i128) -> Text? {
+  step = grid.step_at(raw)
+  is_far = step.sub(end).magnitude.shl(1).compare(grid.scale.magnitude) > 0
+  if is_far { number.exact_text(step, grid.unit) } else { none }
 }
 
 // Whether it has these numbers, and packing chooses among exactly the steps in their range.

@@ -14,7 +14,7 @@ pub fn of_frame(frame: Frame) -> Text {
   id = if frame.id is some(number) { ", id 0x{number.hex(1)}" } else { "" }
   heading = "frame {frame.name}{id}, {frame.size.with_noun("byte", "bytes")}\n"
   if frame.signals.is_empty() { return heading + "  no signals\n" }
-  "{heading}{indented(bit_map(frame))}\n{indented(legend(frame))}"
+  "{heading}{indented(bit_map(frame))}\n{indented(legend(frame))}{far_end_lines(frame)}"
 }
 
 // A cell such as B3 is bit 3 of signal B's raw value, and a dot is a bit that no signal uses.
@@ -95,6 +95,19 @@ fn legend_row(key: Str, signal: Signal) -> List<Text> {
 fn cell(signal: Signal, setting: Setting, value: F64) -> Text {
   (_, written) = signal.fractions.first_where(each => each.0 == setting) else return "{value}"
   written
+}
+
+// A scale that was rounded on a data sheet can cost a range its end, which the table doesn't show.
+fn far_end_lines(frame: Frame) -> Text {
+  var text = ""
+  for signal in frame.signals {
+    :scaled(steps) = signal.encoding else continue
+    for far in steps.far_ends {
+      text.add("  {signal.name}: {far.end.title} is packed as {far.packed_as}\n")
+    }
+  }
+
+  text
 }
 
 // Counts from 0 as a spreadsheet's columns do: A to Z, and then AA.

@@ -55,3 +55,33 @@ test "a fraction is shown as it was written" {
 
     """
 }
+
+// Returns the lines under the table, for a frame with one signal of 8 bits.
+fn remarks_on(settings: Str) -> Text {
+  text = summary_of("frame f size=1\nsignal s start=0 length=8 little {settings}")
+  text.lines()[6..].map(line => line.trim()).join("; ")
+}
+
+test remarks_on {
+  "unsigned scale=100/255 min=0 max=100"              => ""
+  "unsigned scale=0.392157 min=0 max=100"             => "s: `max` is packed as 99.607878"
+  "unsigned scale=1 min=0.4 max=10.6"                 => "s: `min` is packed as 1; s: `max` is packed as 10"
+  "signed scale=-1 min=0.4 max=10.6"                  => "s: `min` is packed as 1; s: `max` is packed as 10"
+  "unsigned scale=1 min=0.5 max=11.5"                 => ""
+  "unsigned scale=1 min=0.49999999999999999999 max=1" => "s: `min` is packed as 1"
+  "unsigned scale=2/6 min=0 max=0.9"                  => "s: `max` is packed as 2/3"
+}
+
+test "the lines about ends are under their own frame's table, in the signals' order" {
+  frames = compiler.compile_frames("""
+    frame drive id=0x101 size=4
+      signal speed start=0  length=12 little signed scale=0.01 min=-5 max=5  # m/s
+      signal gain  start=23 length=16 big    signed half       min=-8 max=8
+    frame engine size=2
+      signal throttle start=8 length=8 little unsigned scale=0.392157 min=0  max=100
+      signal heat     start=0 length=8 little signed   scale=4        min=-7 max=8
+    """)
+  expect of_frame(frames[0]).ends_with("half   -       -8   8\n")
+  expect of_frame(frames[1]).lines()[8..]
+    == ["  throttle: `max` is packed as 99.607878", "  heat: `min` is packed as -4"]
+}

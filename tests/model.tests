@@ -202,3 +202,28 @@ test "the summary shows each bit where the model has it" (drafts: List<Draft>, s
 
   expect cells_of(signaldb.compile(file_of(signals, size)).summary()) == expected
 }
+
+type Step = i8 where it != 0
+
+test "the summary tells of exactly the ends that are packed over half a step away" (
+  step: Step,
+  offset: i8,
+  a: i8,
+  b: i8,
+) {
+  // The numbers are in sevenths, and the range is at least a step wide.
+  (low, high) = (Int(min(a, b)), Int(max(a, b)) + Int(step).abs())
+  numbers = "scale={step}/7 offset={offset}/7 min={low}/7 max={high}/7"
+  database = signaldb.compile("frame f size=2\nsignal s start=0 length=16 little signed {numbers}")
+  frame = database.frames[0]
+  var expected = List<Text>()
+  for (name, end) in [("min", low), ("max", high)] {
+    packed = frame.signals[0].unpack_raw(frame.pack([F64(end) / 7.0])) * step + offset
+    value = if packed % 7 == 0 { "{packed / 7}" } else { "{packed}/7" }
+    if 2 * (Int(packed) - end).abs() > Int(step).abs() {
+      expected.push("  s: `{name}` is packed as {value}")
+    }
+  }
+
+  expect database.summary().lines()[7..].join("\n") == expected.join("\n")
+}
