@@ -267,7 +267,7 @@ fn check_half(declared: SignalLine, edit faults: List<Fault>) -> HalfFloat? {
   if declared.length is some(length) and length != half_float.length { faults.push(:half_length) }
   range = try declared.range
   if declared.is_signed == false and range.min.float < 0.0 { faults.push(:negative_unsigned_half) }
-  halves = HalfFloat.of(range)
+  halves = HalfFloat.of(range.min.float, range.max.float)
   if halves is none { faults.push(:half_range) }
   if declared.length == half_float.length { halves } else { none }
 }

@@ -1,7 +1,6 @@
 // Converts between a half-float signal's physical values and its bit patterns.
 
 import half { F16 }
-import ./number { Range }
 
 must not panic
 
@@ -23,17 +22,15 @@ pub spec fn is_within_halves(value: F64) -> Bool { -65_504.0 <= value <= 65_504.
 
 pub spec fn rounded(value: F64) -> F64 { F16.from_bits(F16.from_f64(value).bits()).to_f32() }
 
-pub spec fn HalfFloat.follows(self, range: Range) -> Bool {
-  identical((@min, @max), (range.min.float, range.max.float))
+pub spec fn HalfFloat.follows(self, low: F64, high: F64) -> Bool {
+  identical((@min, @max), (low, high))
 }
 
 // Returns none if an end of the range is beyond the largest half.
-pub fn HalfFloat.of(range: Range) -> HalfFloat? {
-  claim (result is not none)
-    == (is_within_halves(range.min.float) and is_within_halves(range.max.float))
-  claim if result is some(halves) { halves.follows(range) }
+pub fn HalfFloat.of(low: F64, high: F64) -> HalfFloat? {
+  claim (result is not none) == (is_within_halves(low) and is_within_halves(high))
+  claim if result is some(halves) { halves.follows(low, high) }
 
-  (low, high) = (range.min.float, range.max.float)
   if not (low.abs() <= largest and high.abs() <= largest) { return none }
   HalfFloat {
     min: low,

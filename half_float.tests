@@ -1,5 +1,3 @@
-import ./number { Number }
-
 // The value of a positive pattern, from the definition in IEEE 754.
 fn defined_value(pattern: Int) -> F64 {
   (exponent, fraction) = (pattern / 1024, pattern % 1024)
@@ -29,23 +27,19 @@ test "a zero keeps its sign" {
   expect to_physical(0).bits() == 0 and to_physical(0x8000).bits() == u64(1) << 63
 }
 
-fn between(low: Str, high: Str) -> HalfFloat? {
-  HalfFloat.of(Range { min: try Number.parse(low), max: try Number.parse(high) })
-}
-
 test "a range has to stay within the largest half" {
-  expect between("-65504", "65504") is not none
-  expect between("-65505", "0") is none and between("0", "65504.5") is none
+  expect HalfFloat.of(-65_504.0, 65_504.0) is not none
+  expect HalfFloat.of(-65_505.0, 0.0) is none and HalfFloat.of(0.0, 65_504.5) is none
 }
 
 test "outside the range, only its rounded ends are accepted" {
-  ratio = between("0.1", "0.3") else panic("refused")
+  ratio = HalfFloat.of(0.1, 0.3) else panic("refused")
   expect [0.1, 0.3, 0.0999755859375, 0.300048828125].all(value => ratio.accepts(value))
   expect not [0.09999, 0.30001, F64.nan(), F64.infinity()].any(value => ratio.accepts(value))
 }
 
 test "the widest half refuses what would round to its ends from outside" {
-  widest = between("-65504", "65504") else panic("refused")
+  widest = HalfFloat.of(-65_504.0, 65_504.0) else panic("refused")
   expect widest.accepts(65_504.0) and widest.accepts(-65_504.0)
   expect not [65_504.01, -65_504.01, 65_520.0, -F64.infinity()].any(value => widest.accepts(value))
 }

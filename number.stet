@@ -30,6 +30,9 @@ Number is Shown {
 // Reads forms such as 12, -0.5, 1e-3 and 3.3/4095. Returns none for anything else, and for a number
 // that's too large or too small for an F64 to hold at full precision.
 pub fn Number.parse(text: Str) -> Number? {
+  // The two functions assume that `Nat.gcd` is right, which is only tested, and `big` recurses.
+  claim never panics except [greatest_common_divisor, exact_quotient, "deep recursion"]
+
   (before_slash, after_slash) = text.cut('/')
   dividend = try parse_decimal(before_slash)
   divisor = try parse_decimal(after_slash else return dividend)

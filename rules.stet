@@ -216,7 +216,8 @@ pub spec fn is_signal_of(signal: Signal, declared: SignalLine) -> Bool {
 pub spec fn is_encoding_of(encoding: Encoding, declared: SignalLine) -> Bool {
   range = declared.range else return false
   match encoding {
-    :half(halves) => declared.kind is some(:half) and halves.follows(range)
+    :half(halves) =>
+      declared.kind is some(:half) and halves.follows(range.min.float, range.max.float)
     :scaled(steps) =>
       declared.kind is some(:scaled(scale, offset)) and steps.follows(scale, offset, range)
   }

@@ -11,7 +11,7 @@ fn speed() -> Signal {
 
 fn gain() -> Signal {
   field = Field(Placement { start: 4, length: 16, order: :little }, is_signed: false, frame_size: 3)
-  halves = HalfFloat.of(Range { min: exact("-8"), max: exact("8") }) else panic("refused")
+  halves = HalfFloat.of(-8.0, 8.0) else panic("refused")
   Signal("gain", field, :half(halves), [])
 }
 
