@@ -14,6 +14,8 @@ pub type Number { top: Integer, pub readonly bottom: Denominator, pub readonly f
 
 pub type Denominator = Integer where it.sign() > 0
 
+const one = Integer.from_int(1)
+
 pub spec fn Number.exact(self) -> Fraction {
   Fraction { top: @top.value(), bottom: @bottom.value() }
 }
@@ -79,7 +81,7 @@ pub fn Number.is_zero(self) -> Bool { @top.is_zero() }
 pub fn Number.is_whole(self) -> Bool {
   claim result == @exact().is_whole()
 
-  divided(@top, @bottom).remainder.is_zero()
+  @bottom == one or divided(@top, @bottom).remainder.is_zero()
 }
 
 pub fn Number.is_above(self, other: Number) -> Bool {
@@ -93,10 +95,13 @@ pub fn Number.in_units(self, unit: Denominator) -> Integer {
   claim (result.value() == 0) == @is_zero()
   claim @exact().equals(result.value(), unit.value())
 
-  @top.mul(exact_quotient(unit, @bottom))
+  if @bottom == one { @top.mul(unit) } else { @top.mul(exact_quotient(unit, @bottom)) }
 }
 
 pub fn least_common_multiple(a: Denominator, b: Denominator) -> Denominator {
+  // Most of a file's numbers are whole, or have as many places as the next, and dividing is slow.
+  if a == b or b == one { return a }
+  if a == one { return b }
   a.mul(exact_quotient(b, greatest_common_divisor(a, b)))
 }
 
