@@ -9,8 +9,8 @@ import ./half_float { HalfFloat }
 import ./placement { Placement, ends_inside }
 import ./problem { Fault, Problem, Rejected }
 import ./rules { Rule, Section, mentions }
-import ./scaled { Scaled }
-import ./signal { Encoding, Signal }
+import ./scaled { FarEnd, Scaled }
+import ./signal { Encoding, Remarks, Signal }
 import ./syntax { FrameLine, Line, SignalLine, Statement }
 
 must only panic explicitly
@@ -185,14 +185,15 @@ fn OpenFrame.add(
     faults.push(:name_in_use(first))
   }
 
-  encoding = check_encoding(declared, edit faults)
+  var remarks = Remarks { fractions: declared.fractions }
+  encoding = check_encoding(declared, edit faults, edit remarks.far_ends)
   placement = placement_of(declared) else return
   proof ends_inside(placement, @layout.size)
   if @header.size is some(size) and placement.end() > size {
     faults.push(:outside_frame(placement.end()))
   }
 
-  overlaps = match signal_of(declared, placement, encoding, @layout.size) {
+  overlaps = match signal_of(declared, placement, encoding, remarks, @layout.size) {
     some(signal) => @layout.add(signal, line)
     none => @layout.reserve(placement, line)
   }
@@ -215,6 +216,7 @@ fn signal_of(
   declared: SignalLine,
   placement: Placement,
   take encoding: Encoding?,
+  take remarks: Remarks,
   frame_size: Size,
 ) -> Signal? {
   proved require declared.length == placement.length
@@ -236,11 +238,15 @@ fn signal_of(
 
   // A half's sign is inside its bit pattern, so its raw value is never negative.
   field = Field(placement, try declared.is_signed and sound is :scaled(_), frame_size)
-  Signal(try declared.name, field, sound, declared.fractions)
+  Signal(try declared.name, field, sound, remarks)
 }
 
 // Returns none if the signal couldn't carry its range, or there isn't enough to tell.
-fn check_encoding(declared: SignalLine, edit faults: List<Fault>) -> Encoding? {
+fn check_encoding(
+  declared: SignalLine,
+  edit faults: List<Fault>,
+  edit far_ends: List<FarEnd>,
+) -> Encoding? {
   claim if result is some(encoding) { is_made_for(encoding, declared) }
   claim if result is some(encoding) { rules.is_encoding_of(encoding, declared) }
   claim if faults.is_empty() and declared.is_complete() { result is not none }
@@ -253,7 +259,7 @@ fn check_encoding(declared: SignalLine, edit faults: List<Fault>) -> Encoding? {
     :half => :half(try check_half(declared, edit faults))
     :scaled(scale, offset) => {
       width = Width { length: try declared.length, is_signed: try declared.is_signed }
-      steps = Scaled(width, scale, offset, try declared.range) catch fault {
+      steps = Scaled(width, scale, offset, try declared.range, edit far_ends) catch fault {
         faults.push(fault)
         return none
       }

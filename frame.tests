@@ -11,7 +11,9 @@ fn counter(name: Str, start: Size, length: Length, order: ByteOrder) -> Signal {
 
   field = Field(Placement { start, length, order }, is_signed: false, frame_size: 4)
   range = Range { min: exact("0"), max: exact("{field.width().highest()}") }
-  Signal(name, field, :scaled(Scaled(field.width(), exact("1"), exact("0"), range)), [])
+  var remarks = signal.Remarks {}
+  steps = Scaled(field.width(), exact("1"), exact("0"), range, edit remarks.far_ends)
+  Signal(name, field, :scaled(steps), remarks)
 }
 
 test "signals of both orders can touch without overlapping" {

@@ -35,11 +35,18 @@ pub type Scaled {
   pub readonly max: F64,
   pub readonly first: Int,
   pub readonly last: Int,
-  pub readonly far_ends: List<FarEnd>,
 } where first <= last
   claim @min.is_finite() and @max.is_finite()
 
-pub fn Scaled.new(width: Width, scale: Scale, offset: Number, range: Range) -> Scaled fails Fault {
+// Adds the range's far ends to `far_ends`. A list inside Scaled would make unpacking a tenth
+// slower.
+pub fn Scaled.new(
+  width: Width,
+  scale: Scale,
+  offset: Number,
+  range: Range,
+  edit far_ends: List<FarEnd>,
+) -> Scaled fails Fault {
   spec exact = Scaling.of(scale, offset, range)
 
   claim succeeds == exact.is_sound(width)
@@ -66,6 +73,7 @@ pub fn Scaled.new(width: Width, scale: Scale, offset: Number, range: Range) -> S
     fail :too_many_steps
   }
 
+  find_far_ends(grid, first, last, edit far_ends)
   Scaled {
     formula: formula_of(scale, offset),
     scale: scale.float,
@@ -74,13 +82,11 @@ pub fn Scaled.new(width: Width, scale: Scale, offset: Number, range: Range) -> S
     max: range.max.float,
     first: Int.of(first) else panic("a span that fits floats has at most 2^53 steps"),
     last: Int.of(last) else panic("a span that fits floats has at most 2^53 steps"),
-    far_ends: far_ends_of(grid, first, last),
   }
 }
 
-fn far_ends_of(grid: Grid, first: i128, last: i128) -> List<FarEnd> {
+fn find_far_ends(grid: Grid, first: i128, last: i128, edit found: List<FarEnd>) {
   (lowest, highest) = if grid.scale.negative { (last, first) } else { (first, last) }
-  var found = List<FarEnd>()
   if far_step(grid, grid.min, lowest) is some(packed_as) {
     found.push(FarEnd { end: :min, packed_as })
   }
@@ -88,8 +94,6 @@ fn far_ends_of(grid: Grid, first: i128, last: i128) -> List<FarEnd> {
   if far_step(grid, grid.max, highest) is some(packed_as) {
     found.push(FarEnd { end: :max, packed_as })
   }
-
-  found
 }
 
 // Returns the value of a raw value's step, if that's more than half a step from `end`.

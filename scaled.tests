@@ -5,7 +5,8 @@ fn exact(text: Str) -> Number { Number.parse(text) else panic("that isn't a numb
 // The numbers are the scale, the offset, the min and the max.
 fn scaled(length: Length, is_signed: Bool, numbers: Str) -> Scaled {
   [scale, offset, low, high] = numbers.words().map(word => exact(word)) else panic("four numbers")
-  Scaled(Width { length, is_signed }, scale, offset, Range { min: low, max: high })
+  var far_ends = List<FarEnd>()
+  Scaled(Width { length, is_signed }, scale, offset, Range { min: low, max: high }, edit far_ends)
 }
 
 fn verdict(length: Length, is_signed: Bool, numbers: Str) -> Text {

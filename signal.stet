@@ -4,7 +4,7 @@ import half { F16 }
 import ./field { Field }
 import ./half_float { HalfFloat, is_within_halves, rounded }
 import ./plain
-import ./scaled { Scaled }
+import ./scaled { FarEnd, Scaled }
 import ./syntax { Fractions }
 
 must only panic explicitly
@@ -34,11 +34,14 @@ Refusal is Shown {
 
 pub type Encoding = scaled(Scaled) | half(HalfFloat)
 
+// What the summary shows of a signal, and packing has no use for.
+internal data Remarks { fractions: Fractions = [], far_ends: List<FarEnd> = [] }
+
 pub type Signal {
   pub readonly name: Text,
   internal readonly field: Field,
   internal readonly encoding: Encoding,
-  internal readonly fractions: Fractions,
+  internal readonly remarks: Remarks,
 }
   claim suits(@encoding, @field)
 
@@ -54,11 +57,11 @@ internal fn Signal.new(
   name: Str,
   field: Field,
   take encoding: Encoding,
-  take fractions: Fractions,
+  take remarks: Remarks,
 ) -> Signal {
   proved require suits(encoding, field)
 
-  Signal { name, field, encoding, fractions }
+  Signal { name, field, encoding, remarks }
 }
 
 // Returns the declared min and max.

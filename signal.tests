@@ -6,13 +6,15 @@ fn exact(text: Str) -> Number { Number.parse(text) else panic("that isn't a numb
 fn speed() -> Signal {
   field = Field(Placement { start: 3, length: 12, order: :big }, is_signed: true, frame_size: 3)
   range = Range { min: exact("-20"), max: exact("20") }
-  Signal("speed", field, :scaled(Scaled(field.width(), exact("0.01"), exact("0"), range)), [])
+  var remarks = Remarks {}
+  steps = Scaled(field.width(), exact("0.01"), exact("0"), range, edit remarks.far_ends)
+  Signal("speed", field, :scaled(steps), remarks)
 }
 
 fn gain() -> Signal {
   field = Field(Placement { start: 4, length: 16, order: :little }, is_signed: false, frame_size: 3)
   halves = HalfFloat.of(-8.0, 8.0) else panic("refused")
-  Signal("gain", field, :half(halves), [])
+  Signal("gain", field, :half(halves), Remarks {})
 }
 
 test "a scaled value is packed among other bits" {

@@ -93,7 +93,8 @@ fn legend_row(key: Str, signal: Signal) -> List<Text> {
 
 // Shows a fraction as it was written, and any other number as its float.
 fn cell(signal: Signal, setting: Setting, value: F64) -> Text {
-  (_, written) = signal.fractions.first_where(each => each.0 == setting) else return "{value}"
+  (_, written) =
+    signal.remarks.fractions.first_where(each => each.0 == setting) else return "{value}"
   written
 }
 
@@ -101,8 +102,7 @@ fn cell(signal: Signal, setting: Setting, value: F64) -> Text {
 fn far_end_lines(frame: Frame) -> Text {
   var text = ""
   for signal in frame.signals {
-    :scaled(steps) = signal.encoding else continue
-    for far in steps.far_ends {
+    for far in signal.remarks.far_ends {
       text.add("  {signal.name}: {far.end.title} is packed as {far.packed_as}\n")
     }
   }
