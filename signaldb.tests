@@ -293,3 +293,16 @@ test "a signal acts the same with fractions as with their decimals" (
       + "min=0/{times} max={high * times}/{times}e3"
   ) == behavior_of("signed scale={step}e-2 offset={Int(offset) * 5}e-1 min=0 max={high}e-3")
 }
+
+test "a half whose ends round to the same half is rejected" {
+  for range in ["min=0 max=1e-9", "min=-1e-9 max=1e-9", "min=2048 max=2049"] {
+    expect problems(file_with(16, "signed half {range}"))
+      == "line 2: `min` and `max` round to the same half, so use other units or a `scale`"
+  }
+
+  expect problems(file_with(16, "signed half min=70000 max=80000"))
+    == "line 2: a half only reaches from -65504 to 65504, which falls short of the range"
+  for range in ["min=0 max=1e-7", "min=2048 max=2050", "min=1 max=1", "min=0 max=1/3"] {
+    expect problems(file_with(16, "signed half {range}")) == ""
+  }
+}
