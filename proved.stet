@@ -2,9 +2,11 @@
 // which is misstated there is caught. `compile` fails unless a file `is_sound`. Lines count from 0.
 
 import ./field { Width }
+import ./half_float { rounded }
 import ./placement { Placement }
 import ./rules
 import ./scaling { Scaling }
+import ./signal { Signal }
 import ./syntax { SignalLine }
 
 pub proof fn overlap_is_unsound(lines: [Str], first: Int, second: Int, bit: Int) {
@@ -26,6 +28,21 @@ pub proof fn bit_outside_its_frame_is_unsound(lines: [Str], header: Int, at: Int
 pub proof fn short_reach_is_unsound(lines: [Str], at: Int) {
   require 0 <= at < lines.size, falls_short(lines[at])
   claim not rules.is_sound(lines)
+}
+
+// `compile` gives each line a signal that `is_signal_of` it, and a half carries the rounded value.
+pub proof fn sound_half_carries_two_values(lines: [Str], at: Int, signal: Signal) {
+  require 0 <= at < lines.size, rules.is_sound(lines), signal.encoding is :half(_)
+  require signal_on(lines[at]) is some(declared)
+    and rules.is_signal_of(signal, declared)
+    and declared.range is some(range)
+    and not range.max.exact().is_at_most(range.min.exact())
+
+  claim any one: F64 {
+    any other: F64 {
+      signal.accepts(one) and signal.accepts(other) and rounded(one) != rounded(other)
+    }
+  }
 }
 
 // `compile` reports each rule that a line breaks, so no such signal waits for a second run.

@@ -227,3 +227,34 @@ test "the summary tells of exactly the ends that are packed over half a step awa
 
   expect database.summary().lines()[7..].join("\n") == expected.join("\n")
 }
+
+type FiniteHalf = u16 where it < 0x7bfe
+type Eighths = Int where -8 <= it <= 8
+
+// The ends are near a half, in eighths of the gap above it, and the top one may be a hair higher.
+test "a half with a range is accepted exactly when it can carry two values" (
+  pattern: FiniteHalf,
+  is_negative: Bool,
+  a: Eighths,
+  b: Eighths,
+  has_hair: Bool,
+) {
+  // They're counted in units of 2^-27, and a hair is too fine for a float to show.
+  exponent = Int(pattern) / 1024
+  significand = Int(pattern) % 1024 + if exponent > 0 { 1024 } else { 0 }
+  middle = 8 * if is_negative { -significand } else { significand }
+  ends = [min(a, b), max(a, b)].map(eighths => (middle + eighths) * (1 << max(exponent - 1, 0)))
+  hair = i128(100_000_000_000) * 1_000_000_000
+  top = hair * ends[1] + if has_hair { 1 } else { 0 }
+  range = "min={ends[0]}/{1 << 27} max={top}/{hair * (1 << 27)}"
+
+  half = "frame f size=2\nsignal s start=0 length=16 little signed half"
+  wide = signaldb.compile("{half} min=-65504 max=65504").frames[0]
+  carried = ends.map(end => wide.unpack(wide.pack([F64(end).ldexp(-27)]))[0])
+  is_constant = a == b and not has_hair
+  if is_constant or carried[0] != carried[1] {
+    expect signaldb.compile("{half} {range}").frames.size == 1
+  } else {
+    expect signaldb.compile("{half} {range}") fails signaldb.Rejected { problems: [_] }
+  }
+}
