@@ -1,7 +1,7 @@
 # Notes
 
 ## Open questions about the spec
-- **Should a half be rejected if its range is too narrow for halves?** It isn't. With `min=0 max=1e-10`, every value packs as 0.
+None.
 
 ## Rules that must always hold
 1. No two signals in a frame share a bit, and every signal lies wholly inside its frame. A file that breaks either rule is rejected.
@@ -12,6 +12,7 @@
 6. A value that a signal can't carry is refused. It's never wrapped or saturated, and the frame stays as it was.
 7. Every problem in a file is reported at once, each with its line.
 8. Two ways of writing the same number give the same problems, the same bytes and the same values.
+9. An accepted half whose `min` is below its `max` can carry at least two different values.
 
 ## Other rules
 - A big-endian signal's start is its most significant bit, as in DBC files.
@@ -24,12 +25,13 @@
 - A scale may be negative, and `min` may equal `max`.
 - The ends of a range needn't fall on a step. A value near such an end is packed as the nearest step *inside* the range, so that a command never goes past its declared limit.
 - If that step is more than half a step from the end, judged exactly, the summary has a line for the end under the frame's table. It gives the step's value as a message would. The lines are in the signals' order, with `min` before `max`.
-- The fields that "cannot round-trip" are those that can't reach their range, a scale of zero, a range with no step in it, a half that isn't 16 bits long or whose range passes 65504, and a range that floats can't follow. So a 64-bit counter has to declare a narrower range than its width allows, though the raw calls still carry all 64 bits.
+- The fields that "cannot round-trip" are those that can't reach their range, a scale of zero, a range with no step in it, a half that isn't 16 bits long or whose range passes 65504 or is too narrow, and a range that floats can't follow. So a 64-bit counter has to declare a narrower range than its width allows, though the raw calls still carry all 64 bits.
 - Floats can follow a range if its larger end plus the offset, both without their signs, comes to at most 2^48 steps and under half the largest float, or to at most 2^53 when the scale and the offset are whole numbers. So `scale=0.5 max=1e15` is rejected.
 - A value that falls midway between two steps, as floats compute it, goes to the even raw value. Near the limits above, floats can take a value that's only close to midway for that, so it may go to the farther of its two steps: with `scale=3`, 6755399441055748 packs as …750 and not …747.
 - A step that's outside the range by less than floats can show unpacks as the next float past that end, such as 360.00000000000006 for `max=360`.
 - An unsigned half is an ordinary half whose range may not go below zero. It still packs -0 with its sign bit set.
 - A half's range is checked against 65504 once its ends are rounded to 64-bit floats.
+- A half's range is too narrow if `min` is below `max`, judged exactly, and their floats round to the same half, counting 0 and -0 as the same. A range that passes 65504 doesn't get this problem as well.
 - A half's rounding may take an end of its range just outside it. `pack` accepts that rounded end too, so that whatever it packed can be replayed.
 - A check is skipped if it needs a setting that couldn't be read, and its problem waits for the next run. `min` and `max` count as one setting here, so an unreadable `max` hides an unsigned half's negative `min`. A scaling gets only the first that applies of: out of reach, no step in range, too many steps.
 - An overlap is reported on the later signal's line, once for each signal that was first to take one of its bits.

@@ -67,7 +67,7 @@ A line is `frame NAME` or `signal NAME`, followed by settings in any order. A si
 | signal | `little` or `big` | Its byte order. |
 | signal | `signed` or `unsigned` | Whether the raw value is in two's complement. For a half, whether `min` may be negative. |
 | signal | `scale=0.5 offset=-40` | The physical value is raw × scale + offset. The offset is 0 if it's left out. |
-| signal | `half` | In place of a scale: an IEEE 754 half float, of length 16. |
+| signal | `half` | In place of a scale: an IEEE 754 half float, of length 16. If `min` is below `max`, they mustn't round to the same half. |
 | signal | `min=-40 max=85` | Its physical range, with both ends included. |
 
 `scale`, `offset`, `min` and `max` may each be a fraction, with no spaces, which means exactly that quotient. So a byte for 0 to 100 % has `scale=100/255`, and 3.3 V in 12 bits has `scale=3.3/4095`.
@@ -83,6 +83,7 @@ Bits are numbered as in a DBC file: bit 0 is the lowest of byte 0, and bit 8 the
 - In a rejected file, each rule that a line breaks is reported on that line, and no other is. All the ways to write a line wrongly count as one rule here, and the checks that NOTES.md says are skipped don't count.
 - A line that's read without a fault has every setting that it needs, each taken from the word that names it.
 - A scaling is out of reach exactly when its raw range doesn't cover the declared range. One that does is accepted exactly when it has a step in the range and is within the limits of floats in NOTES.md. All of that is in exact fractions of the four numbers.
+- An accepted half whose `min` is below its `max` accepts at least two different half-precision values. That each of those is packed as itself is only tested.
 - A frame or a signal is found exactly when there's one with that name, or a frame with that id, and what's found has it.
 
 **Packing and unpacking.**

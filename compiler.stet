@@ -273,8 +273,12 @@ fn check_half(declared: SignalLine, edit faults: List<Fault>) -> HalfFloat? {
   if declared.length is some(length) and length != half_float.length { faults.push(:half_length) }
   range = try declared.range
   if declared.is_signed == false and range.min.float < 0.0 { faults.push(:negative_unsigned_half) }
-  halves = HalfFloat.of(range.min.float, range.max.float)
-  if halves is none { faults.push(:half_range) }
+  halves = HalfFloat.of(range.min.float, range.max.float) else {
+    faults.push(:half_range)
+    return none
+  }
+
+  if halves.has_one_value() and range.max.is_above(range.min) { faults.push(:half_too_narrow) }
   if declared.length == half_float.length { halves } else { none }
 }
 

@@ -40,6 +40,13 @@ pub fn HalfFloat.of(low: F64, high: F64) -> HalfFloat? {
   }
 }
 
+// Whether both ends round to the same half. As floats, 0 and -0 are the same.
+pub fn HalfFloat.has_one_value(self) -> Bool {
+  claim result == (rounded(@min) == rounded(@max))
+
+  @rounded_min == @rounded_max
+}
+
 // The rounded ends are accepted too, so that whatever was packed can be unpacked and packed again.
 pub inline fn HalfFloat.accepts(self, value: F64) -> Bool {
   claim result == (@min <= value <= @max or value == rounded(@min) or value == rounded(@max))
@@ -78,7 +85,7 @@ pub proof fn patterns_follow_ieee(raw: u16) {
   claim if exponent == 31 and fraction != 0 { value.is_nan() }
 }
 
-proof fn rounds_within_halves(value: F64) {
+pub proof fn rounds_within_halves(value: F64) {
   claim if is_within_halves(value) { is_within_halves(rounded(value)) } by {
     unfold F16.from_f64
     half.f16_is_near(F32(value))

@@ -55,6 +55,7 @@ pub type Fault =
   | too_many_steps
   | half_length
   | half_range
+  | half_too_narrow
   | negative_unsigned_half
   // How many bytes the frame would need.
   | outside_frame(Int)
@@ -84,6 +85,7 @@ Fault is Shown {
         "a 64-bit float can't hold each step from `min` to `max`, so narrow the range or the offset"
       :half_length => "a half has to be 16 bits long"
       :half_range => "a half only reaches from -65504 to 65504, which falls short of the range"
+      :half_too_narrow => "`min` and `max` round to the same half, so use other units or a `scale`"
       :negative_unsigned_half => "an unsigned half can't have a negative `min`"
       :outside_frame(size) =>
         "the signal runs past the end of its frame, which would need `size={size}`"

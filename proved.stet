@@ -30,7 +30,7 @@ pub proof fn short_reach_is_unsound(lines: [Str], at: Int) {
   claim not rules.is_sound(lines)
 }
 
-// `compile` gives each line a signal that `is_signal_of` it, and a half carries the rounded value.
+// It accepts two different halves. `compile` gives each line a signal that `is_signal_of` it.
 pub proof fn sound_half_carries_two_values(lines: [Str], at: Int, signal: Signal) {
   require 0 <= at < lines.size, rules.is_sound(lines), signal.encoding is :half(_)
   require signal_on(lines[at]) is some(declared)
@@ -40,9 +40,18 @@ pub proof fn sound_half_carries_two_values(lines: [Str], at: Int, signal: Signal
 
   claim any one: F64 {
     any other: F64 {
-      signal.accepts(one) and signal.accepts(other) and rounded(one) != rounded(other)
+      rounded(one) != rounded(other)
+        and signal.accepts(rounded(one))
+        and signal.accepts(rounded(other))
     }
   }
+
+  // The two are its rounded ends.
+  (low, high) = signal.range()
+  prove not rules.line_breaks(lines, at + 1, :half_has_two_values)
+  half_float.rounds_within_halves(low)
+  half_float.rounds_within_halves(high)
+  prove signal.accepts(rounded(low)) and signal.accepts(rounded(high))
 }
 
 // `compile` reports each rule that a line breaks, so no such signal waits for a second run.

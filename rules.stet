@@ -3,7 +3,7 @@
 
 import ./field { Width }
 import ./frame { Frame }
-import ./half_float { is_within_halves }
+import ./half_float { is_within_halves, rounded }
 import ./placement { Placement }
 import ./problem { Fault, Problem }
 import ./scaling { Scaling }
@@ -50,6 +50,7 @@ pub spec type Rule =
   | fits_floats
   | half_length
   | half_range
+  | half_has_two_values
   | half_sign
 
 pub spec fn rule_of(fault: Fault) -> Rule {
@@ -64,6 +65,7 @@ pub spec fn rule_of(fault: Fault) -> Rule {
     :too_many_steps => :fits_floats
     :half_length => :half_length
     :half_range => :half_range
+    :half_too_narrow => :half_has_two_values
     :negative_unsigned_half => :half_sign
     else => :readable
   }
@@ -180,8 +182,12 @@ pub spec fn scaling_breaks(scaling: Scaling, width: Width, rule: Rule) -> Bool {
 pub spec fn half_breaks(declared: SignalLine, rule: Rule) -> Bool {
   if rule is :half_length { return declared.length is some(length) and length != 16 }
   range = declared.range else return false
+  is_reached = is_within_halves(range.min.float) and is_within_halves(range.max.float)
   match rule {
-    :half_range => not (is_within_halves(range.min.float) and is_within_halves(range.max.float))
+    :half_range => not is_reached
+    :half_has_two_values => is_reached
+      and not range.max.exact().is_at_most(range.min.exact())
+      and rounded(range.min.float) == rounded(range.max.float)
     :half_sign => declared.is_signed == false and range.min.float < 0.0
     else => false
   }

@@ -306,3 +306,11 @@ test "a half whose ends round to the same half is rejected" {
     expect problems(file_with(16, "signed half {range}")) == ""
   }
 }
+
+test "a narrow half's other problems are reported with it" {
+  expect problems(file_with(8, "unsigned half min=-1e-9 max=1e-9")) == """
+    line 2: a half has to be 16 bits long
+    line 2: an unsigned half can't have a negative `min`
+    line 2: `min` and `max` round to the same half, so use other units or a `scale`
+    """
+}
