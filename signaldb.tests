@@ -314,3 +314,17 @@ test "a narrow half's other problems are reported with it" {
     line 2: `min` and `max` round to the same half, so use other units or a `scale`
     """
 }
+
+test "a name with an invisible character is refused" {
+  flag = "start=0 length=1 little unsigned scale=1 min=0 max=1"
+  for name in ["drive\u{200b}", "drive\u{ad}", "drive\u{2060}", "drive\u{a0}"] {
+    expect compile("frame {name} size=1\nsignal {name} {flag}") fails Rejected {
+      problems: [
+        Problem { line: 1, fault: :bad_name(_) },
+        Problem { line: 2, fault: :bad_name(_) },
+      ],
+    }
+  }
+
+  expect compile("frame größe size=1\nsignal 速度 {flag}").frame("größe")?.signals.size == 1
+}
