@@ -1,3 +1,5 @@
+import unicode
+
 fn signal_faults(line: Str) -> Text {
   var faults = List<Fault>()
   _ = read_signal(line.words().list(), edit faults)
@@ -152,4 +154,22 @@ test kind_of_line {
   "signal"                             => "faulty signal"
   "Frame a size=1"                     => "faulty misspelled frame"
   "signl a {placed}"                   => "faulty unknown"
+}
+
+test "a name may have exactly the characters that a person can see" {
+  var unseen = Set.of([0xfffd])
+  for property in ["Default_Ignorable_Code_Point", "White_Space", "Cc"] {
+    ranges = unicode.property_ranges(property) else panic("Unicode has that property")
+    for ends in ranges.chunks(2) {
+      for code in ends[0]..=ends[1] { unseen.add(code) }
+    }
+  }
+
+  for code in 0..=0x10ffff {
+    char = Char.of(u32(code)) else continue
+    var faults = List<Fault>()
+    name = read_name(["{char}ab", "a{char}b", "ab{char}"][code % 3], edit faults)
+    is_refused = unseen.has(code) or char.is_unsafe_to_print()
+    expect (code, name is none, faults.size) == (code, is_refused, if is_refused { 1 } else { 0 })
+  }
 }
