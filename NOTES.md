@@ -17,7 +17,7 @@ None.
 ## Other rules
 - A big-endian signal's start is its most significant bit, as in DBC files.
 - A signal is at most 64 bits long, so that its raw value fits a machine word. A frame may be empty, and its size is only limited by what Stet can count (2^56).
-- Frames' names, frames' ids, and the names of one frame's signals must each be unique. A name is any printable UTF-8 word without `=` or `#`, and case matters. So do invisible characters, such as a zero-width space.
+- Frames' names, frames' ids, and the names of one frame's signals must each be unique. A name is any printable UTF-8 word without `=` or `#`, and case matters. It can't have a character that Unicode calls default-ignorable or white space, even a joiner in a Persian word or an emoji's variation selector.
 - `id`, `size`, `start` and `length` may be decimal, or hex after `0x`. The other numbers are decimal, with an optional exponent, and must be 0 or within a 64-bit float's normal range.
 - `scale`, `offset`, `min` and `max` may also be `A/B`, where A and B are such decimals and B is above 0. The quotient too must be 0 or within the normal range. That's judged, as for a decimal, by the float nearest to it. Anything else with a `/` is a bad value.
 - Every rule judges the number and not how it's written, so `6/2` is a whole number. Only the summary's table shows a fraction as it was written, even `offset=0/5`.
@@ -37,4 +37,4 @@ None.
 - An overlap is reported on the later signal's line, once for each signal that was first to take one of its bits.
 - The signals above a file's first frame are also checked against each other. A line with an unknown keyword and a `size=` is taken for a misspelled frame, so the signals below it aren't checked against the frame before. Without a `size=`, they are.
 - A line ends at LF, CR LF or CR. Nothing else ends a comment, not even Unicode's line separator U+2028.
-- Bytes that aren't UTF-8 are allowed in comments.
+- Invisible characters and bytes that aren't UTF-8 are allowed in comments. A byte order mark may begin the file, but not a later line.

@@ -1,6 +1,7 @@
 // What can be wrong with a file of definitions.
 
 import error
+import unicode
 
 // What a line can say after its name.
 pub table Setting | title: Str               | expects: Str {
@@ -93,6 +94,9 @@ Fault is Shown {
     }
   }
 }
+
+// Whether a character shows as nothing, or as a gap.
+pub fn is_invisible(char: Char) -> Bool { unicode.is_default_ignorable(char) or char.is_space() }
 
 // Shows a word from the file, with escapes for the characters that could act on a terminal.
 fn quoted(word: Str) -> Text { "\"{error.printable(word, max_bytes: Int.max_value())}\"" }

@@ -7,7 +7,7 @@ part wording
 
 import ./number { Number, Range, Scale }
 import ./placement { ByteOrder, Length }
-import ./problem { Fault, Setting }
+import ./problem { Fault, Setting, is_invisible }
 
 must only panic explicitly
 
@@ -160,7 +160,8 @@ fn read_words(words: [Str], allowed: [Setting], edit faults: List<Fault>) -> (Te
 fn read_name(word: Str, edit faults: List<Fault>) -> Text? {
   // U+FFFD stands for bytes that weren't UTF-8, so no caller could ask for the name as it was
   // written.
-  if word.char_list().any(char => char.is_unsafe_to_print() or char == '\u{fffd}') {
+  if word.char_list()
+      .any(char => char.is_unsafe_to_print() or is_invisible(char) or char == '\u{fffd}') {
     faults.push(:bad_name(word))
     return none
   }
