@@ -328,3 +328,21 @@ test "a name with an invisible character is refused" {
 
   expect compile("frame größe size=1\nsignal 速度 {flag}").frame("größe")?.signals.size == 1
 }
+
+test "a message shows an invisible character as an escape" {
+  expect problems("\u{feff}frame a size=1 # \u{200b}\n\u{feff}frame b size=1")
+    == "line 2: a line has to begin with `frame` or `signal`, not \"\\u\{feff}frame\""
+
+  flag = "start=0 length=1 little unsigned scale=1 min=0 max=1"
+  for (name, shown) in [
+    ("drive\u{200b}", `drive\u{200b}`),
+    ("drive\u{ad}", `drive\u{ad}`),
+    ("drive\u{2060}", `drive\u{2060}`),
+    ("drive\u{a0}", `drive\u{a0}`),
+    ("größe\u{200b}速度", `größe\u{200b}速度`),
+  ] {
+    message = "the name \"{shown}\" has a character that can't be printed"
+    expect problems("frame {name} size=1\nsignal {name} {flag}")
+      == "line 1: {message}\nline 2: {message}"
+  }
+}
