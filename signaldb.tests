@@ -1,5 +1,6 @@
 import codec
 import random
+import unicode
 
 const rig = """
   # A test rig.
@@ -344,5 +345,28 @@ test "a message shows an invisible character as an escape" {
     message = "the name \"{shown}\" has a character that can't be printed"
     expect problems("frame {name} size=1\nsignal {name} {flag}")
       == "line 1: {message}\nline 2: {message}"
+  }
+}
+
+test "an invisible character in any word is refused, and the message shows where it is" {
+  words = "frame f id=1 size=2 # Hi.\nsignal s start=0 length=8 big signed scale=1/3 offset=1 min=0 max=1".split(
+    ' '
+  ).list()
+  ranges = unicode.property_ranges(each("Default_Ignorable_Code_Point", "White_Space"))
+    else panic("Unicode has that property")
+  for ends in ranges.chunks(2) {
+    for code in ends[0]..=ends[1] {
+      // Most of ASCII's white space ends a word or a line.
+      if code is 9 | 10 | 12 | 13 | 32 { continue }
+      char = Char.of(u32(code)) else panic("the ranges hold characters")
+      for at, word in words {
+        found = problems("{words[..=at].join(" ")}{char} {words[at + 1..].join(" ")}")
+        if word == "#" {
+          expect found == ""
+        } else {
+          expect found.contains("\\u\{{code.hex(1)}}\"") and not found.contains("{char}")
+        }
+      }
+    }
   }
 }
