@@ -22,6 +22,7 @@ None.
 - `scale`, `offset`, `min` and `max` may also be `A/B`, where A and B are such decimals and B is above 0. The quotient too must be 0 or within the normal range. That's judged, as for a decimal, by the float nearest to it. Anything else with a `/` is a bad value.
 - Every rule judges the number and not how it's written, so `6/2` is a whole number. Only the summary's table shows a fraction as it was written, even `offset=0/5`.
 - A message gives a number exactly: as a decimal if one will do, and otherwise as a fraction in lowest terms.
+- Where a message quotes the file, it shows an invisible or a control character as an escape, such as `\u{200b}`.
 - A scale may be negative, and `min` may equal `max`.
 - The ends of a range needn't fall on a step. A value near such an end is packed as the nearest step *inside* the range, so that a command never goes past its declared limit.
 - If that step is more than half a step from the end, judged exactly, the summary has a line for the end under the frame's table. It gives the step's value as a message would. The lines are in the signals' order, with `min` before `max`.

@@ -98,5 +98,13 @@ Fault is Shown {
 // Whether a character shows as nothing, or as a gap.
 pub fn is_invisible(char: Char) -> Bool { unicode.is_default_ignorable(char) or char.is_space() }
 
-// Shows a word from the file, with escapes for the characters that could act on a terminal.
-fn quoted(word: Str) -> Text { "\"{error.printable(word, max_bytes: Int.max_value())}\"" }
+// Shows a word from the file, with escapes for the characters that could act on a terminal, and for
+// those that can't be seen.
+fn quoted(word: Str) -> Text {
+  var shown = ""
+  for char in error.printable(word, max_bytes: Int.max_value()).chars {
+    if is_invisible(char) { shown.add("\\u\{{Int(char).hex(1)}}") } else { shown.push_char(char) }
+  }
+
+  "\"{shown}\""
+}
