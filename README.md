@@ -54,7 +54,7 @@ In the map, A7 is bit 7 of signal A's raw value, and a dot is an unused bit. dem
 | `signal.pack_raw(raw, edit bytes)`, `.unpack_raw(bytes)` | Write or read any raw value that fits the width. A half's is its bit pattern, from 0 to 65535. |
 | `signal.range()`, `.accepts(value)` | Give the declared range, and say whether `pack` takes a value. |
 
-Packing refuses NaN and values outside the signal's range. Unpacking reports whatever the bytes hold, in range or not. The bytes must be exactly the frame's size, and `frame.pack` allocates that many. In bench/, packing takes about 7 ns a signal, unpacking 4 ns, and compiling 100,000 signals 0.2 s.
+Packing refuses NaN and values outside the signal's range. Unpacking reports whatever the bytes hold, in range or not. The bytes must be exactly the frame's size, and `frame.pack` allocates that many. In bench/, packing takes about 7 ns a signal, unpacking 4 ns, and compiling 100,000 signals 0.25 s. Reducing a fraction takes time in the square of its length: 0.4 s for 100,000 digits, and half a minute for a million.
 
 ## The file
 A line is `frame NAME` or `signal NAME`, followed by settings in any order. A signal belongs to the frame above it. Indentation is free, and `#` begins a comment.
@@ -97,10 +97,10 @@ Bits are numbered as in a DBC file: bit 0 is the lowest of byte 0, and bit 8 the
 - Packing and unpacking one signal never panic, and nor do `pack_into` and `unpack_into`.
 
 ## What's only tested
-- Splitting a file into lines and a line into words, and turning digits into a number and its float.
-- That a well-written line is read without a fault, and which faults a badly written one gets. That includes refusing a repeated setting, or a misspelled one such as `ofset=-40`.
-- The order of the problems, and what each says beyond its rule, such as which bit overlaps with which line. Generated layouts are compared with a separate model.
+- Splitting a file into lines and a line into words, and turning a decimal or a fraction into a number and its float. That includes that each way of writing a number gives the same one, and so the same problems, bytes and values.
+- That a well-written line is read without a fault, and which faults a badly written one gets. That includes refusing a repeated setting, or a misspelled one such as `ofset=-40`, and a name with an invisible character, for which every character is tried.
+- The order of the problems, and what each says beyond its rule, such as which bit overlaps with which line, its numbers and its escapes. Generated layouts are compared with a separate model.
 - The float arithmetic of a scaled signal: that a raw value unpacks as raw × scale + offset and a value goes to the nearest step in its range, both to within rounding, and that each such step survives unpacking and packing again. So the limits of floats are proved to be applied, but only tested to be tight enough.
 - That the `half` library rounds to the nearest half, on every finite half and around every tie, and that a zero keeps its sign.
-- The summary.
+- The summary, including which ends get a line.
 - That `compile` never panics.
