@@ -1,5 +1,5 @@
-// A number from a file, kept exactly. In floats, 3 steps of 0.3 would fall short of 0.9,
-// and a sound signal would be rejected.
+// A number from a file, kept exactly. In floats, 3 steps of 0.3 would fall short of 0.9, and a
+// sound signal would be rejected.
 
 import big { Integer }
 import ./fraction { Fraction }
@@ -69,12 +69,10 @@ fn parse_decimal(text: Str) -> Number? {
     return Number { top: units, bottom: power_of_ten(shift), float }
   }
 
-  Number { top: units.mul(power_of_ten(shift)), bottom: Integer.from_int(1), float }
+  Number { top: units.mul(power_of_ten(shift)), bottom: one, float }
 }
 
-pub fn Number.zero() -> Number {
-  Number { top: Integer.from_int(0), bottom: Integer.from_int(1), float: 0.0 }
-}
+pub fn Number.zero() -> Number { Number { top: Integer.from_int(0), bottom: one, float: 0.0 } }
 
 pub fn Number.is_zero(self) -> Bool { @top.is_zero() }
 
