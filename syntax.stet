@@ -99,7 +99,7 @@ fn read_signal(words: [Str], edit faults: List<Fault>) -> SignalLine {
   claim if faults.is_empty() { result.is_complete() and result.is_written_as(words) }
 
   (name, settings) = read_words(words, signal_settings, edit faults)
-  SignalLine {
+  line = SignalLine {
     name,
     start: settings.read(:start, edit faults, text => Size.of(try whole_number(text))),
     length: settings.read(:length, edit faults, text => Length.of(try whole_number(text))),
@@ -109,6 +109,14 @@ fn read_signal(words: [Str], edit faults: List<Fault>) -> SignalLine {
     kind: read_kind(settings, edit faults),
     fractions: settings.fractions(),
   }
+
+  // Taking the numbers first spares the prover a long search.
+  prove if faults.is_empty() {
+    line.range is some(range) and is_range_given(words[1..], range)
+  }
+
+  prove if faults.is_empty() { line.kind is some(kind) and is_kind_given(words[1..], kind) }
+  line
 }
 
 fn read_range(settings: Settings, edit faults: List<Fault>) -> Range? {
