@@ -4,21 +4,23 @@
 None.
 
 ## Rules that must always hold
-1. No two signals in a frame share a bit, and every signal lies wholly inside its frame. A file that breaks either rule is rejected.
+1. No two signals in a frame share a bit, unless they belong to different pages, and every signal lies wholly inside its frame. A page's signals include the shared ones. A file that breaks either rule is rejected.
 2. Any raw value that fits a signal's width comes back from the packed frame, in both byte orders.
 3. Packing a signal leaves every other bit of the frame unchanged.
 4. A half-float signal carries exactly the bit pattern of the value rounded to half precision.
 5. A scaled signal is rejected if its raw range can't reach both ends of its physical range, judged exactly, with fractions as with decimals.
 6. A value that a signal can't carry is refused. It's never wrapped or saturated, and the frame stays as it was.
-7. Every problem in a file is reported at once, each with its line.
+7. Every problem in a file is reported at once, and only once, each with its line.
 8. Two ways of writing the same number give the same problems, the same bytes and the same values.
 9. An accepted half whose `min` is below its `max` can carry at least two different values.
+10. Any bytes hold at most one page, and the bytes that a page packs hold that page.
+11. A page's own signal never gives or takes a physical value unless the selector chooses its page, and a refusal changes nothing.
 
 ## Other rules
 - A big-endian signal's start is its most significant bit, as in DBC files.
 - A signal is at most 64 bits long, so that its raw value fits a machine word. A frame may be empty, and its size is only limited by what Stet can count (2^56).
-- Frames' names, frames' ids, and the names of one frame's signals must each be unique. A name is any printable UTF-8 word without `=` or `#`, and case matters. It can't have a character that Unicode calls default-ignorable or white space, even a joiner in a Persian word or an emoji's variation selector.
-- `id`, `size`, `start` and `length` may be decimal, or hex after `0x`. The other numbers are decimal, with an optional exponent, and must be 0 or within a 64-bit float's normal range.
+- Frames' names, frames' ids, the names of one frame's pages, and the names of one frame's or one page's signals, shared ones included, must each be unique. A name is any printable UTF-8 word without `=` or `#`, and case matters. It can't have a character that Unicode calls default-ignorable or white space, even a joiner in a Persian word or an emoji's variation selector.
+- `id`, `size`, `start`, `length` and the values in `when` may be decimal, or hex after `0x`. The other numbers are decimal, with an optional exponent, and must be 0 or within a 64-bit float's normal range.
 - `scale`, `offset`, `min` and `max` may also be `A/B`, where A and B are such decimals and B is above 0. The quotient too must be 0 or within the normal range. That's judged, as for a decimal, by the float nearest to it. Anything else with a `/` is a bad value.
 - Every rule judges the number and not how it's written, so `6/2` is a whole number. Only the summary's table shows a fraction as it was written, even `offset=0/5`.
 - A message gives a number exactly: as a decimal if one will do, and otherwise as a fraction in lowest terms.
@@ -36,6 +38,14 @@ None.
 - A half's rounding may take an end of its range just outside it. `pack` accepts that rounded end too, so that whatever it packed can be replayed.
 - A check is skipped if it needs a setting that couldn't be read, and its problem waits for the next run. `min` and `max` count as one setting here, so an unreadable `max` hides an unsigned half's negative `min`. A scaling gets only the first that applies of: out of reach, no step in range, too many steps.
 - An overlap is reported on the later signal's line, once for each signal that was first to take one of its bits.
-- The signals above a file's first frame are also checked against each other. A line with an unknown keyword and a `size=` is taken for a misspelled frame, so the signals below it aren't checked against the frame before. Without a `size=`, they are.
+- The signals and pages above a file's first frame are also checked against each other, but such a page isn't also told that it has no selector.
+- A line with an unknown keyword and a `size=` is taken for a misspelled frame, so the signals below it aren't checked against the frame before. With a `when=` and no `size=`, it begins a page, whose name and values aren't checked. Any other is passed over, even if it says `selector`.
+- A frame's selector is its first signal that says `selector`, however faulty that line is. Each later one is a problem. A first one that's inside a page is a problem too, and only counts for the pages below it.
+- A signal that says `selector` and is signed, a half, or has another scale or offset gets one problem for all of that, besides any for where it stands.
+- A page's values are judged against the selector's `min` and `max` exactly, even if the selector is faulty. A page with values outside them gets one problem.
+- A `when` with any bad item is one bad value, and none of its values count. Otherwise a faulty page still takes its name and its values. A page that repeats earlier pages' values gets one problem, with the least such value and the first line that has it.
+- A page refuses a selector value that's outside the selector's range as it would any signal's. For one that's inside and isn't its own, the refusal gives the step that the value was rounded to.
+- A shared signal packs and unpacks whatever page the bytes hold, even if it was found through a page. So packing the selector alone changes the page, and leaves the other bits as they were.
+- In the summary, a blank line comes before the `no page` line and before each page. Values are in decimal, and two neighbors are already a range, as in `8..9`. A line about a shared signal's end is repeated under each page.
 - A line ends at LF, CR LF or CR. Nothing else ends a comment, not even Unicode's line separator U+2028.
 - Invisible characters and bytes that aren't UTF-8 are allowed in comments. A byte order mark may begin the file, but not a later line.
