@@ -85,6 +85,7 @@ Bits are numbered as in a DBC file: bit 0 is the lowest of byte 0, and bit 8 the
 - A scaling is out of reach exactly when its raw range doesn't cover the declared range. One that does is accepted exactly when it has a step in the range and is within the limits of floats in NOTES.md. All of that is in exact fractions of the four numbers.
 - An accepted half whose `min` is below its `max` accepts at least two different half-precision values. That each of those is packed as itself is only tested.
 - A frame or a signal is found exactly when there's one with that name, or a frame with that id, and what's found has it.
+- Reading a decimal never panics or runs out of stack. Reading a fraction has no panic but two that assume `big`'s gcd is right, which is only tested.
 
 **Packing and unpacking.**
 - No two signals in a compiled frame share a bit, and each lies wholly inside the frame. Its bits are numbered as above.

@@ -2,6 +2,7 @@
 // sound signal would be rejected.
 
 import big { Integer }
+import ./decimal { Decimal, power_of_ten }
 import ./fraction { Fraction }
 
 must only panic explicitly
@@ -12,7 +13,7 @@ must only panic explicitly
 pub type Number { top: Integer, pub readonly bottom: Denominator, pub readonly float: F64 }
   claim @float.is_finite()
 
-pub type Denominator = Integer where it.sign() > 0
+pub type Denominator = decimal.Denominator
 
 const one = Integer.from_int(1)
 
@@ -35,6 +36,10 @@ pub fn Number.parse(text: Str) -> Number? {
   // The two functions assume that `Nat.gcd` is right, which is only tested, and `big` recurses.
   claim never panics except [greatest_common_divisor, exact_quotient, "deep recursion"]
 
+  // A decimal reaches neither, and decimal.stet rules out running out of stack as well.
+  claim if not text.has('/') { greatest_common_divisor never called }
+  claim if not text.has('/') { exact_quotient never called }
+
   (before_slash, after_slash) = text.cut('/')
   dividend = try parse_decimal(before_slash)
   divisor = try parse_decimal(after_slash else return dividend)
@@ -42,7 +47,7 @@ pub fn Number.parse(text: Str) -> Number? {
 }
 
 fn quotient(top: Integer, bottom: Denominator) -> Number? {
-  if decimal_text(top, bottom) is some(decimal) { return parse_decimal(decimal) }
+  if decimal_text(top, bottom) is some(text) { return parse_decimal(text) }
   float = try top.divide_to_float(bottom)
   if not float.is_finite() or float.abs() < F64.smallest_normal() { return none }
   (least_top, least_bottom) = lowest_terms(top, bottom)
@@ -50,26 +55,8 @@ fn quotient(top: Integer, bottom: Denominator) -> Number? {
 }
 
 fn parse_decimal(text: Str) -> Number? {
-  float = try text.to_float()
-  lowered = text.lower_ascii()
-  (mantissa, exponent_text) = lowered.cut('e')
-  (whole, after_point) = mantissa.cut('.')
-  fraction = after_point else ""
-  written = whole + fraction
-  if not written.bytes.any(digit => digit is '1'..='9') { return Number.zero() }
-  if float.abs() < F64.smallest_normal() { return none }
-
-  // The float is normal, so the power of ten is within a few hundred of the count of digits.
-  digits = written.trim_end_chars("0")
-  exponent = try (exponent_text else "0").to_int()
-  power = try exponent.checked_add(written.size - digits.size - fraction.size)
-  shift = try Size.of(try power.checked_mul(power.sign()))
-  units = try Integer.parse_decimal(digits, max_digits: digits.size)
-  if power < 0 {
-    return Number { top: units, bottom: power_of_ten(shift), float }
-  }
-
-  Number { top: units.mul(power_of_ten(shift)), bottom: one, float }
+  Decimal { top, bottom, float } = try decimal.parse(text)
+  Number { top, bottom, float }
 }
 
 pub fn Number.zero() -> Number { Number { top: Integer.from_int(0), bottom: one, float: 0.0 } }
@@ -126,7 +113,7 @@ fn divided(top: Integer, bottom: Denominator) -> big.Division {
 
 // Writes `top` / `bottom` as a decimal if one will do, and otherwise in lowest terms.
 pub fn exact_text(top: Integer, bottom: Denominator) -> Text {
-  if decimal_text(top, bottom) is some(decimal) { return decimal }
+  if decimal_text(top, bottom) is some(text) { return text }
   (least_top, least_bottom) = lowest_terms(top, bottom)
   "{least_top}/{least_bottom}"
 }
@@ -148,10 +135,4 @@ fn split_at_point(units: Integer, places: Size) -> (Text, Text) {
   parts = divided(units.abs(), power_of_ten(places))
   fraction = parts.remainder.decimal().pad_start(places, '0')
   (parts.quotient.decimal(), fraction.trim_end_chars("0"))
-}
-
-pub fn power_of_ten(power: Size) -> Denominator {
-  claim result.value() == big.power(10, power)
-
-  Integer.from_int(10).pow(power)
 }

@@ -1,3 +1,4 @@
+import ./decimal
 import ./placement { Length }
 
 fn exact(text: Str) -> Number { Number.parse(text) else panic("that isn't a number") }
@@ -228,7 +229,7 @@ test "a step outside the range unpacks outside it, on its own side" (
 ) {
   (before, after) = (Int(start), Int(start) + 3)
   (low, high) = if step > 0 { (before, after) } else { (after, before) }
-  tenth = number.power_of_ten(closeness)
+  tenth = decimal.power_of_ten(closeness)
   ends = [(low, 1), (high, -1)].map(((raw, hair)) => tenth.mul_int(raw * step + base).add_int(hair))
   power = -1 - closeness
   signal = scaled(32, true, "{step}e-1 {base}e-1 {ends[0]}e{power} {ends[1]}e{power}")
