@@ -4,8 +4,9 @@
 part proofs/compiler
 
 import ./field { Field, Width }
-import ./frame { Frame, Layout }
+import ./frame { Frame }
 import ./half_float { HalfFloat }
+import ./layout { Layout }
 import ./placement { Placement, ends_inside }
 import ./problem { Fault, Problem, Rejected }
 import ./rules { Rule, Section, mentions }
@@ -155,7 +156,7 @@ fn Compiler.open_unknown_frame(edit self) {
 
 fn Compiler.close_frame(edit self) {
   OpenFrame { header, layout, .. } = @open.take() else return
-  if header.name is some(name) { @frames.push(layout.finish(name, header.id)) }
+  if header.name is some(name) { @frames.push(Frame(name, header.id, layout)) }
 }
 
 fn OpenFrame.new(header: FrameLine) -> OpenFrame {

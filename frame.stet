@@ -1,10 +1,8 @@
 // A compiled frame, whose signals lie inside it and share no bit.
 
-import ./field
-import ./placement { Placement }
+import ./layout { Layout, are_disjoint, check_count }
 import ./plain
-import ./problem { Overlap }
-import ./signal { Mismatch, Refusal, Signal, check_size }
+import ./signal { Refusal, Signal, check_size }
 
 must only panic explicitly
 
@@ -18,91 +16,8 @@ pub type Frame {
   claim every signal in @signals { signal.field.frame_size == @size }
   claim are_disjoint(@signals)
 
-pub spec fn are_disjoint(signals: [Signal]) -> Bool {
-  every later in 0..signals.size {
-    every earlier in 0..later {
-      signals[later].field.placement.avoids(signals[earlier].field.placement)
-    }
-  }
-}
-
-// Collects a frame's signals. A signal that's faulty in some other way still takes its bits, so
-// that an overlap with it is reported at once, and not after the other fault is mended.
-internal type Layout {
-  pub readonly size: Size,
-  pub readonly signals: List<Signal>,
-  // The line of the first signal to take each bit. It's a map since a frame may be of any size.
-  owners: Map<Int, Int>,
-}
-  claim every signal in @signals { signal.field.frame_size == @size }
-  claim are_disjoint(@signals)
-  claim every signal in @signals { is_taken(signal.field.placement, @owners) }
-
-spec fn is_taken(placement: Placement, owners: Map<Int, Int>) -> Bool {
-  every index in 0..placement.length { owners.has(placement.position(index)) }
-}
-
-internal spec fn Layout.uses(self, bit: Int) -> Bool { @owners.has(bit) }
-
-internal spec fn Layout.is_free(self, placement: Placement) -> Bool {
-  every index in 0..placement.length { not @uses(placement.position(index)) }
-}
-
-internal fn Layout.new(size: Size) -> Layout { Layout { size, signals: [], owners: Map() } }
-
-// Adds a signal, unless it overlaps earlier ones. Returns an overlap for each of those.
-internal fn Layout.add(edit self, take signal: Signal, line: Int) -> List<Overlap> {
-  proved require signal.field.frame_size == @size
-  claim @size == old @size
-  claim identical(
-    @signals,
-    if result.is_empty() { old @signals + [old signal] } else { old @signals },
-  )
-  claim result.is_empty() == (old self).is_free(signal.field.placement)
-  claim every bit: Int {
-    @uses(bit) == ((old self).uses(bit) or signal.field.placement.covers(bit))
-  }
-
-  overlaps = @reserve(signal.field.placement, line)
-  if overlaps.is_empty() { @signals.push(signal) }
-  overlaps
-}
-
-// Takes a signal's bits. Returns an overlap for each earlier signal that has some of them.
-internal fn Layout.reserve(edit self, placement: Placement, line: Int) -> List<Overlap> {
-  claim @size == old @size and identical(@signals, old @signals)
-  claim is_taken(placement, @owners)
-  claim result.is_empty() == (old self).is_free(placement)
-  claim every bit: Int {
-    @uses(bit) == ((old self).uses(bit) or placement.covers(bit))
-  }
-
-  claim if result.is_empty() {
-    every signal in @signals { placement.avoids(signal.field.placement) }
-  }
-
-  var overlaps = List<Overlap>()
-  for index in 0..placement.length {
-    invariant every bit: Int {
-      @owners.has(bit)
-        == ((old @owners).has(bit) or any done in 0..index { placement.position(done) == bit })
-    }
-
-    bit = placement.position(index)
-    if @owners.get(bit) is some(owner) {
-      if not overlaps.any(overlap => overlap.line == owner) {
-        overlaps.push(Overlap { bit, line: owner })
-      }
-    } else {
-      @owners[bit] = line
-    }
-  }
-
-  overlaps
-}
-
-internal fn Layout.finish(take self, name: Str, id: u64?) -> Frame {
-  Frame { name, id, size: @size, signals: @signals }
+internal fn Frame.new(name: Str, id: u64?, take found: Layout) -> Frame {
+  Frame { name, id, size: found.size, signals: found.signals }
 }
 
 pub fn Frame.signal(self, name: Str) -> read Signal? {
@@ -137,25 +52,9 @@ pub fn Frame.pack_into(self, values: [F64], edit bytes: [u8]) fails Refusal {
   claim if succeeds { @kept_unused_bits(old bytes, bytes) }
 
   check_size(bytes, @size)
-  @check_count(values)
-
-  // Every value is checked first, so that a refusal never leaves half a command in the bytes.
-  for i, signal in @signals {
-    if not signal.accepts(values[i]) { fail :out_of_range(signal.name, values[i]) }
-  }
-
-  for i, signal in @signals {
-    // No two signals share a bit, so storing one leaves the earlier ones as they were.
-    invariant @carries(bytes, values, i) and @kept_unused_bits(old bytes, bytes)
-
-    spec before = bytes
-    signal.field.store(signal.to_raw(values[i]), edit bytes)
-    prove every earlier in 0..i {
-      @signals[earlier].field.load(bytes) == @signals[earlier].field.load(before)
-    } by {
-      field.ignores_other_bits(@signals[earlier].field, before, bytes)
-    }
-  }
+  check_count(values, @signals.size)
+  layout.check_values(@signals, values)
+  layout.store_all(@signals, values, edit bytes)
 }
 
 // Returns each signal's value.
@@ -175,14 +74,8 @@ pub fn Frame.unpack_into(self, bytes: [u8], edit values: [F64]) fails Refusal {
   claim if succeeds { @reads_as(bytes, values) } else { identical(values, old values) }
 
   check_size(bytes, @size)
-  @check_count(values)
-  for i, signal in @signals { values[i] = signal.to_physical(signal.field.load(bytes)) }
-}
-
-inline fn Frame.check_count(self, values: [F64]) fails Refusal {
-  if values.size != @signals.size {
-    fail :wrong_count(Mismatch { expected: @signals.size, given: values.size })
-  }
+  check_count(values, @signals.size)
+  layout.load_all(@signals, bytes, edit values)
 }
 
 pub spec fn Frame.accepts_all(self, values: [F64]) -> Bool {
@@ -191,24 +84,14 @@ pub spec fn Frame.accepts_all(self, values: [F64]) -> Bool {
 
 // Whether the first `count` signals each read back as the raw form of their value.
 pub spec fn Frame.carries(self, bytes: [u8], values: [F64], count: Int) -> Bool {
-  bytes.size == @size
-    and count <= values.size
-    and values.size == @signals.size
-    and every i in 0..count {
-      @signals[i].field.load(bytes) == @signals[i].to_raw(values[i])
-    }
+  bytes.size == @size and layout.carries(@signals, bytes, values, count)
 }
 
 // Whether each value is the physical form of what its signal holds.
 pub spec fn Frame.reads_as(self, bytes: [u8], values: [F64]) -> Bool {
-  bytes.size == @size and values.size == @signals.size and every i, signal in @signals {
-    identical(values[i], signal.to_physical(signal.field.load(bytes)))
-  }
+  bytes.size == @size and layout.reads_as(@signals, bytes, values)
 }
 
 pub spec fn Frame.kept_unused_bits(self, before: [u8], after: [u8]) -> Bool {
-  before.size == after.size and every bit in 0..8 * after.size {
-    plain.is_set(after, bit) == plain.is_set(before, bit)
-      or any signal in @signals { signal.field.placement.covers(bit) }
-  }
+  layout.kept_other_bits(@signals, before, after)
 }

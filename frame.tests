@@ -1,7 +1,9 @@
 import ./field { Field }
 import ./number { Number, Range }
-import ./placement { ByteOrder, Length }
+import ./placement { ByteOrder, Length, Placement }
+import ./problem { Overlap }
 import ./scaled { Scaled }
+import ./signal { Mismatch }
 
 fn exact(text: Str) -> Number { Number.parse(text) else panic("that isn't a number") }
 
@@ -22,7 +24,7 @@ test "signals of both orders can touch without overlapping" {
   expect layout.add(counter("b", 4, 4, :little), 2) == []
   expect layout.add(counter("c", 8, 4, :little), 3) == []
 
-  frame = layout.finish("f", 7)
+  frame = Frame("f", 7, layout)
   expect frame.signals.map(signal => signal.name) == ["a", "b", "c"]
   expect frame.signal("b")?.name == "b" and frame.signal("d") is none
 }
@@ -34,14 +36,14 @@ test "an overlap names each earlier signal once, even one that was left out" {
   expect layout.add(counter("c", 2, 12, :little), 3)
     == [Overlap { bit: 2, line: 1 }, Overlap { bit: 4, line: 2 }]
   expect layout.add(counter("d", 15, 3, :big), 4) == [Overlap { bit: 13, line: 3 }]
-  expect layout.finish("f", none).signals.size == 1
+  expect Frame("f", none, layout).signals.size == 1
 }
 
 fn two_counters() -> Frame {
   var layout = Layout(4)
   _ = layout.add(counter("big", 3, 12, :big), 1)
   _ = layout.add(counter("little", 16, 12, :little), 2)
-  layout.finish("f", none)
+  Frame("f", none, layout)
 }
 
 test "a frame packs and unpacks all of its values" {
