@@ -7,6 +7,7 @@ import ./field { Field, Width }
 import ./frame { Frame }
 import ./half_float { HalfFloat }
 import ./layout { Layout }
+import ./number { Range }
 import ./placement { Placement, ends_inside }
 import ./problem { Fault, Problem, Rejected }
 import ./rules { Rule, Section, mentions }
@@ -27,7 +28,15 @@ type Compiler {
 }
 
 // The frame that signals are being added to. If its size couldn't be read, its layout's is 0.
-type OpenFrame { header: FrameLine, layout: Layout, signal_names: Map<Text, Int> }
+type OpenFrame {
+  header: FrameLine,
+  layout: Layout,
+  signal_names: Map<Text, Int> = Map(),
+  selector: Selector? = none,
+}
+
+// A frame's first signal that says `selector`, however faulty it is.
+type Selector { line: Int, range: Range? }
 
 pub fn compile_frames(text: Str) -> List<Frame> fails Rejected {
   spec lines = text.lines()
@@ -160,7 +169,7 @@ fn Compiler.close_frame(edit self) {
 }
 
 fn OpenFrame.new(header: FrameLine) -> OpenFrame {
-  OpenFrame { header, layout: Layout(header.size else 0), signal_names: Map() }
+  OpenFrame { header, layout: Layout(header.size else 0) }
 }
 
 fn OpenFrame.add(
@@ -186,6 +195,8 @@ fn OpenFrame.add(
     faults.push(:name_in_use(first))
   }
 
+  if declared.is_selector { @add_selector(declared, line, edit faults) }
+
   var remarks = Remarks { fractions: declared.fractions }
   encoding = check_encoding(declared, edit faults, edit remarks.far_ends)
   placement = placement_of(declared) else return
@@ -206,6 +217,24 @@ fn OpenFrame.add(
     }
 
     faults.push(:overlap(overlap))
+  }
+}
+
+fn OpenFrame.add_selector(edit self, declared: SignalLine, line: Int, edit faults: List<Fault>) {
+  if not may_select(declared) { faults.push(:bad_selector) }
+  match @selector {
+    some(first) => faults.push(:second_selector(first.line))
+    none => @selector = Selector { line, range: declared.range }
+  }
+}
+
+// Whether a signal's physical value is its raw value and never negative, as far as it could be
+// read.
+fn may_select(declared: SignalLine) -> Bool {
+  declared.is_signed != true and match declared.kind {
+    some(:scaled(scale, offset)) => scale.is_one() and offset.is_zero()
+    some(:half) => false
+    none => true
   }
 }
 
@@ -239,7 +268,7 @@ fn signal_of(
 
   // A half's sign is inside its bit pattern, so its raw value is never negative.
   field = Field(placement, try declared.is_signed and sound is :scaled(_), frame_size)
-  Signal(try declared.name, field, sound, remarks)
+  Signal(try declared.name, field, sound, remarks, declared.is_selector)
 }
 
 // Returns none if the signal couldn't carry its range, or there isn't enough to tell.

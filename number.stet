@@ -63,6 +63,12 @@ pub fn Number.zero() -> Number { Number { top: Integer.from_int(0), bottom: one,
 
 pub fn Number.is_zero(self) -> Bool { @top.is_zero() }
 
+pub fn Number.is_one(self) -> Bool {
+  claim result == (@exact().top == @exact().bottom)
+
+  @top.compare(@bottom) == 0
+}
+
 pub fn Number.is_whole(self) -> Bool {
   claim result == @exact().is_whole()
 

@@ -16,6 +16,7 @@ pub table Setting | title: Str               | expects: Str {
   offset          | "`offset`"               | "a number that a 64-bit float can hold"
   min             | "`min`"                  | "a number that a 64-bit float can hold"
   max             | "`max`"                  | "a number that a 64-bit float can hold"
+  selector        | "`selector`"             | ""
 }
 
 // Every problem in a file, in the order of its lines.
@@ -61,6 +62,9 @@ pub type Fault =
   // How many bytes the frame would need.
   | outside_frame(Int)
   | overlap(Overlap)
+  | bad_selector
+  // The line of the frame's first selector.
+  | second_selector(Int)
 
 Fault is Shown {
   fn text(self) -> Text {
@@ -91,6 +95,8 @@ Fault is Shown {
       :outside_frame(size) =>
         "the signal runs past the end of its frame, which would need `size={size}`"
       :overlap(overlap) => "bit {overlap.bit} already belongs to the signal on line {overlap.line}"
+      :bad_selector => "a selector has to be unsigned, with a scale of 1 and an offset of 0"
+      :second_selector(line) => "the frame already has a selector, on line {line}"
     }
   }
 }

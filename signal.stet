@@ -39,6 +39,7 @@ internal data Remarks { fractions: Fractions = [], far_ends: List<FarEnd> = [] }
 
 pub type Signal {
   pub readonly name: Text,
+  pub readonly is_selector: Bool,
   internal readonly field: Field,
   internal readonly encoding: Encoding,
   internal readonly remarks: Remarks,
@@ -58,10 +59,11 @@ internal fn Signal.new(
   field: Field,
   take encoding: Encoding,
   take remarks: Remarks,
+  is_selector: Bool = false,
 ) -> Signal {
   proved require suits(encoding, field)
 
-  Signal { name, field, encoding, remarks }
+  Signal { name, is_selector, field, encoding, remarks }
 }
 
 // Returns the declared min and max.

@@ -26,6 +26,7 @@ pub data SignalLine {
   is_signed: Bool?,
   range: Range?,
   kind: Kind?,
+  is_selector: Bool,
   fractions: Fractions,
 }
 
@@ -51,6 +52,7 @@ const signal_settings: List<Setting> = [
   :offset,
   :min,
   :max,
+  :selector,
 ]
 
 // Returns none for a line that's blank, or only has a comment.
@@ -107,6 +109,7 @@ fn read_signal(words: [Str], edit faults: List<Fault>) -> SignalLine {
     is_signed: settings.read(:sign, edit faults, text => some(text == "signed")),
     range: read_range(settings, edit faults),
     kind: read_kind(settings, edit faults),
+    is_selector: settings.has(:selector),
     fractions: settings.fractions(),
   }
 
@@ -208,7 +211,7 @@ fn setting_of(word: Str) -> (Setting, Str)? {
     match setting {
       :order => value == word and (word == "little" or word == "big")
       :sign => value == word and (word == "signed" or word == "unsigned")
-      :half => word == "half"
+      :half | :selector => word == setting.name
       else => word == setting.name + "=" + value
     }
   }
@@ -217,10 +220,11 @@ fn setting_of(word: Str) -> (Setting, Str)? {
     "little" | "big" => (:order, word)
     "signed" | "unsigned" => (:sign, word)
     "half" => (:half, word)
+    "selector" => (:selector, word)
     else => {
       (key, value) = word.cut('=')
       setting = try Setting.from_name(key)
-      if setting is :order | :sign | :half { none } else { (setting, try value) }
+      if setting is :order | :sign | :half | :selector { none } else { (setting, try value) }
     }
   }
 }

@@ -57,6 +57,7 @@ spec fn SignalLine.is_written_as(self, words: [Str]) -> Bool {
     and is_range_given(rest, range)
     and @kind is some(kind)
     and is_kind_given(rest, kind)
+    and @is_selector == (given(rest, :selector) is not none)
 }
 
 spec fn is_range_given(words: [Str], range: Range) -> Bool {
