@@ -8,12 +8,14 @@ import ./frame { Frame }
 import ./half_float { HalfFloat }
 import ./layout { Layout }
 import ./number { Range }
+import ./paging { Paging }
 import ./placement { Placement, ends_inside }
 import ./problem { Fault, Problem, Rejected }
 import ./rules { Rule, Section, mentions }
 import ./scaled { FarEnd, Scaled }
 import ./signal { Encoding, Remarks, Signal }
-import ./syntax { FrameLine, Line, SignalLine, Statement }
+import ./syntax { FrameLine, Line, PageLine, SignalLine, Statement }
+import ./values { Values }
 
 must only panic explicitly
 
@@ -21,7 +23,7 @@ must only panic explicitly
 type Compiler {
   frames: List<Frame> = [],
   open: OpenFrame? = none,
-  // Signals above the first frame open a nameless one, so `open` doesn't tell this.
+  // Lines above the first frame open a nameless one, so `open` doesn't tell this.
   has_frame: Bool = false,
   frame_names: Map<Text, Int> = Map(),
   frame_ids: Map<u64, Int> = Map(),
@@ -32,7 +34,11 @@ type OpenFrame {
   header: FrameLine,
   layout: Layout,
   signal_names: Map<Text, Int> = Map(),
+  // In a page, the shared signals' names are here instead.
+  shared_names: Map<Text, Int> = Map(),
   selector: Selector? = none,
+  paging: Paging? = none,
+  page_names: Map<Text, Int> = Map(),
 }
 
 // A frame's first signal that says `selector`, however faulty it is.
@@ -109,6 +115,15 @@ fn Compiler.add(
 
   match statement {
     :frame(header) => @open_frame(header, line, edit faults, above)
+    :page(header) => {
+      if not @has_frame {
+        faults.insert(0, :page_outside_any_frame)
+      } else if @open?.selector is none {
+        faults.push(:no_selector)
+      }
+
+      @open_page(header, line, edit faults)
+    }
     :signal(declared) => {
       if not @has_frame { faults.insert(0, :outside_any_frame) }
       if @open is none { @open_unknown_frame() }
@@ -122,6 +137,7 @@ fn Compiler.add(
       @open_unknown_frame()
       @has_frame = true
     }
+    :misspelled_page => @open_page(PageLine { name: none, values: none }, line, edit faults)
     :unknown => {}
   }
 }
@@ -158,18 +174,61 @@ fn Compiler.open_frame(
   @has_frame = true
 }
 
+fn Compiler.open_page(edit self, header: PageLine, line: Int, edit faults: List<Fault>) {
+  if @open is none { @open_unknown_frame() }
+  if edit @open is some(frame) { frame.open_page(header, line, edit faults) }
+}
+
 fn Compiler.open_unknown_frame(edit self) {
   @close_frame()
   @open = OpenFrame(FrameLine { name: none, id: none, size: none })
 }
 
 fn Compiler.close_frame(edit self) {
-  OpenFrame { header, layout, .. } = @open.take() else return
-  if header.name is some(name) { @frames.push(Frame(name, header.id, layout)) }
+  var open = @open.take() else return
+  open.close_page()
+  OpenFrame { header, layout, paging, .. } = take open
+  name = header.name else return
+  @frames.push(
+    Frame(name, header.id, layout, if take paging is some(done) { done.pages } else { [] })
+  )
 }
 
 fn OpenFrame.new(header: FrameLine) -> OpenFrame {
   OpenFrame { header, layout: Layout(header.size else 0) }
+}
+
+fn OpenFrame.open_page(edit self, header: PageLine, line: Int, edit faults: List<Fault>) {
+  if header.name is some(name) and earlier_use(edit @page_names, name, line) is some(first) {
+    faults.push(:name_in_use(first))
+  }
+
+  if header.values is some(values)
+      and @selector?.range is some(range)
+      and value_outside(values, range) is some(value) {
+    faults.push(:value_out_of_range(value))
+  }
+
+  @close_page()
+  if @paging is none {
+    @paging = Paging(@layout.signals)
+    @layout.share()
+    @shared_names = replace(edit @signal_names, Map())
+  }
+
+  if edit @paging is some(paging) { paging.open_page(header) }
+}
+
+fn OpenFrame.close_page(edit self) {
+  edit paging = @paging else return
+  paging.close_page(@layout.end_page())
+  @signal_names = Map()
+}
+
+// Returns the least or the greatest of the values, if that's outside the range.
+fn value_outside(values: Values, range: Range) -> u64? {
+  (least, greatest) = ((try values.spans.first()).first, (try values.spans.last()).last)
+  if not range.has(least) { least } else if not range.has(greatest) { greatest } else { none }
 }
 
 fn OpenFrame.add(
@@ -191,7 +250,9 @@ fn OpenFrame.add(
       == (mentions(old faults, rule) or rules.signal_breaks(section, declared, rule))
   }
 
-  if declared.name is some(name) and earlier_use(edit @signal_names, name, line) is some(first) {
+  if declared.name is some(name)
+      and (@shared_names.get(name) else earlier_use(edit @signal_names, name, line))
+        is some(first) {
     faults.push(:name_in_use(first))
   }
 
@@ -222,10 +283,13 @@ fn OpenFrame.add(
 
 fn OpenFrame.add_selector(edit self, declared: SignalLine, line: Int, edit faults: List<Fault>) {
   if not may_select(declared) { faults.push(:bad_selector) }
-  match @selector {
-    some(first) => faults.push(:second_selector(first.line))
-    none => @selector = Selector { line, range: declared.range }
+  if @selector is some(first) {
+    faults.push(:second_selector(first.line))
+    return
   }
+
+  if @paging is not none { faults.push(:selector_in_page) }
+  @selector = Selector { line, range: declared.range }
 }
 
 // Whether a signal's physical value is its raw value and never negative, as far as it could be

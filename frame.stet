@@ -1,6 +1,7 @@
 // A compiled frame, whose signals lie inside it and share no bit.
 
 import ./layout { Layout, are_disjoint, check_count }
+import ./page { Page }
 import ./plain
 import ./signal { Refusal, Signal, check_size }
 
@@ -10,14 +11,24 @@ pub type Frame {
   pub readonly name: Text,
   pub readonly id: u64?,
   pub readonly size: Size,
-  // They're in the order of the file, which is also the order of a frame's values.
+  // They're in the order of the file, which is also the order of a frame's values. If the frame has
+  // pages, these are the signals that they share.
   pub readonly signals: List<Signal>,
+  pub readonly pages: List<Page>,
+  page_names: Map<Text, Int>,
 }
   claim every signal in @signals { signal.field.frame_size == @size }
   claim are_disjoint(@signals)
 
-internal fn Frame.new(name: Str, id: u64?, take found: Layout) -> Frame {
-  Frame { name, id, size: found.size, signals: found.signals }
+internal fn Frame.new(
+  name: Str,
+  id: u64?,
+  take found: Layout,
+  take pages: List<Page> = [],
+) -> Frame {
+  var page_names = Map<Text, Int>()
+  for index, page in pages { page_names[page.name] = index }
+  Frame { name, id, size: found.size, signals: found.signals, pages, page_names }
 }
 
 pub fn Frame.signal(self, name: Str) -> read Signal? {
@@ -29,9 +40,18 @@ pub fn Frame.signal(self, name: Str) -> read Signal? {
   @signals.first_where(signal => signal.name == name)
 }
 
+pub fn Frame.page(self, name: Str) -> read Page? {
+  claim (result is not none) == @pages.any(page => page.name == name)
+  claim if result is some(found) {
+    found.name == name and @pages.any(page => identical(page, found))
+  }
+
+  @pages[try @page_names.get(name)]
+}
+
 // Returns a frame's bytes, given a value for each signal. Bits that no signal uses are 0.
 pub fn Frame.pack(self, values: [F64]) -> List<u8> fails Refusal {
-  claim succeeds == @accepts_all(values)
+  claim succeeds == (@pages.is_empty() and @accepts_all(values))
   claim if succeeds { @carries(result, values, @signals.size) }
   claim if succeeds {
     every bit in 0..8 * @size {
@@ -47,10 +67,12 @@ pub fn Frame.pack(self, values: [F64]) -> List<u8> fails Refusal {
 // Writes a value for each signal into the caller's bytes. Bits that no signal uses are left alone.
 pub fn Frame.pack_into(self, values: [F64], edit bytes: [u8]) fails Refusal {
   claim never panics
-  claim succeeds == (bytes.size == @size and @accepts_all(values))
+  claim succeeds == (@pages.is_empty() and bytes.size == @size and @accepts_all(values))
   claim if succeeds { @carries(bytes, values, @signals.size) } else { bytes == old bytes }
   claim if succeeds { @kept_unused_bits(old bytes, bytes) }
 
+  // The selector would choose a page whose signals hadn't been set.
+  if not @pages.is_empty() { fail :has_pages(@name) }
   check_size(bytes, @size)
   check_count(values, @signals.size)
   layout.check_values(@signals, values)

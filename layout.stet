@@ -25,10 +25,14 @@ pub spec fn are_sized(signals: [Signal], size: Int) -> Bool {
 // that an overlap with it is reported at once, and not after the other fault is mended.
 internal type Layout {
   pub readonly size: Size,
-  pub readonly signals: List<Signal>,
+  // In a page, the shared signals come first.
+  pub readonly signals: List<Signal> = [],
+  pub readonly shared_count: Size = 0,
   // The line of the first signal to take each bit. It's a map since a frame may be of any size.
-  owners: Map<Int, Int>,
-}
+  owners: Map<Int, Int> = Map(),
+  // In a page, the shared signals' bits are here instead, so that no page has to copy them.
+  shared_owners: Map<Int, Int> = Map(),
+} where shared_count <= signals.size
   claim are_sized(@signals, @size)
   claim are_disjoint(@signals)
   claim every signal in @signals { is_taken(signal.field.placement, @owners) }
@@ -43,7 +47,7 @@ internal spec fn Layout.is_free(self, placement: Placement) -> Bool {
   every index in 0..placement.length { not @uses(placement.position(index)) }
 }
 
-internal fn Layout.new(size: Size) -> Layout { Layout { size, signals: [], owners: Map() } }
+internal fn Layout.new(size: Size) -> Layout { Layout { size } }
 
 // Adds a signal, unless it overlaps earlier ones. Returns an overlap for each of those.
 internal fn Layout.add(edit self, take signal: Signal, line: Int) -> List<Overlap> {
@@ -84,7 +88,7 @@ internal fn Layout.reserve(edit self, placement: Placement, line: Int) -> List<O
     }
 
     bit = placement.position(index)
-    if @owners.get(bit) is some(owner) {
+    if (@shared_owners.get(bit) else @owners.get(bit)) is some(owner) {
       if not overlaps.any(overlap => overlap.line == owner) {
         overlaps.push(Overlap { bit, line: owner })
       }
@@ -94,6 +98,18 @@ internal fn Layout.reserve(edit self, placement: Placement, line: Int) -> List<O
   }
 
   overlaps
+}
+
+// Makes the signals so far the shared ones. This is for a frame's first page.
+internal fn Layout.share(edit self) {
+  @shared_count = @signals.size
+  @shared_owners = replace(edit @owners, Map())
+}
+
+// Removes and returns a page's own signals, and frees their bits for the next page.
+internal fn Layout.end_page(edit self) -> List<Signal> {
+  @owners = Map()
+  @signals.split_off(@shared_count)
 }
 
 pub inline fn check_count(values: [F64], expected: Size) fails Refusal {

@@ -17,6 +17,7 @@ pub table Setting | title: Str               | expects: Str {
   min             | "`min`"                  | "a number that a 64-bit float can hold"
   max             | "`max`"                  | "a number that a 64-bit float can hold"
   selector        | "`selector`"             | ""
+  when            | "`when`"                 | "whole numbers and rising ranges, such as 1..3,0x10"
 }
 
 // Every problem in a file, in the order of its lines.
@@ -65,11 +66,17 @@ pub type Fault =
   | bad_selector
   // The line of the frame's first selector.
   | second_selector(Int)
+  | selector_in_page
+  | page_outside_any_frame
+  | no_selector
+  // One of the page's values that the selector's range doesn't include.
+  | value_out_of_range(u64)
 
 Fault is Shown {
   fn text(self) -> Text {
     match self {
-      :unknown_line(word) => "a line has to begin with `frame` or `signal`, not {quoted(word)}"
+      :unknown_line(word) =>
+        "a line has to begin with `frame`, `page` or `signal`, not {quoted(word)}"
       :outside_any_frame => "there's no `frame` line above this signal"
       :name_in_use(line) => "the name is already used on line {line}"
       :id_in_use(line) => "the id is already used on line {line}"
@@ -97,6 +104,10 @@ Fault is Shown {
       :overlap(overlap) => "bit {overlap.bit} already belongs to the signal on line {overlap.line}"
       :bad_selector => "a selector has to be unsigned, with a scale of 1 and an offset of 0"
       :second_selector(line) => "the frame already has a selector, on line {line}"
+      :selector_in_page => "a selector has to be above its frame's pages"
+      :page_outside_any_frame => "there's no `frame` line above this page"
+      :no_selector => "the frame has no `selector` signal above this page"
+      :value_out_of_range(value) => "the value {value} is outside the selector's range"
     }
   }
 }

@@ -30,7 +30,7 @@ pub spec fn extended(above: [Section], statement: Statement) -> List<Section> {
 
       above[..above.size - 1] + [open.with_signal(declared)]
     }
-    :unknown => above
+    :page(_) | :misspelled_page | :unknown => above
   }
 }
 
@@ -113,7 +113,7 @@ pub spec fn breaks(above: [Section], statement: Statement, rule: Rule) -> Bool {
       open = above.last() else return encoding_breaks(declared, rule)
       signal_breaks(open, declared, rule)
     }
-    :misspelled_frame | :unknown => false
+    :page(_) | :misspelled_frame | :misspelled_page | :unknown => false
   }
 }
 

@@ -16,6 +16,8 @@ pub type Refusal =
   // These two have the signal's name and the value.
   | out_of_range(Text, F64)
   | too_wide(Text, i128)
+  // The frame's name.
+  | has_pages(Text)
 
 pub data Mismatch { expected: Size, given: Size }
 
@@ -28,6 +30,7 @@ Refusal is Shown {
         "the frame has {counts.expected.with_noun("signal", "signals")}, not {counts.given}"
       :out_of_range(name, value) => "{value} is outside the range of {name}"
       :too_wide(name, raw) => "the raw value {raw} doesn't fit in {name}"
+      :has_pages(name) => "the frame {name} has pages, so it has to be packed as one of them"
     }
   }
 }

@@ -4,14 +4,19 @@ pub module
 
 import ./compiler
 import ./frame
+import ./page
 import ./problem
 import ./rules
 import ./signal
 import ./summary
+import ./values
 
 must only panic explicitly
 
 pub type Frame = frame.Frame
+pub type Page = page.Page
+pub type Values = values.Values
+pub type Span = values.Span
 pub type Signal = signal.Signal
 pub type Refusal = signal.Refusal
 pub type Mismatch = signal.Mismatch

@@ -71,7 +71,7 @@ test "every problem is reported at once, with its line" {
       line 8: a half has to be 16 bits long
       line 8: an unsigned half can't have a negative `min`
       line 8: a half only reaches from -65504 to 65504, which falls short of the range
-      line 9: a line has to begin with `frame` or `signal`, not "signl"
+      line 9: a line has to begin with `frame`, `page` or `signal`, not "signl"
       """
 }
 
@@ -103,7 +103,7 @@ test "a broken line neither hides problems nor invents them" {
       line 3: bit 71 already belongs to the signal on line 2
       line 4: `little` or `big` is missing
       line 4: the raw values only reach from 0 to 255, which falls short of the range
-      line 5: a line has to begin with `frame` or `signal`, not "frme"
+      line 5: a line has to begin with `frame`, `page` or `signal`, not "frme"
       """
 }
 
@@ -332,7 +332,7 @@ test "a name with an invisible character is refused" {
 
 test "a message shows an invisible character as an escape" {
   expect problems("\u{feff}frame a size=1 # \u{200b}\n\u{feff}frame b size=1")
-    == "line 2: a line has to begin with `frame` or `signal`, not \"\\u\{feff}frame\""
+    == "line 2: a line has to begin with `frame`, `page` or `signal`, not \"\\u\{feff}frame\""
 
   flag = "start=0 length=1 little unsigned scale=1 min=0 max=1"
   for (name, shown) in [

@@ -8,15 +8,25 @@ part wording
 import ./number { Number, Range, Scale }
 import ./placement { ByteOrder, Length }
 import ./problem { Fault, Setting, is_invisible }
+import ./values { Span, Values }
 
 must only panic explicitly
 
 pub data Line { statement: Statement, faults: List<Fault> }
 
-// A line with an unknown keyword is taken for a misspelled frame if it has a size.
-pub type Statement = frame(FrameLine) | signal(SignalLine) | misspelled_frame | unknown
+// A line with an unknown keyword is taken for a misspelled frame if it has a `size`, or else for a
+// misspelled page if it has a `when`.
+pub type Statement =
+  | frame(FrameLine)
+  | page(PageLine)
+  | signal(SignalLine)
+  | misspelled_frame
+  | misspelled_page
+  | unknown
 
 pub data FrameLine { name: Text?, id: u64?, size: Size? }
+
+pub data PageLine { name: Text?, values: Values? }
 
 pub data SignalLine {
   name: Text?,
@@ -41,6 +51,8 @@ pub type Fractions = List<(Setting, Text)>
 type Settings { values: Map<Setting, Text?> }
 
 const frame_settings: List<Setting> = [:id, :size]
+
+const page_settings: List<Setting> = [:when]
 
 const signal_settings: List<Setting> = [
   :start,
@@ -69,10 +81,17 @@ pub fn read_line(content: Str) -> Line? {
   var faults = List<Fault>()
   statement: Statement = match keyword {
     "frame" => :frame(read_frame(words[1..], edit faults))
+    "page" => :page(read_page(words[1..], edit faults))
     "signal" => :signal(read_signal(words[1..], edit faults))
     else => {
       faults.push(:unknown_line(keyword))
-      if words.any(word => word.starts_with("size=")) { :misspelled_frame } else { :unknown }
+      if words.any(word => word.starts_with("size=")) {
+        :misspelled_frame
+      } else if words.any(word => word.starts_with("when=")) {
+        :misspelled_page
+      } else {
+        :unknown
+      }
     }
   }
 
@@ -95,6 +114,13 @@ fn read_frame(words: [Str], edit faults: List<Fault>) -> FrameLine {
     id: if settings.has(:id) { settings.read(:id, edit faults, whole_number) } else { none },
     size: settings.read(:size, edit faults, text => Size.of(try whole_number(text))),
   }
+}
+
+fn read_page(words: [Str], edit faults: List<Fault>) -> PageLine {
+  claim if faults.is_empty() { result.is_complete() and result.is_written_as(words) }
+
+  (name, settings) = read_words(words, page_settings, edit faults)
+  PageLine { name, values: settings.read(:when, edit faults, value_list) }
 }
 
 fn read_signal(words: [Str], edit faults: List<Fault>) -> SignalLine {
@@ -252,6 +278,19 @@ fn Settings.read<T: Owned>(
   value = parse(text)
   if value is none { faults.push(:bad_value(setting, text)) }
   value
+}
+
+// Reads a list such as 1..3,0x10.
+fn value_list(text: Str) -> Values? {
+  var spans = List<Span>()
+  for item in text.split(',') {
+    (from, to) = item.cut_text("..")
+    (first, last) = (try whole_number(from), try whole_number(to else from))
+    if first > last { return none }
+    spans.push(Span { first, last })
+  }
+
+  Values.of(spans)
 }
 
 // Reads a number in decimal, or in hex after 0x.

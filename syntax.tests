@@ -133,12 +133,36 @@ test "the ends of a range are compared exactly, as fractions or as decimals" {
     == "`min` is above `max`"
 }
 
+fn values_of(text: Str) -> Text {
+  values = value_list(text) else return "refused"
+  "{values}"
+}
+
+test values_of {
+  "1..3,0x10"             => "1..3,16"
+  "9,9..9,0XA..0xb,2"     => "2,9..11"
+  "0..0xffffffffffffffff" => "0..18446744073709551615"
+  "0x10000000000000000"   => "refused"
+  ""                      => "refused"
+  ",1"                    => "refused"
+  "1,,2"                  => "refused"
+  "..2"                   => "refused"
+  "1.."                   => "refused"
+  "1...3"                 => "refused"
+  "1..2..3"               => "refused"
+  "1..=3"                 => "refused"
+  "+1"                    => "refused"
+  "1.0"                   => "refused"
+}
+
 fn kind_of_line(content: Str) -> Text {
   line = read_line(content) else return "blank"
   kind = match line.statement {
     :frame(_) => "frame"
+    :page(_) => "page"
     :signal(_) => "signal"
     :misspelled_frame => "misspelled frame"
+    :misspelled_page => "misspelled page"
     :unknown => "unknown"
   }
 
@@ -153,6 +177,11 @@ test kind_of_line {
   "signal a {placed} half min=0 max=1" => "signal"
   "signal"                             => "faulty signal"
   "Frame a size=1"                     => "faulty misspelled frame"
+  "page a when=1"                      => "page"
+  "page a when=1 size=1"               => "faulty page"
+  "pge a when=1"                       => "faulty misspelled page"
+  "pge a when=1 size=1"                => "faulty misspelled frame"
+  "pge a # when=1"                     => "faulty unknown"
   "signl a {placed}"                   => "faulty unknown"
 }
 

@@ -5,10 +5,13 @@ part of syntax
 pub spec fn Statement.is_complete(self) -> Bool {
   match self {
     :frame(header) => header.name is not none and header.size is not none
+    :page(header) => header.is_complete()
     :signal(declared) => declared.is_complete()
-    :misspelled_frame | :unknown => false
+    :misspelled_frame | :misspelled_page | :unknown => false
   }
 }
+
+pub spec fn PageLine.is_complete(self) -> Bool { @name is not none and @values is not none }
 
 pub spec fn SignalLine.is_complete(self) -> Bool {
   @name is not none
@@ -24,8 +27,9 @@ spec fn Statement.is_written_as(self, words: [Str]) -> Bool {
   keyword = words.first() else return false
   match self {
     :frame(header) => keyword == "frame" and header.is_written_as(words[1..])
+    :page(header) => keyword == "page" and header.is_written_as(words[1..])
     :signal(declared) => keyword == "signal" and declared.is_written_as(words[1..])
-    :misspelled_frame | :unknown => false
+    :misspelled_frame | :misspelled_page | :unknown => false
   }
 }
 
@@ -37,6 +41,11 @@ spec fn FrameLine.is_written_as(self, words: [Str]) -> Bool {
     and @size is some(size)
     and whole_given(words[1..], :size) is some(n)
     and n == size
+}
+
+spec fn PageLine.is_written_as(self, words: [Str]) -> Bool {
+  name = words.first() else return false
+  @name == name and given(words[1..], :when) is some(text) and @values == value_list(text)
 }
 
 spec fn SignalLine.is_written_as(self, words: [Str]) -> Bool {

@@ -1,12 +1,22 @@
 // Checks frames that have pages from outside, by example.
 
-import signaldb
+import signaldb { Frame, Page }
 
 const battery = """
   frame bms id=0x300 size=4
     signal kind start=0 length=4 little unsigned scale=1 min=0 max=9 selector
     signal tick start=4 length=4 little unsigned scale=1 min=0 max=15
+    page cell when=0
+      signal volts start=8 length=16 little unsigned scale=0.001 min=0 max=5
+      signal heat start=24 length=8 little unsigned scale=1 offset=-40 min=-40 max=85
+    page limit when=7,1..2,0x3
+      signal amps start=15 length=16 big signed half min=-200 max=200
+    page idle when=9
   """
+
+fn bms() -> Frame { signaldb.compile(battery).frames[0] }
+
+fn page(name: Str) -> Page { bms().page(name) else panic("no such page") }
 
 // The battery's file, with a change to one line.
 fn changed(line: Int, before: Str, after: Str) -> Text {
@@ -22,9 +32,9 @@ fn problems(definitions: Str) -> Text {
 }
 
 test "a frame with a selector and no pages packs as any other" {
-  bms = signaldb.compile(battery.lines()[..3].join("\n")).frames[0]
-  expect bms.pack([4.0, 5.0]) == [0x54, 0, 0, 0]
-  expect bms.signals.map(signal => signal.is_selector) == [true, false]
+  plain = signaldb.compile(battery.lines()[..3].join("\n")).frames[0]
+  expect plain.pack([4.0, 5.0]) == [0x54, 0, 0, 0] and plain.pages.is_empty()
+  expect plain.signals.map(signal => signal.is_selector) == [true, false]
 }
 
 test "a selector's physical value has to be its raw value" {
@@ -62,4 +72,100 @@ test "a faulty selector gets one problem, and still counts as one" {
     expected = if message.is_empty() { "" } else { "line {line}: {message}" }
     expect problems(changed(line, before, after)) == expected
   }
+}
+
+test "a frame lists its pages, and each finds its own signals and the shared ones" {
+  expect bms().pages.map(each => "{each.name} {each.values}")
+    == ["cell 0", "limit 1..3,7", "idle 9"]
+  expect bms().page("Cell") is none and bms().page("volts") is none
+  expect bms().signal("tick") is not none and bms().signal("volts") is none
+
+  cell = page("cell")
+  expect cell.signals().map(signal => signal.name) == ["kind", "tick", "volts", "heat"]
+  expect cell.signal("tick")?.name == "tick" and cell.signal("volts")?.name == "volts"
+  expect cell.signal("amps") is none
+}
+
+test "a frame with pages unpacks its shared signals, and isn't packed whole" {
+  expect bms().unpack([0x54, 0x74, 0x0e, 0x41]) == [4.0, 5.0]
+  expect bms().pack([0.0, 5.0]) fails :has_pages("bms")
+
+  var bytes = [u8(0xff); 4]
+  expect bms().pack_into([0.0, 5.0], edit bytes) fails :has_pages("bms")
+  expect bytes == [0xff; 4]
+  expect "{signaldb.Refusal.has_pages("bms")}"
+    == "the frame bms has pages, so it has to be packed as one of them"
+}
+
+test "a fault in or under a page's line is one problem" {
+  for (line, before, after, message) in [
+    (9, "=9", "=10", "the value 10 is outside the selector's range"),
+    (
+      9,
+      "=9",
+      "=8..11,0xffffffffffffffff",
+      "the value 18446744073709551615 is outside the selector's range",
+    ),
+    (9, "when=9", "", "`when` is missing"),
+    (9, "when=9", "when=9 when=8", "`when` is given more than once"),
+    (9, "idle", "cell", "the name is already used on line 4"),
+    (8, "amps", "tick", "the name is already used on line 3"),
+    (6, "heat", "volts", "the name is already used on line 5"),
+    (7, "page", "pge", "a line has to begin with `frame`, `page` or `signal`, not \"pge\""),
+    (7, "limit", "", "the name is missing"),
+    (
+      3,
+      "start=4",
+      "start=32",
+      "the signal runs past the end of its frame, which would need `size=5`",
+    ),
+    (
+      6,
+      "start=24",
+      "start=25",
+      "the signal runs past the end of its frame, which would need `size=5`",
+    ),
+    (6, "start=24", "start=23", "bit 23 already belongs to the signal on line 5"),
+    (6, "offset=-40 min=-40", "min=0 selector", "the frame already has a selector, on line 2"),
+  ] {
+    expect problems(changed(line, before, after)) == "line {line}: {message}"
+  }
+
+  list = each("9..8", "8,", "-1", "18/2")
+  expect problems(changed(9, "=9", "={list}"))
+    == "line 9: `when` has to be whole numbers and rising ranges, such as 1..3,0x10, not \"{list}\""
+}
+
+test "pages may reuse each other's bits and names, and not the shared signals'" {
+  expect problems(changed(8, "amps", "volts")) == ""
+  expect problems(changed(9, "=9", "=9,9..9")) == ""
+  expect problems(changed(8, "start=15", "start=7")) == """
+    line 8: bit 0 already belongs to the signal on line 2
+    line 8: bit 4 already belongs to the signal on line 3
+    """
+}
+
+test "each page needs a selector above it" {
+  message = "the frame has no `selector` signal above this page"
+  without = changed(2, " selector", "")
+  expect problems(without) == "line 4: {message}\nline 7: {message}\nline 9: {message}"
+  expect problems(without.replace("offset=-40 min=-40", "min=0 selector"))
+    == "line 4: {message}\nline 6: a selector has to be above its frame's pages"
+  expect problems("{battery}\nframe next size=1\npage cell when=0") == "line 11: {message}"
+  expect problems("page a when=0\npage a when=1") == """
+    line 1: there's no `frame` line above this page
+    line 2: there's no `frame` line above this page
+    line 2: the name is already used on line 1
+    """
+}
+
+test "a page's values are judged by the selector's range exactly, even if it's faulty" {
+  expect problems(changed(2, "min=0 max=9", "min=1e-30 max=8.99999999999999999999")) == """
+    line 4: the value 0 is outside the selector's range
+    line 9: the value 9 is outside the selector's range
+    """
+  expect problems(changed(2, "scale=1 min=0 max=9", "scale=2 min=0 max=8")) == """
+    line 2: a selector has to be unsigned, with a scale of 1 and an offset of 0
+    line 9: the value 9 is outside the selector's range
+    """
 }
