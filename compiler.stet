@@ -216,7 +216,9 @@ fn OpenFrame.open_page(edit self, header: PageLine, line: Int, edit faults: List
     @shared_names = replace(edit @signal_names, Map())
   }
 
-  if edit @paging is some(paging) { paging.open_page(header) }
+  if edit @paging is some(paging) and paging.open_page(header, line) is some(repeat) {
+    faults.push(:value_in_use(repeat))
+  }
 }
 
 fn OpenFrame.close_page(edit self) {

@@ -37,6 +37,9 @@ Problem is Shown {
 // A bit that a signal wanted, and the line of the signal that already has it.
 pub data Overlap { bit: Int, line: Int }
 
+// A selector's value that a page wanted, and the first line that already has it.
+pub data Repeat { value: u64, line: Int }
+
 pub type Fault =
   | unknown_line(Text)
   | outside_any_frame
@@ -71,6 +74,7 @@ pub type Fault =
   | no_selector
   // One of the page's values that the selector's range doesn't include.
   | value_out_of_range(u64)
+  | value_in_use(Repeat)
 
 Fault is Shown {
   fn text(self) -> Text {
@@ -108,6 +112,8 @@ Fault is Shown {
       :page_outside_any_frame => "there's no `frame` line above this page"
       :no_selector => "the frame has no `selector` signal above this page"
       :value_out_of_range(value) => "the value {value} is outside the selector's range"
+      :value_in_use(repeat) =>
+        "the value {repeat.value} already belongs to the page on line {repeat.line}"
     }
   }
 }

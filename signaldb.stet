@@ -24,6 +24,7 @@ pub type Rejected = problem.Rejected
 pub type Problem = problem.Problem
 pub type Fault = problem.Fault
 pub type Overlap = problem.Overlap
+pub type Repeat = problem.Repeat
 pub type Setting = problem.Setting
 
 // A file's frames, in the order that it gives them.

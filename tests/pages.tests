@@ -169,3 +169,15 @@ test "a page's values are judged by the selector's range exactly, even if it's f
     line 9: the value 9 is outside the selector's range
     """
 }
+
+test "a page that repeats values gets one problem, with the least and its first line" {
+  expect problems(changed(9, "=9", "=2..9"))
+    == "line 9: the value 2 already belongs to the page on line 7"
+  expect problems(changed(9, "=9", "=7,2..10\npage more when=3..4\npage last when=4")) == """
+    line 9: the value 10 is outside the selector's range
+    line 9: the value 2 already belongs to the page on line 7
+    line 10: the value 3 already belongs to the page on line 7
+    line 11: the value 4 already belongs to the page on line 9
+    """
+  expect problems("{battery}\n{battery.replace("bms id=0x300", "other")}") == ""
+}
