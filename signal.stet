@@ -6,6 +6,7 @@ import ./half_float { HalfFloat, is_within_halves, rounded }
 import ./plain
 import ./scaled { FarEnd, Scaled }
 import ./syntax { Fractions }
+import ./values { Values }
 
 must only panic explicitly
 
@@ -18,6 +19,8 @@ pub type Refusal =
   | too_wide(Text, i128)
   // The frame's name.
   | has_pages(Text)
+  // The page's name, and the selector's value that isn't one of the page's.
+  | wrong_page(Text, i128)
 
 pub data Mismatch { expected: Size, given: Size }
 
@@ -31,6 +34,7 @@ Refusal is Shown {
       :out_of_range(name, value) => "{value} is outside the range of {name}"
       :too_wide(name, raw) => "the raw value {raw} doesn't fit in {name}"
       :has_pages(name) => "the frame {name} has pages, so it has to be packed as one of them"
+      :wrong_page(name, value) => "the selector's value {value} doesn't choose the page {name}"
     }
   }
 }
@@ -40,14 +44,21 @@ pub type Encoding = scaled(Scaled) | half(HalfFloat)
 // What the summary shows of a signal, and packing has no use for.
 internal data Remarks { fractions: Fractions = [], far_ends: List<FarEnd> = [] }
 
+// What a page's own signals know of it: they mean something only while the selector holds one of
+// these values.
+internal data Condition { page: Text, selector: Field, values: Values }
+
 pub type Signal {
   pub readonly name: Text,
   pub readonly is_selector: Bool,
   internal readonly field: Field,
   internal readonly encoding: Encoding,
   internal readonly remarks: Remarks,
+  // Only a page's own signal has one.
+  internal readonly condition: Frozen<Condition>? = none,
 }
   claim suits(@encoding, @field)
+  claim if @condition is some(condition) { condition.selector.frame_size == @field.frame_size }
 
 // Whether each raw value that the encoding makes fits the field.
 internal spec fn suits(encoding: Encoding, field: Field) -> Bool {
@@ -67,6 +78,12 @@ internal fn Signal.new(
   proved require suits(encoding, field)
 
   Signal { name, is_selector, field, encoding, remarks }
+}
+
+internal fn Signal.with_condition(take self, take condition: Frozen<Condition>) -> Signal {
+  proved require condition.selector.frame_size == @field.frame_size
+
+  Signal { ..self, condition }
 }
 
 // Returns the declared min and max.
@@ -100,7 +117,7 @@ pub inline fn Signal.accepts(self, value: F64) -> Bool {
 // Writes a physical value into a frame's bytes.
 pub fn Signal.pack(self, value: F64, edit bytes: [u8]) fails Refusal {
   claim never panics
-  claim succeeds == (bytes.size == @field.frame_size and @accepts(value))
+  claim succeeds == (@is_in(old bytes) and @accepts(value))
   claim if succeeds { @changed_only_itself(old bytes, bytes) } else { bytes == old bytes }
   claim if succeeds {
     match @encoding {
@@ -109,7 +126,7 @@ pub fn Signal.pack(self, value: F64, edit bytes: [u8]) fails Refusal {
     }
   }
 
-  check_size(bytes, @field.frame_size)
+  @check_is_in(bytes)
   if not @accepts(value) { fail :out_of_range(@name, value) }
   @field.store(@to_raw(value), edit bytes)
 }
@@ -117,13 +134,30 @@ pub fn Signal.pack(self, value: F64, edit bytes: [u8]) fails Refusal {
 // Reads a physical value from a frame's bytes. It may be outside the signal's range.
 pub fn Signal.unpack(self, bytes: [u8]) -> F64 fails Refusal {
   claim never panics
-  claim succeeds == (bytes.size == @field.frame_size)
+  claim succeeds == @is_in(bytes)
   claim if succeeds { identical(result, @to_physical(@field.load(bytes))) }
 
-  @to_physical(@unpack_raw(bytes))
+  @check_is_in(bytes)
+  @to_physical(@field.load(bytes))
+}
+
+inline fn Signal.check_is_in(self, bytes: [u8]) fails Refusal {
+  check_size(bytes, @field.frame_size)
+  if @condition is some(condition) { condition.value.check(bytes) }
+}
+
+fn Condition.check(self, bytes: [u8]) fails Refusal {
+  proved require bytes.size == @selector.frame_size
+
+  check_choice(@page, @values, @selector.load(bytes))
+}
+
+internal inline fn check_choice(page: Str, values: Values, value: i128) fails Refusal {
+  if not values.has(value) { fail :wrong_page(page, value) }
 }
 
 // Writes any raw value that fits the signal's width. A half's raw value is its bit pattern.
+// This and `unpack_raw` ignore the selector, so that a test rig can forge any frame.
 pub fn Signal.pack_raw(self, raw: i128, edit bytes: [u8]) fails Refusal {
   claim never panics
   claim succeeds == (bytes.size == @field.frame_size and @field.width().fits(raw))
@@ -173,6 +207,13 @@ internal inline fn Signal.to_physical(self, raw: i128) -> F64 {
 // Bytes of another size were probably laid out for another frame, so longer ones are refused too.
 internal inline fn check_size(bytes: [u8], expected: Size) fails Refusal {
   if bytes.size != expected { fail :wrong_size(Mismatch { expected, given: bytes.size }) }
+}
+
+// Whether the bytes are the size of the signal's frame, and hold its page if it's a page's own.
+pub spec fn Signal.is_in(self, bytes: [u8]) -> Bool {
+  if bytes.size != @field.frame_size { return false }
+  condition = @condition else return true
+  condition.values.has(condition.selector.load(bytes))
 }
 
 pub spec fn Signal.changed_only_itself(self, before: [u8], after: [u8]) -> Bool {

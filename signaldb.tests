@@ -370,3 +370,9 @@ test "an invisible character in any word is refused, and the message shows where
     }
   }
 }
+
+const built_in = compile(rig)
+
+test "a file without pages can be compiled as its program is built" {
+  expect built_in.summary() == compile(rig).summary()
+}

@@ -1,5 +1,6 @@
 // Checks frames that have pages from outside, by example.
 
+import codec
 import signaldb { Frame, Page }
 
 const battery = """
@@ -17,6 +18,8 @@ const battery = """
 fn bms() -> Frame { signaldb.compile(battery).frames[0] }
 
 fn page(name: Str) -> Page { bms().page(name) else panic("no such page") }
+
+fn bytes_of(hex: Str) -> List<u8> { codec.from_hex(hex) else panic("that isn't hex") }
 
 // The battery's file, with a change to one line.
 fn changed(line: Int, before: Str, after: Str) -> Text {
@@ -180,4 +183,67 @@ test "a page that repeats values gets one problem, with the least and its first 
     line 11: the value 4 already belongs to the page on line 9
     """
   expect problems("{battery}\n{battery.replace("bms id=0x300", "other")}") == ""
+}
+
+test "a page packs and unpacks the shared signals and its own" {
+  cases: List<(Str, List<F64>, Str)> = [
+    ("cell", [0.0, 5.0, 3.7, 25.0], "50740e41"),
+    ("limit", [2.0, 5.0, -2.0], "52c00000"),
+    ("idle", [9.0, 0.0], "09000000"),
+  ]
+  for (name, values, hex) in cases {
+    expect page(name).pack(values) == bytes_of(hex) and page(name).unpack(bytes_of(hex)) == values
+  }
+
+  var bytes = bytes_of("ffffffff")
+  page("limit").pack_into([2.0, 5.0, -2.0], edit bytes)
+  expect bytes == bytes_of("52c000ff")
+}
+
+test "a page refuses a selector's value that isn't its own, and changes nothing" {
+  (cell, limit) = (page("cell"), page("limit"))
+  var bytes = bytes_of("a5a5a5a5"), values = [7.0; 4]
+  expect cell.unpack_into(bytes_of("52c00000"), edit values) fails :wrong_page("cell", 2)
+  expect cell.pack_into([1.0, 5.0, 3.7, 25.0], edit bytes) fails :wrong_page("cell", 1)
+  expect limit.pack([0.6, 5.0, -2.0]) == bytes_of("51c00000")
+  expect limit.pack_into([0.4, 5.0, -2.0], edit bytes) fails :wrong_page("limit", 0)
+  expect limit.pack_into([3.5, 5.0, -2.0], edit bytes) fails :wrong_page("limit", 4)
+  expect bytes == bytes_of("a5a5a5a5") and values == [7.0; 4]
+  expect "{signaldb.Refusal.wrong_page("cell", 2)}"
+    == "the selector's value 2 doesn't choose the page cell"
+}
+
+test "a page refuses what a frame would" {
+  idle = page("idle")
+  var bytes = bytes_of("a5a5a5a5"), values = [7.0; 3]
+  expect idle.pack_into([each(9.4, F64.nan()), 0.0], edit bytes) fails :out_of_range("kind", _)
+  expect page("limit").pack_into([2.0, 5.0, 201.0], edit bytes) fails :out_of_range("amps", _)
+  expect page("cell").pack_into([0.0, 5.0], edit bytes) fails :wrong_count(signaldb.Mismatch {
+    expected: 4,
+    given: 2,
+  })
+
+  expect idle.pack_into([9.0, 0.0], edit bytes[..3]) fails :wrong_size(_)
+  expect idle.unpack_into(bytes_of("09000000"), edit values) fails :wrong_count(_)
+  expect idle.unpack([]) fails :wrong_size(_)
+  expect bytes == bytes_of("a5a5a5a5") and values == [7.0; 3]
+}
+
+test "a page's own signal has a physical value only in its page, and a raw one in any" {
+  cell = page("cell")
+  volts = cell.signal("volts") else panic("no such signal")
+  tick = cell.signal("tick") else panic("no such signal")
+  var own = bytes_of("50000000"), other = bytes_of("52c00000")
+  expect tick.unpack(own) == 5.0 and tick.unpack(other) == 5.0
+
+  volts.pack(3.7, edit own)
+  expect own == bytes_of("50740e00") and volts.unpack(own) == 3.7
+  expect volts.pack(3.7, edit other) fails :wrong_page("cell", 2)
+  expect volts.unpack(other) fails :wrong_page("cell", 2)
+  expect cell.signals()[2].unpack(other) fails :wrong_page("cell", 2)
+  expect volts.unpack([]) fails :wrong_size(_)
+  expect other == bytes_of("52c00000") and volts.unpack_raw(other) == 192
+
+  volts.pack_raw(3700, edit other)
+  expect other == bytes_of("52740e00")
 }
