@@ -2,6 +2,7 @@
 
 import ./layout { Layout, are_disjoint, check_count }
 import ./page { Page }
+import ./page_index { PageIndex }
 import ./plain
 import ./signal { Refusal, Signal, check_size }
 
@@ -15,7 +16,7 @@ pub type Frame {
   // pages, these are the signals that they share.
   pub readonly signals: List<Signal>,
   pub readonly pages: List<Page>,
-  page_names: Map<Text, Int>,
+  index: PageIndex,
 }
   claim every signal in @signals { signal.field.frame_size == @size }
   claim are_disjoint(@signals)
@@ -26,9 +27,8 @@ internal fn Frame.new(
   take found: Layout,
   take pages: List<Page> = [],
 ) -> Frame {
-  var page_names = Map<Text, Int>()
-  for index, page in pages { page_names[page.name] = index }
-  Frame { name, id, size: found.size, signals: found.signals, pages, page_names }
+  index = PageIndex(pages)
+  Frame { name, id, size: found.size, signals: found.signals, pages, index }
 }
 
 pub fn Frame.signal(self, name: Str) -> read Signal? {
@@ -46,7 +46,17 @@ pub fn Frame.page(self, name: Str) -> read Page? {
     found.name == name and @pages.any(page => identical(page, found))
   }
 
-  @pages[try @page_names.get(name)]
+  @pages[try @index.with_name(name)]
+}
+
+// Returns the page that a frame's bytes hold, if their selector chooses one.
+pub fn Frame.page_in(self, bytes: [u8]) -> read Page? fails Refusal {
+  from self
+
+  check_size(bytes, @size)
+  value = (try @pages.first()).selector().field.load(bytes)
+  nearest = @pages[try @index.nearest(value)]
+  if nearest.values.has(value) { nearest } else { none }
 }
 
 // Returns a frame's bytes, given a value for each signal. Bits that no signal uses are 0.

@@ -247,3 +247,17 @@ test "a page's own signal has a physical value only in its page, and a raw one i
   volts.pack_raw(3700, edit other)
   expect other == bytes_of("52740e00")
 }
+
+test "bytes hold the page that their selector chooses, if any" {
+  frame = bms()
+  for (hex, name) in [("50740e41", "cell"), ("52c00000", "limit"), ("09000000", "idle")] {
+    expect frame.page_in(bytes_of(hex))?.name == name
+  }
+
+  expect frame.page_in(bytes_of(each("54740e41", "5f740e41"))) is none
+  expect frame.page_in(bytes_of("50740e")) fails :wrong_size(_)
+
+  plain = signaldb.compile("frame f size=1").frames[0]
+  expect plain.page_in([0]) is none and plain.page("cell") is none
+  expect plain.page_in([]) fails :wrong_size(_)
+}
