@@ -87,7 +87,7 @@ pub fn Database.frame_with_id(self, id: u64) -> read Frame? {
   @frame_at(try @by_id.get(id))
 }
 
-// Returns each frame's bit map and signals, as text for a reviewer.
+// Returns each frame's and each page's bit map and signals, as text for a reviewer.
 pub fn Database.summary(self) -> Text { @frames.map(summary.of_frame).join("\n") }
 
 fn Database.frame_at(self, index: Int) -> read Frame {

@@ -2,8 +2,11 @@
 
 import unicode
 import ./frame { Frame }
+import ./page { Page }
 import ./problem { Setting }
+import ./scaled { Scaled }
 import ./signal { Signal }
+import ./values { Span, Values }
 
 must only panic explicitly
 
@@ -13,13 +16,38 @@ type Row = [Text; 8]
 pub fn of_frame(frame: Frame) -> Text {
   id = if frame.id is some(number) { ", id 0x{number.hex(1)}" } else { "" }
   heading = "frame {frame.name}{id}, {frame.size.with_noun("byte", "bytes")}\n"
-  if frame.signals.is_empty() { return heading + "  no signals\n" }
-  "{heading}{indented(bit_map(frame))}\n{indented(legend(frame))}{far_end_lines(frame)}"
+  var text = heading + of_signals(frame.signals, frame.size)
+  first = frame.pages.first() else return text
+  selector = first.selector()
+  left_over = without_a_page(selector, frame.pages)
+  if not left_over.spans.is_empty() { text.add("\nno page when {selector.name} is {left_over}\n") }
+
+  for page in frame.pages {
+    text.add("\npage {page.name}, when {selector.name} is {page.values}\n")
+    text.add(of_signals(page.signals(), page.size))
+  }
+
+  text
+}
+
+fn without_a_page(selector: Signal, pages: [Page]) -> Values {
+  :scaled(steps) = selector.encoding else panic("a selector has a scale of 1")
+  range = span_of(steps) else panic("a selector is unsigned")
+  Values.of(pages.flat_map(page => page.values.spans)).missing_from(range)
+}
+
+fn span_of(steps: Scaled) -> Span? {
+  Span { first: try u64.of(steps.first), last: try u64.of(steps.last) }
+}
+
+fn of_signals(signals: [Signal], size: Size) -> Text {
+  if signals.is_empty() { return "  no signals\n" }
+  "{indented(bit_map(signals, size))}\n{indented(legend(signals))}{far_end_lines(signals)}"
 }
 
 // A cell such as B3 is bit 3 of signal B's raw value, and a dot is a bit that no signal uses.
-fn bit_map(frame: Frame) -> List<List<Text>> {
-  used = used_rows(frame)
+fn bit_map(signals: [Signal], size: Size) -> List<List<Text>> {
+  used = used_rows(signals)
   var rows: List<List<Text>> = [["byte", "7", "6", "5", "4", "3", "2", "1", "0"]], next = 0
   for (byte, cells) in used {
     if next < byte { rows.push(unused_row(next, byte - 1)) }
@@ -27,14 +55,14 @@ fn bit_map(frame: Frame) -> List<List<Text>> {
     next = byte + 1
   }
 
-  if next < frame.size { rows.push(unused_row(next, frame.size - 1)) }
+  if next < size { rows.push(unused_row(next, size - 1)) }
   rows
 }
 
 // Returns the bytes that some signal uses, in order.
-fn used_rows(frame: Frame) -> List<(Size, Row)> {
+fn used_rows(signals: [Signal]) -> List<(Size, Row)> {
   var rows = Map<Size, Row>()
-  for number, signal in frame.signals {
+  for number, signal in signals {
     placement = signal.field.placement
     key = letters(number)
     for index in 0..placement.length {
@@ -62,11 +90,11 @@ fn labeled(label: Str, cells: Row) -> List<Text> {
   row
 }
 
-fn legend(frame: Frame) -> List<List<Text>> {
+fn legend(signals: [Signal]) -> List<List<Text>> {
   var rows: List<List<Text>> = [
     ["", "signal", "start", "length", "order", "sign", "scale", "offset", "min", "max"],
   ]
-  for number, signal in frame.signals { rows.push(legend_row(letters(number), signal)) }
+  for number, signal in signals { rows.push(legend_row(letters(number), signal)) }
   rows
 }
 
@@ -99,9 +127,9 @@ fn cell(signal: Signal, setting: Setting, value: F64) -> Text {
 }
 
 // A scale that was rounded on a data sheet can cost a range its end, which the table doesn't show.
-fn far_end_lines(frame: Frame) -> Text {
+fn far_end_lines(signals: [Signal]) -> Text {
   var text = ""
-  for signal in frame.signals {
+  for signal in signals {
     for far in signal.remarks.far_ends {
       text.add("  {signal.name}: {far.end.title} is packed as {far.packed_as}\n")
     }

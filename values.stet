@@ -51,3 +51,16 @@ pub inline fn Values.has(self, value: i128) -> Bool {
   at = @spans.partition_point(span => span.last < value)
   @spans.get(at) is some(span) and span.first <= value
 }
+
+// Returns the values in `range` that aren't in the set.
+internal fn Values.missing_from(self, range: Span) -> Values {
+  var missing = List<Span>(), next = range.first
+  for span in @spans {
+    if span.first > range.last { break }
+    if next < span.first { missing.push(Span { first: next, last: span.first - 1 }) }
+    if span.last >= range.last { return Values.of(missing) }
+    next = max(next, span.last + 1)
+  }
+
+  Values.of(missing + [Span { first: next, last: range.last }])
+}

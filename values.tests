@@ -21,3 +21,15 @@ test "a set has exactly the values that it was given" (ends: List<(Small, Small)
 
   for i in 1..values.spans.size { expect values.spans[i - 1].last + 1 < values.spans[i].first }
 }
+
+test "what's missing from a range is the rest of it" (
+  ends: List<(Small, Small)>,
+  a: Small,
+  b: Small,
+) {
+  values = Values.of(spans_of(ends.map(((first, more)) => (u64(first), first + more % 4))))
+  missing = values.missing_from(Span { first: min(a, b), last: max(a, b) })
+  for value in -1..45 {
+    expect missing.has(value) == (min(a, b) <= value <= max(a, b) and not values.has(value))
+  }
+}

@@ -261,3 +261,89 @@ test "bytes hold the page that their selector chooses, if any" {
   expect plain.page_in([0]) is none and plain.page("cell") is none
   expect plain.page_in([]) fails :wrong_size(_)
 }
+
+test "the summary shows the shared signals, the values left over, and then each page" {
+  expect signaldb.compile(battery).summary() == """
+    frame bms, id 0x300, 4 bytes
+      byte  7   6   5   4   3   2   1   0
+      0     B3  B2  B1  B0  A3  A2  A1  A0
+      1-3   .   .   .   .   .   .   .   .
+
+         signal  start  length  order   sign      scale  offset  min  max
+      A  kind    0      4       little  unsigned  1      0       0    9
+      B  tick    4      4       little  unsigned  1      0       0    15
+
+    no page when kind is 4..6,8
+
+    page cell, when kind is 0
+      byte  7    6    5    4    3    2    1   0
+      0     B3   B2   B1   B0   A3   A2   A1  A0
+      1     C7   C6   C5   C4   C3   C2   C1  C0
+      2     C15  C14  C13  C12  C11  C10  C9  C8
+      3     D7   D6   D5   D4   D3   D2   D1  D0
+
+         signal  start  length  order   sign      scale  offset  min  max
+      A  kind    0      4       little  unsigned  1      0       0    9
+      B  tick    4      4       little  unsigned  1      0       0    15
+      C  volts   8      16      little  unsigned  0.001  0       0    5
+      D  heat    24     8       little  unsigned  1      -40     -40  85
+
+    page limit, when kind is 1..3,7
+      byte  7    6    5    4    3    2    1   0
+      0     B3   B2   B1   B0   A3   A2   A1  A0
+      1     C15  C14  C13  C12  C11  C10  C9  C8
+      2     C7   C6   C5   C4   C3   C2   C1  C0
+      3     .    .    .    .    .    .    .   .
+
+         signal  start  length  order   sign      scale  offset  min   max
+      A  kind    0      4       little  unsigned  1      0       0     9
+      B  tick    4      4       little  unsigned  1      0       0     15
+      C  amps    15     16      big     -         half   -       -200  200
+
+    page idle, when kind is 9
+      byte  7   6   5   4   3   2   1   0
+      0     B3  B2  B1  B0  A3  A2  A1  A0
+      1-3   .   .   .   .   .   .   .   .
+
+         signal  start  length  order   sign      scale  offset  min  max
+      A  kind    0      4       little  unsigned  1      0       0    9
+      B  tick    4      4       little  unsigned  1      0       0    15
+
+    """
+}
+
+test "the summary has no line about values left over if there are none, or no pages" {
+  full = signaldb.compile(changed(9, "=9", "=4..6,8..9")).summary()
+  expect not full.contains("no page") and full.contains("\npage idle, when kind is 4..6,8..9\n")
+  expect not signaldb.compile(battery.lines()[..3].join("\n")).summary().contains("page")
+}
+
+test "a page may have a huge range" {
+  database = signaldb.compile("""
+    frame wide size=8
+      signal kind start=0 length=53 little unsigned scale=1 min=0 max=9007199254740991 selector
+      page most when=1..9007199254740990
+    """)
+  expect database.summary().lines().has("no page when kind is 0,9007199254740991")
+
+  wide = database.frames[0]
+  expect wide.page_in(wide.pages[0].pack([9_007_199_254_740_990.0]))?.name == "most"
+  expect wide.pages[0].pack([9_007_199_254_740_991.0]) fails :wrong_page(
+    "most",
+    9_007_199_254_740_991,
+  )
+  expect wide.page_in([0xff; 8]) is none and wide.page_in([0; 8]) is none
+}
+
+test "a selector of 64 bits may hold any value, far outside its range" {
+  frame = signaldb.compile("""
+    frame wide size=9
+      signal kind start=3 length=64 big unsigned scale=1 min=0.5 max=3.5 selector
+      page one when=1
+    """).frames[0]
+  expect frame.page_in([0xff; 9]) is none
+  expect frame.pages[0].unpack([0xff; 9]) fails :wrong_page("one", 0xffff_ffff_ffff_ffff)
+
+  // The nearest step in the range is 1.
+  expect frame.pages[0].unpack(frame.pages[0].pack([0.5])) == [1.0]
+}
