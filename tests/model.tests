@@ -112,12 +112,17 @@ test "raw values land on the model's bits, and come back" (
   expect frame.signals.map(signal => signal.unpack_raw(bytes)) == raws
 }
 
+// A raw value that's in the signal's range.
+fn small_raw(signal: Modeled) -> i128 {
+  max(signal.lowest, -(1 << 39)) + i128(signal.seed) % min(signal.count, 1 << 40)
+}
+
 test "a whole frame matches the model" (drafts: List<Draft>, size: FrameSize) {
   signals = sound_ones(drafts, size)
   frame = signaldb.compile(file_of(signals, size)).frames[0]
   var values = List<F64>(), expected = List.filled(size, u8(0))
   for signal in signals {
-    raw = max(signal.lowest, -(1 << 39)) + i128(signal.seed) % min(signal.count, 1 << 40)
+    raw = small_raw(signal)
     write(signal, raw, edit expected)
     values.push(F64(raw))
   }
@@ -256,5 +261,162 @@ test "a half with a range is accepted exactly when it can carry two values" (
     expect signaldb.compile("{half} {range}").frames.size == 1
   } else {
     expect signaldb.compile("{half} {range}") fails signaldb.Rejected { problems: [_] }
+  }
+}
+
+type Choice = Int where 0 <= it <= 15
+data PageDraft { ranges: List<(Choice, Choice)>, first: Choice, own: List<Draft> }
+
+// The page's `when`, and every value that it stands for.
+fn values_of(page: PageDraft) -> (Text, List<Int>) {
+  var text = "0x{page.first.hex(1)}", values: List<Int> = [page.first]
+  for (low, more) in page.ranges.first_items(2) {
+    high = min(low + more % 4, 15)
+    text.add(",{low}..{high}")
+    for value in low..=high { values.push_unique(value) }
+  }
+
+  (text, values.sorted())
+}
+
+// Its raw values go up to 15, and its range leaves some out at each end.
+fn selector_of(is_big: Bool) -> Modeled {
+  plain = modeled(Draft { start: 6, length: 3, is_big, is_signed: false, seed: 0 }, 1)
+  Modeled { ..plain, words: plain.words.replace("min=0 max=15", "min=1 max=13 selector") }
+}
+
+// A line above, with the values that a page has taken or the bits that a signal has.
+data Earlier { line: Int, name: Text, taken: List<Int> }
+
+test "each page is judged as the shared signals and then its own" (
+  shared: List<Draft>,
+  pages: List<PageDraft>,
+  is_big: Bool,
+  size: FrameSize,
+) {
+  var text = "frame f size={size + 1}\nsignal kind {selector_of(is_big).words}\n", line = 2
+  var layout: List<Earlier> = [Earlier { line, name: "kind", taken: selector_of(is_big).bits }]
+  var earlier_pages = List<Earlier>(), expected = List<Text>(), shared_count = 0
+  for at in -1..pages.size {
+    if at >= 0 {
+      line += 1
+      (name, (list, values)) = ("p{pages[at].first % 8}", values_of(pages[at]))
+      text.add("page {name} when={list}\n")
+      if earlier_pages.first_where(each => each.name == name) is some(first) {
+        expected.push("{line} name {first.line}")
+      }
+
+      if values.any(value => value < 1 or value > 13) { expected.push("{line} range") }
+      for value in values {
+        first = earlier_pages.first_where(each => each.taken.has(value)) else continue
+        expected.push("{line} value {value} {first.line}")
+        break
+      }
+
+      earlier_pages.push(Earlier { line, name, taken: values })
+      if at == 0 { shared_count = layout.size } else { layout.truncate(shared_count) }
+    }
+
+    for draft in (if at < 0 { shared } else { pages[at].own }).first_items(4) {
+      line += 1
+      (name, signal) = ("s{draft.seed % 8}", modeled(draft, size + 1))
+      text.add("signal {name} {signal.words}\n")
+      if layout.first_where(each => each.name == name) is some(first) {
+        expected.push("{line} name {first.line}")
+      }
+
+      if is_outside(signal, size + 1) { expected.push("{line} outside") }
+      for bit in signal.bits {
+        first = layout.first_where(each => each.taken.has(bit)) else continue
+        expected.push_unique("{line} overlap {first.line}")
+      }
+
+      layout.push(Earlier { line, name, taken: signal.bits })
+    }
+  }
+
+  expect brief_problems(text).sorted() == expected.sorted()
+}
+
+fn brief_problems(text: Str) -> List<Text> {
+  _ = signaldb.compile(text) catch rejected {
+    return rejected.problems.map(problem => match problem.fault {
+      :name_in_use(first) => "{problem.line} name {first}"
+      :value_out_of_range(_) => "{problem.line} range"
+      :value_in_use(repeat) => "{problem.line} value {repeat.value} {repeat.line}"
+      :outside_frame(_) => "{problem.line} outside"
+      :overlap(overlap) => "{problem.line} overlap {overlap.line}"
+      else => "{problem}"
+    })
+  }
+
+  []
+}
+
+data ModeledPage { values: List<Int>, signals: List<Modeled> }
+
+// Leaves out whatever would break a rule. The selector is the last of the shared signals.
+fn sound_pages(shared: [Modeled], drafts: [PageDraft], size: Int) -> (Text, List<ModeledPage>) {
+  var text = file_of(shared, size), pages = List<ModeledPage>()
+  for draft in drafts {
+    values = values_of(draft).1.filter(value => {
+      1 <= value <= 13 and not pages.any(page => page.values.has(value))
+    })
+
+    if values.is_empty() { continue }
+    own = sound_ones(draft.own, size).filter(signal => not clashes(signal, shared))
+    text.add("page p{pages.size} when={values.reversed().map(value => "{value}").join(",")}\n")
+    for i, signal in own { text.add("signal own{i} {signal.words}\n") }
+    pages.push(ModeledPage { values, signals: shared + own })
+  }
+
+  (text, pages)
+}
+
+test "a page packs as the model does, and only where the selector chooses it" (
+  drafts: List<Draft>,
+  page_drafts: List<PageDraft>,
+  is_big: Bool,
+  size: FrameSize,
+  fill: [u8; 21],
+) {
+  selector = selector_of(is_big)
+  others = sound_ones(drafts.first_items(2), size + 1).filter(each => not clashes(each, [selector]))
+  (text, pages) = sound_pages(others + [selector], page_drafts, size + 1)
+  frame = signaldb.compile(text).frames[0]
+  expect frame.pages.size == pages.size
+
+  for choice in 0..=15 {
+    var before = copy fill[..size + 1]
+    write(selector, choice, edit before)
+    chosen = pages.find_where(page => page.values.has(choice))
+    expect frame.page_in(before)?.name == chosen.map(at => "p{at}")
+
+    for at, model in pages {
+      page = frame.pages[at]
+      var values = List<F64>(), expected = copy fill[..size + 1], bytes = copy fill[..size + 1]
+      for i, signal in model.signals {
+        raw = if i == others.size { i128(choice) } else { small_raw(signal) }
+        write(signal, raw, edit expected)
+        values.push(F64(raw))
+      }
+
+      if chosen == at {
+        page.pack_into(values, edit bytes)
+        expect bytes == expected and page.unpack(bytes) == values
+        expect page.signals().map(signal => signal.unpack(bytes)) == values
+      } else {
+        expect page.pack_into(values, edit bytes) fails :wrong_page(_, _) | :out_of_range(_, _)
+        expect page.unpack(expected) fails :wrong_page(_, _)
+        expect bytes == fill[..size + 1]
+
+        bytes = copy before
+        for signal in page.own_signals {
+          expect signal.unpack(bytes) fails :wrong_page(_, _)
+          expect signal.pack(0.0, edit bytes) fails :wrong_page(_, _)
+          expect bytes == before
+        }
+      }
+    }
   }
 }
