@@ -1,4 +1,5 @@
-// Times packing and unpacking a million frames of several shapes, and compiling a large file.
+// Times packing and unpacking a million frames of several shapes, compiling a large file, and
+// finding pages.
 
 import random
 import signaldb { Frame }
@@ -65,6 +66,24 @@ fn time_compiling() {
   )
 }
 
+fn time_pages() {
+  counter = "length=16 little unsigned scale=1 min=0 max=65535"
+  own = List.filled_by(3, i => "signal s{i} start={16 * i + 16} {counter}\n").join("")
+  pages = List.filled_by(50_000, i => "page p{i} when={i * 7919 % 50_000}\n{own}").join("")
+  started = Clock.monotonic()
+  database = signaldb.compile("frame f size=8\nsignal kind start=0 {counter} selector\n{pages}")
+  Console.print("compiling 50,000 pages: {Clock.monotonic() - started}")
+
+  var rng = random.new(1), found = 0
+  capture = List.filled_by(8 * frame_count, _ => u8(rng.below(195)))
+  searched = Clock.monotonic()
+  for bytes in capture.chunks(8) {
+    if database.frames[0].page_in(bytes) is not none { found += 1 }
+  }
+
+  Console.print("finding the pages of {found.with_commas()} frames: {Clock.monotonic() - searched}")
+}
+
 fn main() {
   for (size, length) in [(3, 12), (6, 12), (8, 12), (8, 16), (64, 12), (64, 30)] {
     for is_big in [false, true] {
@@ -74,4 +93,5 @@ fn main() {
   }
 
   time_compiling()
+  time_pages()
 }
