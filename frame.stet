@@ -55,8 +55,7 @@ pub fn Frame.page_in(self, bytes: [u8]) -> read Page? fails Refusal {
 
   check_size(bytes, @size)
   value = (try @pages.first()).selector().field.load(bytes)
-  nearest = @pages[try @index.nearest(value)]
-  if nearest.values.has(value) { nearest } else { none }
+  @pages[try @index.with_value(value)]
 }
 
 // Returns a frame's bytes, given a value for each signal. Bits that no signal uses are 0.
