@@ -15,7 +15,7 @@ import ./rules { Rule, Section, mentions }
 import ./scaled { FarEnd, Scaled }
 import ./signal { Encoding, Remarks, Signal }
 import ./syntax { FrameLine, Line, PageLine, SignalLine, Statement }
-import ./values { Values }
+import ./values { Values, covers }
 
 must only panic explicitly
 
@@ -40,6 +40,7 @@ type OpenFrame {
   paging: Paging? = none,
   page_names: Map<Text, Int> = Map(),
 }
+  claim if @paging is some(paging) { paging.is_for(@layout) }
 
 // A frame's first signal that says `selector`, however faulty it is.
 type Selector { line: Int, range: Range? }
@@ -77,7 +78,7 @@ pub fn compile_frames(text: Str) -> List<Frame> fails Rejected {
   }
 
   if not problems.is_empty() { fail Rejected { problems } }
-  compiler.close_frame()
+  compiler.close_frame(proof_only(above))
   compiler.frames
 }
 
@@ -122,22 +123,19 @@ fn Compiler.add(
         faults.push(:no_selector)
       }
 
-      @open_page(header, line, edit faults)
+      @open_page(header, line, edit faults, above)
     }
     :signal(declared) => {
       if not @has_frame { faults.insert(0, :outside_any_frame) }
-      if @open is none { @open_unknown_frame() }
-
-      spec section = above.last()
-        else Section { header: FrameLine { name: none, id: none, size: none }, signals: [] }
-      if edit @open is some(frame) { frame.add(declared, line, edit faults, proof_only(section)) }
+      @add_signal(declared, line, edit faults, above)
     }
     // The signals below it mustn't be checked against the last frame.
     :misspelled_frame => {
-      @open_unknown_frame()
+      @close_frame(above)
+      @open = OpenFrame.unknown()
       @has_frame = true
     }
-    :misspelled_page => @open_page(PageLine { name: none, values: none }, line, edit faults)
+    :misspelled_page => @open_page(PageLine { name: none, values: none }, line, edit faults, above)
     :unknown => {}
   }
 }
@@ -150,10 +148,10 @@ fn Compiler.open_frame(
   above: ProofOnly<List<Section>>,
 ) {
   proved require @tracks(above, line)
-  claim @tracks(above + [Section { header, signals: [] }], line + 1)
+  claim @tracks(above + [Section { header }], line + 1)
   claim faults.size >= old faults.size
   claim if Statement.frame(header).is_complete() and (old self).holds(above) {
-    @holds(above + [Section { header, signals: [] }])
+    @holds(above + [Section { header }])
   }
 
   claim every rule: Rule {
@@ -169,36 +167,116 @@ fn Compiler.open_frame(
     faults.push(:id_in_use(first))
   }
 
-  @close_frame()
+  @close_frame(above)
   @open = OpenFrame(header)
   @has_frame = true
 }
 
-fn Compiler.open_page(edit self, header: PageLine, line: Int, edit faults: List<Fault>) {
-  if @open is none { @open_unknown_frame() }
-  if edit @open is some(frame) { frame.open_page(header, line, edit faults) }
+fn Compiler.open_page(
+  edit self,
+  header: PageLine,
+  line: Int,
+  edit faults: List<Fault>,
+  above: ProofOnly<List<Section>>,
+) {
+  spec section = rules.open_of(above)
+  spec after = rules.with_open(above, section.with_page(header))
+
+  proved require @tracks(above, line)
+  claim @tracks(after, line + 1)
+  claim faults.size >= old faults.size
+  claim if faults.is_empty()
+      and header.is_complete()
+      and section.selector is not none
+      and (old self).holds(above) {
+    @holds(after)
+  }
+
+  claim every rule: Rule {
+    mentions(faults, rule)
+      == (mentions(old faults, rule) or rules.page_breaks(section, header, rule))
+  }
+
+  if @open is none { @open = OpenFrame.unknown() }
+  if edit @open is some(frame) {
+    frame.open_page(header, line, edit faults, proof_only(section))
+  }
 }
 
-fn Compiler.open_unknown_frame(edit self) {
-  @close_frame()
-  @open = OpenFrame(FrameLine { name: none, id: none, size: none })
+fn Compiler.add_signal(
+  edit self,
+  declared: SignalLine,
+  line: Int,
+  edit faults: List<Fault>,
+  above: ProofOnly<List<Section>>,
+) {
+  spec section = rules.open_of(above)
+  spec after = rules.with_open(above, section.with_signal(declared))
+
+  proved require @tracks(above, line)
+  claim @tracks(after, line + 1)
+  claim faults.size >= old faults.size
+  claim if faults.is_empty() and declared.is_complete() and @has_frame and (old self).holds(above) {
+    @holds(after)
+  }
+
+  claim every rule: Rule {
+    mentions(faults, rule)
+      == (mentions(old faults, rule)
+        or rules.signal_breaks(section, declared, rule)
+        or rules.selector_breaks(section, declared, rule))
+  }
+
+  if @open is none { @open = OpenFrame.unknown() }
+  if edit @open is some(frame) { frame.add(declared, line, edit faults, proof_only(section)) }
 }
 
-fn Compiler.close_frame(edit self) {
+fn Compiler.close_frame(edit self, above: ProofOnly<List<Section>>) {
+  claim if (old self).holds(above) { rules.are_frames_of(@frames, above) }
+
   var open = @open.take() else return
-  open.close_page()
+  open.close_page(proof_only(rules.open_of(above)))
   OpenFrame { header, layout, paging, .. } = take open
   name = header.name else return
-  @frames.push(
-    Frame(name, header.id, layout, if take paging is some(done) { done.pages } else { [] })
-  )
+  pages = if take paging is some(done) { done.pages } else { [] }
+  @frames.push(Frame(name, header.id, layout, pages))
 }
 
 fn OpenFrame.new(header: FrameLine) -> OpenFrame {
   OpenFrame { header, layout: Layout(header.size else 0) }
 }
 
-fn OpenFrame.open_page(edit self, header: PageLine, line: Int, edit faults: List<Fault>) {
+fn OpenFrame.unknown() -> OpenFrame { OpenFrame(FrameLine { name: none, id: none, size: none }) }
+
+fn OpenFrame.open_page(
+  edit self,
+  header: PageLine,
+  line: Int,
+  edit faults: List<Fault>,
+  section: ProofOnly<Section>,
+) {
+  proved require @tracks(section, line)
+  claim @tracks(section.with_page(header), line + 1)
+  claim faults.size >= old faults.size
+  claim if faults.is_empty()
+      and header.is_complete()
+      and section.selector is not none
+      and (old self).holds(section) {
+    @holds(section.with_page(header))
+  }
+
+  claim every rule: Rule {
+    mentions(faults, rule)
+      == (mentions(old faults, rule) or rules.page_breaks(section, header, rule))
+  }
+
+  @close_page(section)
+  if @paging is none {
+    @paging = Paging(@layout.signals)
+    @layout.share()
+    @shared_names = replace(edit @signal_names, Map())
+  }
+
   if header.name is some(name) and earlier_use(edit @page_names, name, line) is some(first) {
     faults.push(:name_in_use(first))
   }
@@ -209,28 +287,51 @@ fn OpenFrame.open_page(edit self, header: PageLine, line: Int, edit faults: List
     faults.push(:value_out_of_range(value))
   }
 
-  @close_page()
-  if @paging is none {
-    @paging = Paging(@layout.signals)
-    @layout.share()
-    @shared_names = replace(edit @signal_names, Map())
-  }
-
   if edit @paging is some(paging) and paging.open_page(header, line) is some(repeat) {
     faults.push(:value_in_use(repeat))
   }
 }
 
-fn OpenFrame.close_page(edit self) {
+// Ends the open page, if there is one, which leaves just the shared signals.
+fn OpenFrame.close_page(edit self, section: ProofOnly<Section>) {
+  claim @layout.shares_like(old @layout)
+  claim if old @paging is some(before) {
+    @paging is some(paging)
+      and @signal_names.is_empty()
+      and identical(@layout.signals, paging.shared.value)
+      and (every bit: Int { @layout.uses(bit) == @layout.shares(bit) })
+      and every value: i128 { paging.has(value) == before.has(value) }
+  } else {
+    identical(self, old self)
+  }
+
+  claim if (old self).holds(section) {
+    rules.are_signals_of(@layout.signals, section.signals)
+      and rules.are_pages_of(@paging?.pages else [], section.pages)
+  }
+
   edit paging = @paging else return
-  paging.close_page(@layout.end_page())
+  paging.close_page(edit @layout)
   @signal_names = Map()
 }
 
 // Returns the least or the greatest of the values, if that's outside the range.
 fn value_outside(values: Values, range: Range) -> u64? {
+  claim if result is some(value) { covers(values.spans, value) and not range.includes(value) }
+  claim if result is none {
+    every value: i128 { not covers(values.spans, value) or range.includes(value) }
+  }
+
   (least, greatest) = ((try values.spans.first()).first, (try values.spans.last()).last)
-  if not range.has(least) { least } else if not range.has(greatest) { greatest } else { none }
+  if not range.has(least) { return least }
+  if not range.has(greatest) { return greatest }
+  prove every value: i128 {
+    if covers(values.spans, value) { range.includes(value) }
+  } by {
+    number.has_no_gaps(range, least, value, greatest)
+  }
+
+  none
 }
 
 fn OpenFrame.add(
@@ -249,6 +350,36 @@ fn OpenFrame.add(
 
   claim every rule: Rule {
     mentions(faults, rule)
+      == (mentions(old faults, rule)
+        or rules.signal_breaks(section, declared, rule)
+        or rules.selector_breaks(section, declared, rule))
+  }
+
+  @lay_out(declared, line, edit faults, section)
+  if declared.is_selector { @add_selector(declared, line, edit faults, section) }
+}
+
+fn OpenFrame.lay_out(
+  edit self,
+  declared: SignalLine,
+  line: Int,
+  edit faults: List<Fault>,
+  section: ProofOnly<Section>,
+) {
+  proved require @header == section.header, @layout.size == (@header.size else 0)
+  proved require @tracks_signals(section.layout(), line)
+  claim @tracks_signals(section.layout() + [declared], line + 1)
+    and @layout.shares_like(old @layout)
+  claim faults.size >= old faults.size
+  claim if faults.is_empty()
+      and declared.is_complete()
+      and @header.size is not none
+      and rules.are_signals_of(old @layout.signals, section.layout()) {
+    rules.are_signals_of(@layout.signals, section.layout() + [declared])
+  }
+
+  claim every rule: Rule {
+    mentions(faults, rule)
       == (mentions(old faults, rule) or rules.signal_breaks(section, declared, rule))
   }
 
@@ -257,8 +388,6 @@ fn OpenFrame.add(
         is some(first) {
     faults.push(:name_in_use(first))
   }
-
-  if declared.is_selector { @add_selector(declared, line, edit faults) }
 
   var remarks = Remarks { fractions: declared.fractions }
   encoding = check_encoding(declared, edit faults, edit remarks.far_ends)
@@ -283,7 +412,24 @@ fn OpenFrame.add(
   }
 }
 
-fn OpenFrame.add_selector(edit self, declared: SignalLine, line: Int, edit faults: List<Fault>) {
+fn OpenFrame.add_selector(
+  edit self,
+  declared: SignalLine,
+  line: Int,
+  edit faults: List<Fault>,
+  section: ProofOnly<Section>,
+) {
+  proved require declared.is_selector,
+    @tracks_selector(section),
+    (@paging is none) == section.pages.is_empty()
+  claim @tracks_selector(section.with_signal(declared))
+  claim faults.size >= old faults.size
+  claim if faults.is_empty() { section.pages.is_empty() }
+  claim every rule: Rule {
+    mentions(faults, rule)
+      == (mentions(old faults, rule) or rules.selector_breaks(section, declared, rule))
+  }
+
   if not may_select(declared) { faults.push(:bad_selector) }
   if @selector is some(first) {
     faults.push(:second_selector(first.line))
@@ -318,7 +464,9 @@ fn signal_of(
   proved require declared.length == placement.length
   proved require if encoding is some(found) { is_made_for(found, declared) }
   claim if result is some(signal) {
-    signal.field.placement == placement and signal.field.frame_size == frame_size
+    signal.field.placement == placement
+      and signal.field.frame_size == frame_size
+      and signal.condition is none
   }
 
   claim if declared.is_complete()

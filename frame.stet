@@ -1,7 +1,7 @@
 // A compiled frame, whose signals lie inside it and share no bit.
 
-import ./layout { Layout, are_disjoint, check_count }
-import ./page { Page }
+import ./layout { Layout, are_disjoint, are_unconditional, check_count }
+import ./page { Page, are_exclusive }
 import ./page_index { PageIndex }
 import ./plain
 import ./signal { Refusal, Signal, check_size }
@@ -20,6 +20,10 @@ pub type Frame {
 }
   claim every signal in @signals { signal.field.frame_size == @size }
   claim are_disjoint(@signals)
+  claim are_unconditional(@signals)
+  claim every page in @pages { identical(page.shared_signals(), @signals) }
+  claim are_exclusive(@pages)
+  claim @index.is_of(@pages)
 
 internal fn Frame.new(
   name: Str,
@@ -27,6 +31,11 @@ internal fn Frame.new(
   take found: Layout,
   take pages: List<Page> = [],
 ) -> Frame {
+  proved require every page in pages { identical(page.shared_signals(), found.signals) }
+  proved require are_exclusive(pages)
+  claim result.name == name and result.id == id and result.size == (old found).size
+  claim identical(result.signals, (old found).signals) and identical(result.pages, old pages)
+
   index = PageIndex(pages)
   Frame { name, id, size: found.size, signals: found.signals, pages, index }
 }
@@ -52,6 +61,15 @@ pub fn Frame.page(self, name: Str) -> read Page? {
 // Returns the page that a frame's bytes hold, if their selector chooses one.
 pub fn Frame.page_in(self, bytes: [u8]) -> read Page? fails Refusal {
   from self
+  claim never panics
+  claim succeeds == (bytes.size == @size)
+  claim if succeeds {
+    (result is not none) == any page in @pages { page.is_in(bytes) }
+  }
+
+  claim if succeeds and result is some(found) {
+    found.is_in(bytes) and any page in @pages { identical(page, found) }
+  }
 
   check_size(bytes, @size)
   value = (try @pages.first()).selector().field.load(bytes)

@@ -21,6 +21,10 @@ pub spec fn are_sized(signals: [Signal], size: Int) -> Bool {
   every signal in signals { signal.field.frame_size == size }
 }
 
+pub spec fn are_unconditional(signals: [Signal]) -> Bool {
+  every signal in signals { signal.condition is none }
+}
+
 // Collects a frame's signals. A signal that's faulty in some other way still takes its bits, so
 // that an overlap with it is reported at once, and not after the other fault is mended.
 internal type Layout {
@@ -35,13 +39,27 @@ internal type Layout {
 } where shared_count <= signals.size
   claim are_sized(@signals, @size)
   claim are_disjoint(@signals)
-  claim every signal in @signals { is_taken(signal.field.placement, @owners) }
+  claim are_unconditional(@signals)
+  claim every signal in @signals { is_taken(signal.field.placement, @owners, @shared_owners) }
+  claim every i in 0..@shared_count {
+    is_taken(@signals[i].field.placement, @shared_owners, @shared_owners)
+  }
 
-spec fn is_taken(placement: Placement, owners: Map<Int, Int>) -> Bool {
-  every index in 0..placement.length { owners.has(placement.position(index)) }
+spec fn is_taken(placement: Placement, owners: Map<Int, Int>, others: Map<Int, Int>) -> Bool {
+  every index in 0..placement.length {
+    owners.has(placement.position(index)) or others.has(placement.position(index))
+  }
 }
 
-internal spec fn Layout.uses(self, bit: Int) -> Bool { @owners.has(bit) }
+internal spec fn Layout.uses(self, bit: Int) -> Bool { @owners.has(bit) or @shares(bit) }
+
+internal spec fn Layout.shares(self, bit: Int) -> Bool { @shared_owners.has(bit) }
+
+internal spec fn Layout.shares_like(self, other: Layout) -> Bool {
+  @size == other.size
+    and @shared_count == other.shared_count
+    and identical(@shared_owners, other.shared_owners)
+}
 
 internal spec fn Layout.is_free(self, placement: Placement) -> Bool {
   every index in 0..placement.length { not @uses(placement.position(index)) }
@@ -51,8 +69,8 @@ internal fn Layout.new(size: Size) -> Layout { Layout { size } }
 
 // Adds a signal, unless it overlaps earlier ones. Returns an overlap for each of those.
 internal fn Layout.add(edit self, take signal: Signal, line: Int) -> List<Overlap> {
-  proved require signal.field.frame_size == @size
-  claim @size == old @size
+  proved require signal.field.frame_size == @size, signal.condition is none
+  claim @shares_like(old self)
   claim identical(
     @signals,
     if result.is_empty() { old @signals + [old signal] } else { old @signals },
@@ -69,8 +87,8 @@ internal fn Layout.add(edit self, take signal: Signal, line: Int) -> List<Overla
 
 // Takes a signal's bits. Returns an overlap for each earlier signal that has some of them.
 internal fn Layout.reserve(edit self, placement: Placement, line: Int) -> List<Overlap> {
-  claim @size == old @size and identical(@signals, old @signals)
-  claim is_taken(placement, @owners)
+  claim @shares_like(old self) and identical(@signals, old @signals)
+  claim is_taken(placement, @owners, @shared_owners)
   claim result.is_empty() == (old self).is_free(placement)
   claim every bit: Int {
     @uses(bit) == ((old self).uses(bit) or placement.covers(bit))
@@ -83,8 +101,8 @@ internal fn Layout.reserve(edit self, placement: Placement, line: Int) -> List<O
   var overlaps = List<Overlap>()
   for index in 0..placement.length {
     invariant every bit: Int {
-      @owners.has(bit)
-        == ((old @owners).has(bit) or any done in 0..index { placement.position(done) == bit })
+      (@owners.has(bit) or @shared_owners.has(bit))
+        == ((old self).uses(bit) or any done in 0..index { placement.position(done) == bit })
     }
 
     bit = placement.position(index)
@@ -102,12 +120,23 @@ internal fn Layout.reserve(edit self, placement: Placement, line: Int) -> List<O
 
 // Makes the signals so far the shared ones. This is for a frame's first page.
 internal fn Layout.share(edit self) {
+  proved require every bit: Int { not @shares(bit) }
+  claim @size == old @size and identical(@signals, old @signals) and @shared_count == @signals.size
+  claim every bit: Int {
+    @uses(bit) == (old self).uses(bit) and @shares(bit) == @uses(bit)
+  }
+
   @shared_count = @signals.size
   @shared_owners = replace(edit @owners, Map())
 }
 
 // Removes and returns a page's own signals, and frees their bits for the next page.
 internal fn Layout.end_page(edit self) -> List<Signal> {
+  claim @shares_like(old self)
+  claim identical(@signals, (old @signals)[..@shared_count])
+    and identical(result, (old @signals)[@shared_count..])
+  claim every bit: Int { @uses(bit) == @shares(bit) }
+
   @owners = Map()
   @signals.split_off(@shared_count)
 }

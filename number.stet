@@ -26,13 +26,20 @@ pub type Scale = Number where not it.is_zero()
 // A signal's declared physical range, with both ends included.
 pub data Range { min: Number, max: Number }
 
-pub fn Range.has(self, count: u64) -> Bool {
-  claim result
-    == (@min.exact().is_at_most(Fraction.whole(count))
-      and Fraction.whole(count).is_at_most(@max.exact()))
+pub spec fn Range.includes(self, count: Int) -> Bool {
+  @min.exact().is_at_most(Fraction.whole(count)) and Fraction.whole(count).is_at_most(@max.exact())
+}
 
-  value = Number.whole(count)
-  not @min.is_above(value) and not value.is_above(@max)
+pub proof fn has_no_gaps(range: Range, low: Int, middle: Int, high: Int) {
+  require range.includes(low), range.includes(high), low <= middle <= high
+  claim range.includes(middle)
+}
+
+pub fn Range.has(self, count: u64) -> Bool {
+  claim result == @includes(count)
+
+  value = Integer.from_i128(count)
+  @min.top.compare(value.mul(@min.bottom)) <= 0 and value.mul(@max.bottom).compare(@max.top) <= 0
 }
 
 Number is Shown {
@@ -69,12 +76,6 @@ fn parse_decimal(text: Str) -> Number? {
 }
 
 pub fn Number.zero() -> Number { Number { top: Integer.from_int(0), bottom: one, float: 0.0 } }
-
-pub fn Number.whole(count: u64) -> Number {
-  claim result.exact() == Fraction.whole(count)
-
-  Number { top: Integer.from_i128(count), bottom: one, float: F64(count) }
-}
 
 pub fn Number.is_zero(self) -> Bool { @top.is_zero() }
 

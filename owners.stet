@@ -2,7 +2,7 @@
 
 import sorted { SortedMap }
 import ./problem { Repeat }
-import ./values { Span, Values }
+import ./values { Span, Values, covers }
 
 must only panic explicitly
 
@@ -13,8 +13,28 @@ pub type Owners {
   // The line that filled each stretch of a gap, by the stretch's first value.
   lines: SortedMap<u64, Int>,
 }
+  claim are_gaps(@gaps)
+
+// Whether none of them is empty, and each has a taken value between it and the next.
+spec fn are_gaps(gaps: SortedMap<u64, u64>) -> Bool {
+  gaps.is_valid()
+    and (every gap in gaps.entries() { gap.value <= gap.key })
+    and every gap in gaps.entries() {
+      every other in gaps.entries() { other.key <= gap.key or gap.key + 1 < other.value }
+    }
+}
+
+spec fn is_free(gaps: SortedMap<u64, u64>, value: Int) -> Bool {
+  any gap in gaps.entries() { gap.value <= value <= gap.key }
+}
+
+pub spec fn Owners.has(self, value: Int) -> Bool {
+  0 <= value <= u64.max_value() and not is_free(@gaps, value)
+}
 
 pub fn Owners.new() -> Owners {
+  claim every value: i128 { not result.has(value) }
+
   var gaps = SortedMap<u64, u64>.new()
   _ = gaps.put(u64.max_value(), 0)
   Owners { gaps, lines: SortedMap.new() }
@@ -22,8 +42,36 @@ pub fn Owners.new() -> Owners {
 
 // Takes a page's values. Returns the least of them that was already taken, if any was.
 pub fn Owners.add(edit self, values: Values, line: Int) -> Repeat? {
+  claim every value: i128 {
+    @has(value) == ((old self).has(value) or covers(values.spans, value))
+  }
+
+  claim if result is some(repeat) {
+    covers(values.spans, repeat.value) and (old self).has(repeat.value)
+  }
+
+  claim every value: i128 {
+    if covers(values.spans, value) and (old self).has(value) {
+      result is some(repeat) and repeat.value <= value
+    }
+  }
+
   var repeat: Repeat? = none
-  for span in values.spans {
+  for at, span in values.spans {
+    invariant every value: i128 {
+      @has(value) == ((old self).has(value) or covers(values.spans[..at], value))
+    }
+
+    invariant if repeat is some(found) {
+      covers(values.spans[..at], found.value) and (old self).has(found.value)
+    }
+
+    invariant every value: i128 {
+      if covers(values.spans[..at], value) and (old self).has(value) {
+        repeat is some(found) and found.value <= value
+      }
+    }
+
     if repeat is none and @least_taken(span) is some(value) {
       repeat = Repeat { value, line: @line_of(value) }
     }
@@ -35,6 +83,11 @@ pub fn Owners.add(edit self, values: Values, line: Int) -> Repeat? {
 }
 
 fn Owners.least_taken(self, span: Span) -> u64? {
+  claim if result is some(least) { span.first <= least <= span.last and @has(least) }
+  claim every value: i128 {
+    if span.first <= value <= span.last and @has(value) { result is some(least) and least <= value }
+  }
+
   gap = @gap_from(span.first) else return span.first
   if span.first < gap.first {
     span.first
@@ -50,7 +103,16 @@ fn Owners.line_of(self, value: u64) -> Int {
 }
 
 fn Owners.fill(edit self, span: Span, line: Int) {
+  claim every value: i128 {
+    @has(value) == ((old self).has(value) or span.first <= value <= span.last)
+  }
+
   while @gap_from(span.first) is some(gap) and gap.first <= span.last {
+    invariant are_gaps(@gaps)
+    invariant every value: i128 {
+      span.first <= value <= span.last or is_free(@gaps, value) == is_free(old @gaps, value)
+    }
+
     _ = @gaps.remove(gap.last)
     if gap.first < span.first { _ = @gaps.put(span.first - 1, gap.first) }
     if span.last < gap.last { _ = @gaps.put(gap.last, span.last + 1) }
@@ -60,6 +122,15 @@ fn Owners.fill(edit self, span: Span, line: Int) {
 
 // Returns the gap that has the value, or else the next one above it.
 fn Owners.gap_from(self, value: u64) -> Span? {
+  claim if result is some(found) {
+    value <= found.last
+      and any gap in @gaps.entries() { gap.key == found.last and gap.value == found.first }
+  }
+
+  claim every gap in @gaps.entries() {
+    gap.key < value or (result is some(found) and found.last <= gap.key)
+  }
+
   entry = try @gaps.iter().at_least(value).first()
   Span { first: entry.value, last: entry.key }
 }

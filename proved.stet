@@ -115,7 +115,10 @@ proof fn stays_open(lines: [Str], first: Int, second: Int, bit: Int) {
   require share_a_frame(lines, first, second)
   decreases second
 
-  claim if uses(lines[first], bit) { above.last() is some(open) and open.uses(bit) }
+  claim if uses(lines[first], bit) {
+    above.last() is some(open) and rules.uses(open.layout(), bit)
+  }
+
   claim if ends_before(lines[first], bit) {
     above.last() is some(open) and open.header.size is some(size) and 8 * size <= bit
   }

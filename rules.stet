@@ -4,14 +4,26 @@
 import ./field { Width }
 import ./frame { Frame }
 import ./half_float { is_within_halves, rounded }
+import ./page { Page }
 import ./placement { Placement }
 import ./problem { Fault, Problem }
 import ./scaling { Scaling }
 import ./signal { Encoding, Signal }
-import ./syntax { FrameLine, SignalLine, Statement }
+import ./syntax { FrameLine, PageLine, SignalLine, Statement }
 
-// A frame's line, and the lines of its signals. Those above the first frame are a stray section.
-pub spec data Section { header: FrameLine, signals: List<SignalLine>, is_stray: Bool = false }
+// A frame's line, and those of its shared signals and its pages. The lines above the first frame
+// are a stray section.
+pub spec data Section {
+  header: FrameLine,
+  signals: List<SignalLine> = [],
+  pages: List<PageSection> = [],
+  // The first signal that says `selector`, wherever it is.
+  selector: SignalLine? = none,
+  is_stray: Bool = false,
+}
+
+// A page's line, and those of its own signals.
+pub spec data PageSection { header: PageLine, signals: List<SignalLine> = [] }
 
 pub spec fn sections_of(lines: [Str]) -> List<Section> {
   last = lines.last() else return []
@@ -20,22 +32,47 @@ pub spec fn sections_of(lines: [Str]) -> List<Section> {
 }
 
 pub spec fn extended(above: [Section], statement: Statement) -> List<Section> {
-  unknown = FrameLine { name: none, id: none, size: none }
   match statement {
-    :frame(header) => above + [Section { header, signals: [] }]
-    :misspelled_frame => above + [Section { header: unknown, signals: [] }]
-    :signal(declared) => {
-      open =
-        above.last() else return [Section { header: unknown, signals: [declared], is_stray: true }]
-
-      above[..above.size - 1] + [open.with_signal(declared)]
-    }
-    :page(_) | :misspelled_page | :unknown => above
+    :frame(header) => above + [Section { header }]
+    :misspelled_frame => above + [Section { header: unknown_frame() }]
+    :page(header) => with_open(above, open_of(above).with_page(header))
+    :misspelled_page => with_open(above, open_of(above).with_page(unknown_page()))
+    :signal(declared) => with_open(above, open_of(above).with_signal(declared))
+    :unknown => above
   }
 }
 
+pub spec fn unknown_frame() -> FrameLine { FrameLine { name: none, id: none, size: none } }
+
+pub spec fn unknown_page() -> PageLine { PageLine { name: none, values: none } }
+
+// The section that the next page or signal belongs to.
+pub spec fn open_of(above: [Section]) -> Section {
+  above.last() else Section { header: unknown_frame(), is_stray: true }
+}
+
+pub spec fn with_open(above: [Section], open: Section) -> List<Section> {
+  if above.is_empty() { [open] } else { above[..above.size - 1] + [open] }
+}
+
+pub spec fn Section.with_page(self, header: PageLine) -> Section {
+  Section { ..self, pages: @pages + [PageSection { header }] }
+}
+
 pub spec fn Section.with_signal(self, declared: SignalLine) -> Section {
-  Section { ..self, signals: @signals + [declared] }
+  claim identical(result.layout(), @layout() + [declared])
+  claim every name: Text { result.has_page(name) == @has_page(name) }
+  claim every value: i128 { result.has_value(value) == @has_value(value) }
+
+  selector = if @selector is none and declared.is_selector { some(declared) } else { @selector }
+  open = @pages.last() else return Section { ..self, signals: @signals + [declared], selector }
+  pages = @pages[..@pages.size - 1] + [PageSection { ..open, signals: open.signals + [declared] }]
+  Section { ..self, pages, selector }
+}
+
+// The signals that the next one is checked against: the shared ones, and then the last page's own.
+pub spec fn Section.layout(self) -> List<SignalLine> {
+  if @pages.last() is some(open) { @signals + open.signals } else { @signals }
 }
 
 pub spec type Rule =
@@ -52,10 +89,16 @@ pub spec type Rule =
   | half_range
   | half_has_two_values
   | half_sign
+  | plain_selector
+  | one_selector
+  | selector_above_pages
+  | has_selector
+  | value_in_range
+  | unique_value
 
 pub spec fn rule_of(fault: Fault) -> Rule {
   match fault {
-    :outside_any_frame => :in_a_frame
+    :outside_any_frame | :page_outside_any_frame => :in_a_frame
     :name_in_use(_) => :unique_name
     :id_in_use(_) => :unique_id
     :outside_frame(_) => :inside_frame
@@ -67,6 +110,12 @@ pub spec fn rule_of(fault: Fault) -> Rule {
     :half_range => :half_range
     :half_too_narrow => :half_has_two_values
     :negative_unsigned_half => :half_sign
+    :bad_selector => :plain_selector
+    :second_selector(_) => :one_selector
+    :selector_in_page => :selector_above_pages
+    :no_selector => :has_selector
+    :value_out_of_range(_) => :value_in_range
+    :value_in_use(_) => :unique_value
     else => :readable
   }
 }
@@ -108,12 +157,17 @@ pub spec fn line_breaks(lines: [Str], line: Int, rule: Rule) -> Bool {
 pub spec fn breaks(above: [Section], statement: Statement, rule: Rule) -> Bool {
   match statement {
     :frame(header) => frame_breaks(above, header, rule)
+    :page(header) => {
+      if rule is :in_a_frame { return not has_frame(above) }
+      if rule is :has_selector { return has_frame(above) and open_of(above).selector is none }
+      page_breaks(open_of(above), header, rule)
+    }
     :signal(declared) => {
       if rule is :in_a_frame { return not has_frame(above) }
-      open = above.last() else return encoding_breaks(declared, rule)
-      signal_breaks(open, declared, rule)
+      signal_breaks(open_of(above), declared, rule)
+        or selector_breaks(open_of(above), declared, rule)
     }
-    :page(_) | :misspelled_frame | :misspelled_page | :unknown => false
+    :misspelled_frame | :misspelled_page | :unknown => false
   }
 }
 
@@ -135,24 +189,54 @@ pub spec fn has_id(sections: [Section], id: u64) -> Bool {
   any section in sections { section.header.id == id }
 }
 
+pub spec fn page_breaks(open: Section, header: PageLine, rule: Rule) -> Bool {
+  match rule {
+    :unique_name => header.name is some(name) and open.has_page(name)
+    :value_in_range => open.selector?.range is some(range)
+      and any value: i128 { header.has(value) and not range.includes(value) }
+    :unique_value => any value: i128 { header.has(value) and open.has_value(value) }
+    else => false
+  }
+}
+
+pub spec fn Section.has_page(self, name: Str) -> Bool {
+  any page in @pages { page.header.name == name }
+}
+
+pub spec fn Section.has_value(self, value: Int) -> Bool {
+  any page in @pages { page.header.has(value) }
+}
+
+pub spec fn selector_breaks(open: Section, declared: SignalLine, rule: Rule) -> Bool {
+  declared.is_selector and match rule {
+    :plain_selector => declared.is_signed == true
+      or declared.kind is some(:half)
+      or (declared.kind is some(:scaled(scale, offset))
+        and (scale.exact().top != scale.exact().bottom or offset.exact().top != 0))
+    :one_selector => open.selector is not none
+    :selector_above_pages => open.selector is none and not open.pages.is_empty()
+    else => false
+  }
+}
+
 pub spec fn signal_breaks(open: Section, declared: SignalLine, rule: Rule) -> Bool {
   match rule {
-    :unique_name => declared.name is some(name) and open.has_signal(name)
+    :unique_name => declared.name is some(name) and has_signal(open.layout(), name)
     :inside_frame => place_of(declared) is some(place)
       and open.header.size is some(size)
       and not place.is_inside(size)
     :no_overlap => place_of(declared) is some(place)
-      and any index in 0..place.length { open.uses(place.position(index)) }
+      and any index in 0..place.length { uses(open.layout(), place.position(index)) }
     else => encoding_breaks(declared, rule)
   }
 }
 
-pub spec fn Section.has_signal(self, name: Str) -> Bool {
-  any declared in @signals { declared.name == name }
+pub spec fn has_signal(signals: [SignalLine], name: Str) -> Bool {
+  any declared in signals { declared.name == name }
 }
 
-pub spec fn Section.uses(self, bit: Int) -> Bool {
-  any declared in @signals { place_of(declared) is some(place) and place.covers(bit) }
+pub spec fn uses(signals: [SignalLine], bit: Int) -> Bool {
+  any declared in signals { place_of(declared) is some(place) and place.covers(bit) }
 }
 
 pub spec fn place_of(declared: SignalLine) -> Placement? {
@@ -203,6 +287,18 @@ pub spec fn is_frame_of(frame: Frame, section: Section) -> Bool {
     and section.header.id == frame.id
     and section.header.size == frame.size
     and are_signals_of(frame.signals, section.signals)
+    and are_pages_of(frame.pages, section.pages)
+}
+
+// That each page has its frame's shared signals is Frame's own claim.
+pub spec fn are_pages_of(pages: [Page], sections: [PageSection]) -> Bool {
+  pages.size == sections.size and every i in 0..pages.size { is_page_of(pages[i], sections[i]) }
+}
+
+pub spec fn is_page_of(page: Page, section: PageSection) -> Bool {
+  section.header.name == page.name
+    and section.header.values == page.values
+    and are_signals_of(page.own_signals, section.signals)
 }
 
 pub spec fn are_signals_of(signals: [Signal], lines: [SignalLine]) -> Bool {
@@ -213,6 +309,7 @@ pub spec fn is_signal_of(signal: Signal, declared: SignalLine) -> Bool {
   opaque
 
   declared.name == signal.name
+    and declared.is_selector == signal.is_selector
     and place_of(declared) == signal.field.placement
     and is_encoding_of(signal.encoding, declared)
     // A half's raw value is its bit pattern, which Signal's own claim keeps unsigned.

@@ -8,7 +8,7 @@ part wording
 import ./number { Number, Range, Scale }
 import ./placement { ByteOrder, Length }
 import ./problem { Fault, Setting, is_invisible }
-import ./values { Span, Values }
+import ./values { Span, Values, covers }
 
 must only panic explicitly
 

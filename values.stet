@@ -29,12 +29,24 @@ pub spec fn covers(spans: [Span], value: Int) -> Bool {
   any span in spans { span.first <= value <= span.last }
 }
 
+pub spec fn Values.avoids(self, other: Values) -> Bool {
+  every value: i128 { not (covers(@spans, value) and covers(other.spans, value)) }
+}
+
 // The spans may be in any order, and may overlap.
 internal fn Values.of(given: [Span]) -> Values {
   claim every value: i128 { covers(result.spans, value) == covers(given, value) }
 
+  ordered = given.sorted_by(each => each.first)
   var spans = List<Span>()
-  for span in given.sorted_by(each => each.first) {
+  for at, span in ordered {
+    invariant are_apart(spans)
+    invariant every kept in spans {
+      every later in at..ordered.size { kept.first <= ordered[later].first }
+    }
+
+    invariant every value: i128 { covers(spans, value) == covers(ordered[..at], value) }
+
     if spans.last() is some(latest) and span.first <= i128(latest.last) + 1 {
       spans[spans.size - 1] = Span { first: latest.first, last: max(latest.last, span.last) }
     } else {
@@ -54,8 +66,19 @@ pub inline fn Values.has(self, value: i128) -> Bool {
 
 // Returns the values in `range` that aren't in the set.
 internal fn Values.missing_from(self, range: Span) -> Values {
+  claim every value: i128 {
+    covers(result.spans, value)
+      == (range.first <= value <= range.last and not covers(@spans, value))
+  }
+
   var missing = List<Span>(), next = range.first
-  for span in @spans {
+  for at, span in @spans {
+    invariant range.first <= next <= range.last
+    invariant every done in 0..at { @spans[done].last < next }
+    invariant every value: i128 {
+      covers(missing, value) == (range.first <= value < next and not covers(@spans, value))
+    }
+
     if span.first > range.last { break }
     if next < span.first { missing.push(Span { first: next, last: span.first - 1 }) }
     if span.last >= range.last { return Values.of(missing) }

@@ -43,6 +43,10 @@ spec fn FrameLine.is_written_as(self, words: [Str]) -> Bool {
     and n == size
 }
 
+pub spec fn PageLine.has(self, value: Int) -> Bool {
+  @values is some(values) and covers(values.spans, value)
+}
+
 spec fn PageLine.is_written_as(self, words: [Str]) -> Bool {
   name = words.first() else return false
   @name == name and given(words[1..], :when) is some(text) and @values == value_list(text)
