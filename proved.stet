@@ -1,8 +1,11 @@
 // The files that must never be accepted, described without the help of rules.stet, so that a rule
 // which is misstated there is caught. `compile` fails unless a file `is_sound`. Lines count from 0.
+// Then come the things that a compiled page must never do.
 
 import ./field { Width }
+import ./frame { Frame }
 import ./half_float { rounded }
+import ./page { Page }
 import ./placement { Placement }
 import ./rules
 import ./scaling { Scaling }
@@ -10,18 +13,45 @@ import ./signal { Signal }
 import ./syntax { SignalLine }
 
 pub proof fn overlap_is_unsound(lines: [Str], first: Int, second: Int, bit: Int) {
-  require share_a_frame(lines, first, second), uses(lines[first], bit), uses(lines[second], bit)
+  require share_a_page(lines, first, second), uses(lines[first], bit), uses(lines[second], bit)
   claim not rules.is_sound(lines)
 
   stays_open(lines, first, second, bit)
   prove rules.line_breaks(lines, second + 1, :no_overlap)
 }
 
+// The first signal is shared, and the second may be in any page.
+pub proof fn overlap_with_a_shared_signal_is_unsound(
+  lines: [Str],
+  header: Int,
+  first: Int,
+  second: Int,
+  bit: Int,
+) {
+  require share_a_page(lines, header, first), begins_a_frame(lines[header])
+  require share_a_frame(lines, first, second), uses(lines[first], bit), uses(lines[second], bit)
+  claim not rules.is_sound(lines)
+
+  has_no_pages_yet(lines, header, first)
+  stays_in_frame(lines, first, second, bit)
+  prove rules.line_breaks(lines, second + 1, :no_overlap)
+}
+
+pub proof fn value_of_two_pages_is_unsound(lines: [Str], first: Int, second: Int, value: i128) {
+  require share_a_frame(lines, first, second),
+    chooses(lines[first], value),
+    chooses(lines[second], value)
+  claim not rules.is_sound(lines)
+
+  stays_taken(lines, first, second, value)
+  prove rules.line_breaks(lines, second + 1, :unique_value)
+}
+
 pub proof fn bit_outside_its_frame_is_unsound(lines: [Str], header: Int, at: Int, bit: Int) {
   require share_a_frame(lines, header, at), ends_before(lines[header], bit), uses(lines[at], bit)
   claim not rules.is_sound(lines)
 
-  stays_open(lines, header, at, bit)
+  stays_in_frame(lines, header, at, bit)
   prove rules.line_breaks(lines, at + 1, :inside_frame)
 }
 
@@ -63,14 +93,44 @@ pub proof fn signal_without_a_frame_is_reported(lines: [Str], at: Int) {
   stays_stray(lines[..at])
 }
 
-spec fn has_a_frame(lines: [Str]) -> Bool {
-  any content in lines {
-    syntax.read_line(content) is some(line) and line.statement is :frame(_) | :misspelled_frame
+pub proof fn bytes_hold_one_page_at_most(frame: Frame, bytes: [u8], one: Int, other: Int) {
+  require 0 <= one < frame.pages.size, 0 <= other < frame.pages.size
+  require frame.pages[one].is_in(bytes), frame.pages[other].is_in(bytes)
+  claim one == other
+}
+
+pub proof fn packed_bytes_hold_their_page(frame: Frame, at: Int, values: [F64]) {
+  require 0 <= at < frame.pages.size
+  claim if frame.pages[at].pack(values) returns bytes {
+    frame.page_in(bytes) is some(found) and identical(found, frame.pages[at])
   }
 }
 
-// Whether only signals and blank lines come between the two.
+// A signal's `pack` and `unpack` both claim to refuse bytes that it isn't in.
+pub proof fn own_signals_are_only_in_their_page(page: Page, bytes: [u8]) {
+  claim every signal in page.own_signals { signal.is_in(bytes) == page.is_in(bytes) }
+  claim every signal in page.shared_signals() { signal.is_in(bytes) == (bytes.size == page.size) }
+}
+
+spec fn has_a_frame(lines: [Str]) -> Bool {
+  any content in lines { begins_a_frame(content) }
+}
+
+spec fn begins_a_frame(content: Str) -> Bool {
+  syntax.read_line(content) is some(line) and line.statement is :frame(_) | :misspelled_frame
+}
+
 spec fn share_a_frame(lines: [Str], first: Int, second: Int) -> Bool {
+  0 <= first < second < lines.size
+    and every at in first + 1..second { not begins_a_frame(lines[at]) }
+}
+
+spec fn chooses(content: Str, value: Int) -> Bool {
+  syntax.read_line(content) is some(line) and line.statement is :page(header) and header.has(value)
+}
+
+// Whether only signals and blank lines come between the two.
+spec fn share_a_page(lines: [Str], first: Int, second: Int) -> Bool {
   0 <= first < second < lines.size and every at in first + 1..second {
     syntax.read_line(lines[at]) is none or signal_on(lines[at]) is not none
   }
@@ -108,22 +168,54 @@ spec fn falls_short(content: Str) -> Bool {
     })
 }
 
-// The open section keeps its header and its bits until the next frame.
+// A signal keeps its bits until the next page or frame.
 proof fn stays_open(lines: [Str], first: Int, second: Int, bit: Int) {
-  spec above = rules.sections_of(lines[..second])
+  require share_a_page(lines, first, second), uses(lines[first], bit)
+  decreases second
+
+  claim rules.uses(open_at(lines, second).layout(), bit)
+
+  if second > first + 1 { stays_open(lines, first, second - 1, bit) }
+}
+
+// The open section keeps its header and its shared bits until the next frame.
+proof fn stays_in_frame(lines: [Str], first: Int, second: Int, bit: Int) {
+  spec open = open_at(lines, second)
 
   require share_a_frame(lines, first, second)
   decreases second
 
-  claim if uses(lines[first], bit) {
-    above.last() is some(open) and rules.uses(open.layout(), bit)
+  claim if uses(lines[first], bit) and open_at(lines, first).pages.is_empty() {
+    rules.uses(open.signals, bit)
   }
 
-  claim if ends_before(lines[first], bit) {
-    above.last() is some(open) and open.header.size is some(size) and 8 * size <= bit
-  }
+  claim if ends_before(lines[first], bit) { open.header.size is some(size) and 8 * size <= bit }
 
-  if second > first + 1 { stays_open(lines, first, second - 1, bit) }
+  if second > first + 1 { stays_in_frame(lines, first, second - 1, bit) }
+}
+
+proof fn stays_taken(lines: [Str], first: Int, second: Int, value: i128) {
+  require share_a_frame(lines, first, second), chooses(lines[first], value)
+  decreases second
+
+  claim open_at(lines, second).has_value(value)
+
+  if second > first + 1 { stays_taken(lines, first, second - 1, value) }
+}
+
+proof fn has_no_pages_yet(lines: [Str], header: Int, at: Int) {
+  require share_a_page(lines, header, at), begins_a_frame(lines[header])
+  decreases at
+
+  claim open_at(lines, at).pages.is_empty()
+
+  if at > header + 1 { has_no_pages_yet(lines, header, at - 1) }
+}
+
+spec fn open_at(lines: [Str], at: Int) -> rules.Section {
+  require 0 <= at <= lines.size
+
+  rules.open_of(rules.sections_of(lines[..at]))
 }
 
 // Only a frame's line, even a misspelled one, ends the stray section.
