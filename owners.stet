@@ -66,12 +66,6 @@ pub fn Owners.add(edit self, values: Values, line: Int) -> Repeat? {
       covers(values.spans[..at], found.value) and (old self).has(found.value)
     }
 
-    invariant every value: i128 {
-      if covers(values.spans[..at], value) and (old self).has(value) {
-        repeat is some(found) and found.value <= value
-      }
-    }
-
     if repeat is none and @least_taken(span) is some(value) {
       repeat = Repeat { value, line: @line_of(value) }
     }

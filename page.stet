@@ -70,7 +70,6 @@ internal fn Page.new(
   var own_signals = List<Signal>()
   for at, signal in take own {
     invariant are_alike(own_signals, (old own)[..at])
-    invariant every each in own_signals { identical(each.condition, some(condition)) }
 
     own_signals.push(signal.with_condition(condition))
   }

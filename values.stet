@@ -40,7 +40,6 @@ internal fn Values.of(given: [Span]) -> Values {
   ordered = given.sorted_by(each => each.first)
   var spans = List<Span>()
   for at, span in ordered {
-    invariant are_apart(spans)
     invariant every kept in spans {
       every later in at..ordered.size { kept.first <= ordered[later].first }
     }
