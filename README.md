@@ -1,5 +1,5 @@
 # signaldb
-Compiles a text file of bus frames and their signals into tables that pack physical values into frames and unpack them again. A signal is a scaled integer or a half float, in either byte order. A file whose signals overlap, stick out of their frame or can't carry their range is rejected, with every problem and its line.
+Compiles a text file of bus frames and their signals into tables that pack physical values into frames and unpack them again. A signal is a scaled integer or a half float, in either byte order, and a frame may carry several pages of them. A file whose signals overlap, stick out of their frame or can't carry their range is rejected, with every problem and its line.
 
 ## Using it
 Add the package to your project with `stet add PATH/TO/signaldb local/signaldb`.
@@ -46,29 +46,36 @@ In the map, A7 is bit 7 of signal A's raw value, and a dot is an unused bit. dem
 |-|-|
 | `compile(text)` | Returns a `Database`, or fails with every problem. It takes text or bytes. |
 | `database.frames`, `.frame(name)`, `.frame_with_id(id)` | Find frames. |
-| `database.summary()` | Draws each frame's bit map, and lists its signals. |
+| `database.summary()` | Draws each frame's and each page's bit map, and lists its signals. |
 | `frame.pack(values)`, `.unpack(bytes)` | Convert a whole frame, with a value for each signal in the file's order. Unused bits are packed as 0. |
 | `frame.pack_into(values, edit bytes)`, `.unpack_into(bytes, edit values)` | Do the same in your own buffers, and leave unused bits alone. |
 | `frame.signals`, `.signal(name)` | Find signals. |
+| `frame.pages`, `.page(name)`, `.page_in(bytes)` | List pages, find one by name, or find the one that some bytes hold, if any. |
+| `page.name`, `.values` | Give its name and the selector's values for it, which have `.spans` and `.has(value)`. |
+| `page.pack`, `.unpack`, `.pack_into`, `.unpack_into` | Work as a frame's do, with a value for each shared signal and then for each of its own. |
+| `page.signals()`, `.signal_count()`, `.own_signals`, `.signal(name)` | Find its signals. The first returns copies, in the order of its values. |
 | `signal.pack(value, edit bytes)`, `.unpack(bytes)` | Write or read one signal's physical value. |
 | `signal.pack_raw(raw, edit bytes)`, `.unpack_raw(bytes)` | Write or read any raw value that fits the width. A half's is its bit pattern, from 0 to 65535. |
+| `signal.is_selector` | Says whether it's its frame's selector. |
 | `signal.range()`, `.accepts(value)` | Give the declared range, and say whether `pack` takes a value. |
 
 Packing refuses NaN and values outside the signal's range. Unpacking reports whatever the bytes hold, in range or not. The bytes must be exactly the frame's size, and `frame.pack` allocates that many. In bench/, packing takes about 7 ns a signal, unpacking 4 ns, and compiling 100,000 signals 0.25 s. Reducing a fraction takes time in the square of its length: 0.4 s for 100,000 digits, and half a minute for a million.
 
 ## The file
-A line is `frame NAME` or `signal NAME`, followed by settings in any order. A signal belongs to the frame above it. Indentation is free, and `#` begins a comment.
+A line is `frame NAME`, `page NAME` or `signal NAME`, followed by settings in any order. A signal belongs to the frame above it. Indentation is free, and `#` begins a comment.
 
 | Line | Setting | Meaning |
 |-|-|-|
 | frame | `size=8` | Its size in bytes. |
 | frame | `id=0x101` | Its number on the bus. Optional. |
+| page | `when=1..3,0x10` | The selector's values that choose it: whole numbers, and ranges that include both ends. |
 | signal | `start=0 length=12` | Its start bit, and from 1 to 64 bits. |
 | signal | `little` or `big` | Its byte order. |
 | signal | `signed` or `unsigned` | Whether the raw value is in two's complement. For a half, whether `min` may be negative. |
 | signal | `scale=0.5 offset=-40` | The physical value is raw × scale + offset. The offset is 0 if it's left out. |
 | signal | `half` | In place of a scale: an IEEE 754 half float, of length 16. If `min` is below `max`, they mustn't round to the same half. |
 | signal | `min=-40 max=85` | Its physical range, with both ends included. |
+| signal | `selector` | Its value chooses the frame's page. Optional. |
 
 `scale`, `offset`, `min` and `max` may each be a fraction, with no spaces, which means exactly that quotient. So a byte for 0 to 100 % has `scale=100/255`, and 3.3 V in 12 bits has `scale=3.3/4095`.
 
@@ -76,32 +83,60 @@ Packing never picks a step outside the range, so a rounded scale can cost a sign
 
 Bits are numbered as in a DBC file: bit 0 is the lowest of byte 0, and bit 8 the lowest of byte 1. A little-endian signal starts at its least significant bit, and a big-endian one at its most significant. So the first two bytes are `start=0 length=16 little` or `start=7 length=16 big`.
 
+## Pages
+A multiplexed frame has a selector, whose value says which page of signals the rest of its bits hold.
+
+```text
+frame bms id=0x300 size=4
+  signal kind start=0 length=4 little unsigned scale=1 min=0 max=9 selector
+  signal tick start=4 length=4 little unsigned scale=1 min=0 max=15
+  page cell when=0
+    signal volts start=8 length=16 little unsigned scale=0.001 min=0 max=5
+  page limit when=1..3,7
+    signal amps start=15 length=16 big signed half min=-200 max=200
+```
+The signals above the first page are shared, and those below a page's line are its own. Every rule for a frame's signals holds for the shared ones followed by one page's own, so different pages may reuse bits and names. A frame has one selector at most, above its pages. It has to be unsigned, with a scale of 1 and an offset of 0. A page's values have to be in the selector's range, and a frame's pages can't share a name or a value.
+
+```stet
+bms = database.frame("bms") else panic("the definitions have a bms frame")
+limit = bms.page("limit") else panic("bms has a limit page")
+bytes = limit.pack([2.0, 5.0, -2.0])  // kind, tick and amps
+if bms.page_in(bytes) is some(page) { Console.print("{page.name}: {page.unpack(bytes)}") }
+```
+A page refuses to pack a selector value that isn't its own once it's rounded to a step, and to unpack bytes that hold one. Its own signals refuse to pack or unpack a physical value in such bytes, but their raw calls ignore the selector. The frame itself lists, finds and unpacks only the shared signals, and refuses to be packed whole.
+
+The summary shows the frame with its shared signals, then any values left over, as in `no page when kind is 4..6,8..9`, and then each page. In bench/, 50,000 pages compile in 0.5 s, and `page_in` takes 100 ns among them. A file without pages can be compiled into a `const`, but one with pages has to be compiled as the program runs.
+
 ## What's proved
 **Compiling.** These are claims on `compile`, about a file's lines as they were read. rules.stet states the rules, and scaling.stet those for a scale.
-- A file is accepted exactly when every line could be read and none breaks a rule. So one with an overlap, a bit outside its frame or a scaling out of reach is rejected.
-- An accepted file gives all of its frames and signals, in order, and no others. Each frame has its line's name, id and size. Each signal has its line's name, start, length, order and range, and is a half or has its line's sign, scale and offset. That its float arithmetic follows that scale and offset is only tested.
+- A file is accepted exactly when every line could be read and none breaks a rule. So one with an overlap, a bit outside its frame, a scaling out of reach, a faulty selector, or a page whose value is repeated or outside the selector's range is rejected.
+- An accepted file gives all of its frames, pages and signals, in order, and no others. Each frame has its line's name, id and size, and each page its line's name and values. Each signal has its line's name, start, length, order and range, is a selector if its line says so, and is a half or has its line's sign, scale and offset. That its float arithmetic follows that scale and offset is only tested.
 - In a rejected file, each rule that a line breaks is reported on that line, and no other is. All the ways to write a line wrongly count as one rule here, and the checks that NOTES.md says are skipped don't count.
 - A line that's read without a fault has every setting that it needs, each taken from the word that names it.
 - A scaling is out of reach exactly when its raw range doesn't cover the declared range. One that does is accepted exactly when it has a step in the range and is within the limits of floats in NOTES.md. All of that is in exact fractions of the four numbers.
 - An accepted half whose `min` is below its `max` accepts at least two different half-precision values. That each of those is packed as itself is only tested.
-- A frame or a signal is found exactly when there's one with that name, or a frame with that id, and what's found has it.
-- Reading a decimal never panics or runs out of stack. Reading a fraction has no panic but two that assume `big`'s gcd is right, which is only tested.
+- A frame, a page or a signal is found exactly when there's one with that name, or a frame with that id, and what's found has it.
+- Reading a decimal never panics or runs out of stack. Reading a fraction has no panic but two that assume `big`'s gcd is right, which is only tested, and isn't proved to fit the stack.
 
 **Packing and unpacking.**
-- No two signals in a compiled frame share a bit, and each lies wholly inside the frame. Its bits are numbered as above.
+- No two signals in a compiled frame share a bit, nor two in a page, shared ones included, and each lies wholly inside the frame. Its bits are numbered as above.
 - Any raw value that fits a signal's width is accepted, and unpacks as itself, in both byte orders.
-- Packing a signal changes no other bit. After packing a whole frame, each signal holds its own value's raw form, and unused bits are 0, or with `pack_into` as they were. A refusal changes nothing.
+- Packing a signal changes no other bit. After packing a whole frame or page, each signal holds its own value's raw form, and unused bits are 0, or with `pack_into` as they were. A refusal changes nothing.
 - Packing a byte or a word at a time puts each bit where packing one bit at a time would.
 - A signal accepts exactly the values in its range, whose ends are taken as floats, and never NaN. A half also accepts those ends as it rounds them, and nothing beyond 65504.
 - Packing a scaled value never picks a step outside the declared range, and such a step never unpacks as a value that `pack` accepts.
 - A half carries exactly the bits that Stet's `half` library rounds the value to, which are never an infinity or a NaN unless they come from `pack_raw`. Each pattern unpacks as the value that IEEE 754 gives it.
-- Packing and unpacking one signal never panic, and nor do `pack_into` and `unpack_into`.
+- Packing and unpacking one signal never panic, and nor do `pack_into`, `unpack_into` and `page_in`.
+- Any bytes hold at most one page, and `page_in` finds it exactly when the selector's raw value is one of that page's. The bytes that a page packs hold that page.
+- A page packs exactly when each value is accepted and the selector's step is one of its own, and unpacks exactly the bytes that hold it. Its own signals give or take a physical value only in those bytes, while a shared signal and the raw calls work in any. A frame with pages is never packed whole.
 
 ## What's only tested
-- Splitting a file into lines and a line into words, and turning a decimal or a fraction into a number and its float. That includes that each way of writing a number gives the same one, and so the same problems, bytes and values.
+- Splitting a file into lines and a line into words, and turning a decimal or a fraction into a number and its float, or a `when` into its ranges. That includes that each way of writing a number gives the same one, and so the same problems, bytes and values.
 - That a well-written line is read without a fault, and which faults a badly written one gets. That includes refusing a repeated setting, or a misspelled one such as `ofset=-40`, and a name with an invisible character, for which every character is tried.
-- The order of the problems, and what each says beyond its rule, such as which bit overlaps with which line, its numbers and its escapes. Generated layouts are compared with a separate model.
+- The order of the problems, and what each says beyond its rule, such as which bit overlaps with which line, which value is repeated from which line, its numbers and its escapes. That none is reported twice. Generated layouts and pages are compared with a separate model.
+- Which refusal a call gives, and the page and the value that it names.
 - The float arithmetic of a scaled signal: that a raw value unpacks as raw × scale + offset and a value goes to the nearest step in its range, both to within rounding, and that each such step survives unpacking and packing again. So the limits of floats are proved to be applied, but only tested to be tight enough.
 - That the `half` library rounds to the nearest half, on every finite half and around every tie, and that a zero keeps its sign.
-- The summary, including which ends get a line.
+- The summary, including which ends get a line and which values have no page.
+- That compiling and finding pages stay quick, with 50,000 pages and 10,000 shared signals.
 - That `compile` never panics.
