@@ -97,6 +97,12 @@ pub proof fn bytes_hold_one_page_at_most(frame: Frame, bytes: [u8], one: Int, ot
   require 0 <= one < frame.pages.size, 0 <= other < frame.pages.size
   require frame.pages[one].is_in(bytes), frame.pages[other].is_in(bytes)
   claim one == other
+
+  // Both pages read the same selector. Without these steps, the proof takes a long search.
+  (first, second) = (frame.pages[one], frame.pages[other])
+  prove first.selector().field == second.selector().field
+  value = first.selector().field.load(bytes)
+  prove first.values.has(value) and second.values.has(value)
 }
 
 pub proof fn packed_bytes_hold_their_page(frame: Frame, at: Int, values: [F64]) {
