@@ -499,6 +499,12 @@ fn check_encoding(
     mentions(faults, rule) == (mentions(old faults, rule) or rules.encoding_breaks(declared, rule))
   }
 
+  if declared.absent is some(pattern)
+      and declared.length is some(length)
+      and pattern > u64.max_value() >> (64 - length) {
+    faults.push(:absent_too_wide(length))
+  }
+
   match try declared.kind {
     :half => :half(try check_half(declared, edit faults))
     :scaled(scale, offset) => {

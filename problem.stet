@@ -18,6 +18,7 @@ pub table Setting | title: Str               | expects: Str {
   max             | "`max`"                  | "a number that a 64-bit float can hold"
   selector        | "`selector`"             | ""
   when            | "`when`"                 | "whole numbers and rising ranges, such as 1..3,0x10"
+  absent          | "`absent`"               | "a pattern of bits, as a whole number with no sign"
 }
 
 // Every problem in a file, in the order of its lines.
@@ -75,6 +76,9 @@ pub type Fault =
   // One of the page's values that the selector's range doesn't include.
   | value_out_of_range(u64)
   | value_in_use(Repeat)
+  | absent_on_half
+  // How many bits the signal has.
+  | absent_too_wide(Int)
 
 Fault is Shown {
   fn text(self) -> Text {
@@ -114,6 +118,9 @@ Fault is Shown {
       :value_out_of_range(value) => "the value {value} is outside the selector's range"
       :value_in_use(repeat) =>
         "the value {repeat.value} already belongs to the page on line {repeat.line}"
+      :absent_on_half => "a half can't have `absent`"
+      :absent_too_wide(length) =>
+        "`absent` doesn't fit in the signal's {length.with_noun("bit", "bits")}"
     }
   }
 }

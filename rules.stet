@@ -85,6 +85,7 @@ pub spec type Rule =
   | reach
   | has_step
   | fits_floats
+  | absent_fits
   | half_length
   | half_range
   | half_has_two_values
@@ -106,6 +107,7 @@ pub spec fn rule_of(fault: Fault) -> Rule {
     :out_of_reach(_, _) => :reach
     :no_step_in_range => :has_step
     :too_many_steps => :fits_floats
+    :absent_too_wide(_) => :absent_fits
     :half_length => :half_length
     :half_range => :half_range
     :half_too_narrow => :half_has_two_values
@@ -244,6 +246,12 @@ pub spec fn place_of(declared: SignalLine) -> Placement? {
 }
 
 pub spec fn encoding_breaks(declared: SignalLine, rule: Rule) -> Bool {
+  if rule is :absent_fits {
+    return declared.absent is some(pattern)
+      and declared.length is some(length)
+      and pattern >= 1 << length
+  }
+
   match declared.kind {
     some(:half) => half_breaks(declared, rule)
     some(:scaled(scale, offset)) => {

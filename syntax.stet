@@ -36,6 +36,8 @@ pub data SignalLine {
   is_signed: Bool?,
   range: Range?,
   kind: Kind?,
+  // The bits that mean no reading.
+  absent: u64?,
   is_selector: Bool,
   fractions: Fractions,
 }
@@ -64,6 +66,7 @@ const signal_settings: List<Setting> = [
   :offset,
   :min,
   :max,
+  :absent,
   :selector,
 ]
 
@@ -135,6 +138,7 @@ fn read_signal(words: [Str], edit faults: List<Fault>) -> SignalLine {
     is_signed: settings.read(:sign, edit faults, text => some(text == "signed")),
     range: read_range(settings, edit faults),
     kind: read_kind(settings, edit faults),
+    absent: read_absent(settings, edit faults),
     is_selector: settings.has(:selector),
     fractions: settings.fractions(),
   }
@@ -182,6 +186,16 @@ fn read_kind(settings: Settings, edit faults: List<Fault>) -> Kind? {
 
   if settings.has(:offset) { offset = settings.read(:offset, edit faults, Number.parse) }
   :scaled(try scale, try offset)
+}
+
+fn read_absent(settings: Settings, edit faults: List<Fault>) -> u64? {
+  if not settings.has(:absent) { return none }
+  if settings.has(:half) {
+    faults.push(:absent_on_half)
+    return none
+  }
+
+  settings.read(:absent, edit faults, whole_number)
 }
 
 // Splits a line's words into its name and its settings.

@@ -70,6 +70,7 @@ spec fn SignalLine.is_written_as(self, words: [Str]) -> Bool {
     and is_range_given(rest, range)
     and @kind is some(kind)
     and is_kind_given(rest, kind)
+    and is_absent_given(rest, @absent)
     and @is_selector == (given(rest, :selector) is not none)
 }
 
@@ -88,6 +89,11 @@ spec fn is_kind_given(words: [Str], kind: Kind) -> Bool {
       and is_number_given(words, :scale, scale)
       and if has_offset { is_number_given(words, :offset, offset) } else { offset.is_zero() }
   }
+}
+
+spec fn is_absent_given(words: [Str], absent: u64?) -> Bool {
+  text = given(words, :absent) else return absent is none
+  absent is not none and absent == whole_number(text) and given(words, :half) is none
 }
 
 spec fn is_number_given(words: [Str], setting: Setting, number: Number) -> Bool {
