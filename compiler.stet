@@ -509,7 +509,9 @@ fn check_encoding(
     :half => :half(try check_half(declared, edit faults))
     :scaled(scale, offset) => {
       width = Width { length: try declared.length, is_signed: try declared.is_signed }
-      steps = Scaled(width, scale, offset, try declared.range, edit far_ends) catch fault {
+      absent = if declared.absent is some(pattern) { width.raw_of(pattern) } else { none }
+      range = try declared.range
+      steps = Scaled(width, scale, offset, range, edit far_ends, absent) catch fault {
         faults.push(fault)
         return none
       }

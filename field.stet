@@ -33,6 +33,18 @@ pub fn Width.fits(self, raw: i128) -> Bool {
   @lowest() <= raw <= @highest()
 }
 
+// Returns the raw value that has these bits, if there aren't too many of them.
+pub fn Width.raw_of(self, pattern: u64) -> i128? {
+  claim (result is not none) == (pattern < 1 << @length)
+  claim if result is some(raw) {
+    @fits(raw) and (raw == pattern or raw == pattern - (1 << @length))
+  }
+
+  count = @highest() - @lowest() + 1
+  if pattern >= count { return none }
+  if pattern > @highest() { pattern - count } else { i128(pattern) }
+}
+
 // The window is the fast way to the signal's bits. Without one, they're moved a byte at a time.
 pub type Field {
   pub readonly placement: Placement,

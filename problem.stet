@@ -79,6 +79,8 @@ pub type Fault =
   | absent_on_half
   // How many bits the signal has.
   | absent_too_wide(Int)
+  // The value that the pattern also stands for, written out exactly.
+  | absent_in_range(Text)
 
 Fault is Shown {
   fn text(self) -> Text {
@@ -121,6 +123,8 @@ Fault is Shown {
       :absent_on_half => "a half can't have `absent`"
       :absent_too_wide(length) =>
         "`absent` doesn't fit in the signal's {length.with_noun("bit", "bits")}"
+      :absent_in_range(value) =>
+        "`absent` is also the reading {value}, so narrow the range or use another pattern"
     }
   }
 }

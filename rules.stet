@@ -86,6 +86,7 @@ pub spec type Rule =
   | has_step
   | fits_floats
   | absent_fits
+  | absent_out_of_range
   | half_length
   | half_range
   | half_has_two_values
@@ -108,6 +109,7 @@ pub spec fn rule_of(fault: Fault) -> Rule {
     :no_step_in_range => :has_step
     :too_many_steps => :fits_floats
     :absent_too_wide(_) => :absent_fits
+    :absent_in_range(_) => :absent_out_of_range
     :half_length => :half_length
     :half_range => :half_range
     :half_too_narrow => :half_has_two_values
@@ -258,17 +260,27 @@ pub spec fn encoding_breaks(declared: SignalLine, rule: Rule) -> Bool {
       length = declared.length else return false
       is_signed = declared.is_signed else return false
       range = declared.range else return false
-      scaling_breaks(Scaling.of(scale, offset, range), Width { length, is_signed }, rule)
+      width = Width { length, is_signed }
+      scaling_breaks(Scaling.of(scale, offset, range), width, absent_of(declared), rule)
     }
     none => false
   }
 }
 
+// The raw value whose bits are the line's `absent` pattern, in two's complement if it's signed.
+pub spec fn absent_of(declared: SignalLine) -> Int? {
+  (pattern, length) = (try declared.absent, try declared.length)
+  if pattern >= 1 << length { return none }
+  is_negative = try declared.is_signed and pattern >= 1 << (length - 1)
+  if is_negative { Int(pattern) - (1 << length) } else { Int(pattern) }
+}
+
 // Only the first of these that applies counts as broken.
-pub spec fn scaling_breaks(scaling: Scaling, width: Width, rule: Rule) -> Bool {
+pub spec fn scaling_breaks(scaling: Scaling, width: Width, absent: Int?, rule: Rule) -> Bool {
   if not scaling.is_reached(width) { return rule is :reach }
   if not scaling.has_step() { return rule is :has_step }
-  rule is :fits_floats and not scaling.fits_floats()
+  if not scaling.fits_floats() { return rule is :fits_floats }
+  rule is :absent_out_of_range and absent is some(raw) and scaling.is_in_range(raw)
 }
 
 pub spec fn half_breaks(declared: SignalLine, rule: Rule) -> Bool {
@@ -329,7 +341,8 @@ pub spec fn is_encoding_of(encoding: Encoding, declared: SignalLine) -> Bool {
   match encoding {
     :half(halves) =>
       declared.kind is some(:half) and halves.follows(range.min.float, range.max.float)
-    :scaled(steps) =>
-      declared.kind is some(:scaled(scale, offset)) and steps.follows(scale, offset, range)
+    :scaled(steps) => declared.kind is some(:scaled(scale, offset))
+      and steps.follows(scale, offset, range)
+      and steps.absent == absent_of(declared)
   }
 }

@@ -35,8 +35,11 @@ pub type Scaled {
   pub readonly max: F64,
   pub readonly first: Int,
   pub readonly last: Int,
+  // The raw value that means no reading.
+  pub readonly absent: i128?,
 } where first <= last
   claim @min.is_finite() and @max.is_finite()
+  claim if @absent is some(raw) { not (@first <= raw <= @last) }
 
 // Adds the range's far ends to `far_ends`. A list inside Scaled would make unpacking a tenth
 // slower.
@@ -46,17 +49,23 @@ pub fn Scaled.new(
   offset: Number,
   range: Range,
   edit far_ends: List<FarEnd>,
+  absent: i128? = none,
 ) -> Scaled fails Fault {
   spec exact = Scaling.of(scale, offset, range)
+  spec is_taken = absent is some(raw) and exact.is_in_range(raw)
 
-  claim succeeds == exact.is_sound(width)
+  claim succeeds == (exact.is_sound(width) and not is_taken)
+  claim (fails :absent_in_range(_)) == (exact.is_sound(width) and is_taken)
   claim (fails :out_of_reach(_, _)) == not exact.is_reached(width)
   claim (fails :no_step_in_range) == (exact.is_reached(width) and not exact.has_step())
   claim if fails fault {
-    fault is :out_of_reach(_, _) | :no_step_in_range | :too_many_steps
+    fault is :out_of_reach(_, _) | :no_step_in_range | :too_many_steps | :absent_in_range(_)
   }
 
-  claim if succeeds { result.follows(scale, offset, range) }
+  claim if succeeds {
+    result.follows(scale, offset, range) and result.absent == absent
+  }
+
   claim if succeeds { width.fits(result.first) and width.fits(result.last) }
 
   grid = Grid(scale, offset, range)
@@ -73,6 +82,11 @@ pub fn Scaled.new(
     fail :too_many_steps
   }
 
+  // That step's value would be packed as a reading, and come back as none.
+  if absent is some(raw) and first <= raw <= last {
+    fail :absent_in_range(number.exact_text(grid.step_at(raw), grid.unit))
+  }
+
   find_far_ends(grid, first, last, edit far_ends)
   Scaled {
     formula: formula_of(scale, offset),
@@ -82,6 +96,7 @@ pub fn Scaled.new(
     max: range.max.float,
     first: Int.of(first) else panic("a span that fits floats has at most 2^53 steps"),
     last: Int.of(last) else panic("a span that fits floats has at most 2^53 steps"),
+    absent,
   }
 }
 

@@ -63,3 +63,29 @@ test "`absent` on a half is one problem whatever its pattern, beside the half's 
 test "a signal may still be named absent" {
   expect signaldb.compile(changed(4, "gear", "absent")).frames[0].signal("absent") is not none
 }
+
+// Returns the reading that a pattern of 8 bits is rejected for also being.
+fn clash_in(settings: Str) -> Text {
+  found = problems("frame f size=1\nsignal s start=0 length=8 little {settings}")
+  found.trim_prefix("line 2: `absent` is also the reading ")
+    .trim_suffix(", so narrow the range or use another pattern")
+}
+
+test clash_in {
+  "unsigned scale=1 min=0 max=255 absent=255"                   => "255"
+  "unsigned scale=1 min=0 max=254.99999999999999999 absent=255" => ""
+  "unsigned scale=1 min=0 max=255 absent=0"                     => "0"
+  "unsigned scale=1 min=1e-30 max=255 absent=0"                 => ""
+  "unsigned scale=1/3 offset=-40 min=-40 max=0 absent=100"      => "-20/3"
+  "unsigned scale=-1 min=-255 max=-1 absent=255"                => "-255"
+  "unsigned scale=1 min=7 max=7 absent=7"                       => "7"
+  "signed scale=1 min=-100 max=100 absent=0xff"                 => "-1"
+  "signed scale=1 min=0 max=127 absent=0xff"                    => ""
+  "signed scale=1 min=-128 max=126 absent=0x80"                 => "-128"
+  "signed scale=1 min=-128 max=126 absent=0x7f"                 => ""
+}
+
+test "a pattern isn't compared with a range that's faulty" {
+  expect problems(changed(2, "max=125", "max=216"))
+    == "line 2: the raw values only reach from -40 to 215, which falls short of the range"
+}
