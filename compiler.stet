@@ -540,7 +540,7 @@ spec fn is_made_for(encoding: Encoding, declared: SignalLine) -> Bool {
     :scaled(steps) => {
       length = declared.length else return false
       is_signed = declared.is_signed else return false
-      Width { length, is_signed }.fits(steps.first) and Width { length, is_signed }.fits(steps.last)
+      steps.fits(Width { length, is_signed })
     }
   }
 }

@@ -129,11 +129,27 @@ pub spec fn Scaled.follows(self, scale: Number, offset: Number, range: Range) ->
     }
 }
 
+// Whether each raw value that packing can choose fits the width.
+pub spec fn Scaled.fits(self, width: Width) -> Bool {
+  width.fits(@first)
+    and width.fits(@last)
+    and if @absent is some(raw) { width.fits(raw) } else { true }
+}
+
+pub inline fn Scaled.accepts(self, value: F64) -> Bool {
+  @min <= value <= @max or (value.is_nan() and @absent is not none)
+}
+
 // Returns the raw value of the nearest step in the range. If an end of the range lies between two
 // steps, the one outside is never chosen, even where it's nearer.
-pub inline fn Scaled.to_raw(self, value: F64) -> Int {
-  claim @first <= result <= @last
+pub inline fn Scaled.to_raw(self, value: F64) -> i128 {
+  claim if value.is_nan() and @absent is some(raw) {
+    result == raw
+  } else {
+    @first <= result <= @last
+  }
 
+  if value.is_nan() and @absent is some(raw) { return raw }
   steps = (value * @formula.divisor - @formula.base) / @formula.step
   steps.round_half_even().to_int_clamped(@first, @last)
 }
@@ -141,17 +157,21 @@ pub inline fn Scaled.to_raw(self, value: F64) -> Int {
 pub inline fn Scaled.to_physical(self, raw: i128) -> F64 {
   // A value in the range can be packed again, so it has to come from a step that packing can pick.
   claim if @min <= result <= @max { @first <= raw <= @last }
+  claim if @absent == raw { result.is_nan() }
 
   // Converting and comparing an i128 is slow, and only the top half of a u64 needs one.
-  steps = Int.of(raw) else return @kept_outside(raw, @formula.apply(F64(raw)))
+  steps = Int.of(raw) else return @outside_range(raw, @formula.apply(F64(raw)))
   value = @formula.apply(F64(steps))
 
   // Rounding mustn't push a step out of the range, or it couldn't be packed again.
-  if @first <= steps <= @last { value.clamp(@min, @max) } else { @kept_outside(raw, value) }
+  if @first <= steps <= @last { value.clamp(@min, @max) } else { @outside_range(raw, value) }
 }
 
-// Rounding mustn't pull a step into the range either, or it would be packed again as another one.
-inline fn Scaled.kept_outside(self, raw: i128, value: F64) -> F64 {
+inline fn Scaled.outside_range(self, raw: i128, value: F64) -> F64 {
+  // This pattern is never in the range, so an ordinary reading needn't be compared with it.
+  if @absent == raw { return F64.nan() }
+
+  // Rounding mustn't pull a step into the range, or it would be packed again as another one.
   is_above = (raw > @last) == (@scale > 0.0)
   if is_above {
     max(value, @max.nextafter(F64.infinity()))

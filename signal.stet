@@ -63,7 +63,7 @@ pub type Signal {
 // Whether each raw value that the encoding makes fits the field.
 internal spec fn suits(encoding: Encoding, field: Field) -> Bool {
   match encoding {
-    :scaled(steps) => field.width().fits(steps.first) and field.width().fits(steps.last)
+    :scaled(steps) => steps.fits(field.width())
     :half(_) => field.placement.length == half_float.length and not field.is_signed
   }
 }
@@ -97,24 +97,33 @@ pub fn Signal.range(self) -> (F64, F64) {
   }
 }
 
+// The raw value that means no reading, if it has one.
+internal fn Signal.absent(self) -> i128? {
+  if @encoding is :scaled(steps) { steps.absent } else { none }
+}
+
 // Whether `pack` takes this value. A logger can ask it of a value that was unpacked.
 pub inline fn Signal.accepts(self, value: F64) -> Bool {
   spec is_in_range = @range().0 <= value <= @range().1
   spec is_rounded_end = value == rounded(@range().0) or value == rounded(@range().1)
 
-  claim result == (is_in_range or (@encoding is :half(_) and is_rounded_end))
-  claim if value.is_nan() { not result }
+  claim if value.is_nan() {
+    result == (@absent() is not none)
+  } else {
+    result == (is_in_range or (@encoding is :half(_) and is_rounded_end))
+  }
+
   claim if result and @encoding is :half(_) {
     is_within_halves(value) and is_within_halves(rounded(value))
   }
 
   match @encoding {
-    :scaled(steps) => steps.min <= value <= steps.max
+    :scaled(steps) => steps.accepts(value)
     :half(halves) => halves.accepts(value)
   }
 }
 
-// Writes a physical value into a frame's bytes.
+// Writes a physical value into a frame's bytes. NaN is written as the signal's `absent` pattern.
 pub fn Signal.pack(self, value: F64, edit bytes: [u8]) fails Refusal {
   claim never panics
   claim succeeds == (@is_in(old bytes) and @accepts(value))
@@ -131,7 +140,8 @@ pub fn Signal.pack(self, value: F64, edit bytes: [u8]) fails Refusal {
   @field.store(@to_raw(value), edit bytes)
 }
 
-// Reads a physical value from a frame's bytes. It may be outside the signal's range.
+// Reads a physical value from a frame's bytes. It may be outside the signal's range, and the
+// signal's `absent` pattern is read as NaN.
 pub fn Signal.unpack(self, bytes: [u8]) -> F64 fails Refusal {
   claim never panics
   claim succeeds == @is_in(bytes)
@@ -178,10 +188,15 @@ pub fn Signal.unpack_raw(self, bytes: [u8]) -> i128 fails Refusal {
   @field.load(bytes)
 }
 
-internal inline fn Signal.to_raw(self, value: F64) -> Int {
+internal inline fn Signal.to_raw(self, value: F64) -> i128 {
   claim @field.width().fits(result)
   claim match @encoding {
-    :scaled(steps) => steps.first <= result <= steps.last and result == steps.to_raw(value)
+    :scaled(steps) => result == steps.to_raw(value)
+      and if value.is_nan() and steps.absent is some(raw) {
+        result == raw
+      } else {
+        steps.first <= result <= steps.last
+      }
     :half(_) => result == F16.from_f64(value).bits()
   }
 

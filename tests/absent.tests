@@ -1,6 +1,7 @@
 // Checks signals that can say that they have no reading from outside, by example.
 
-import signaldb
+import codec
+import signaldb { Frame }
 
 const sensors = """
   frame pod id=0x20 size=4
@@ -8,6 +9,20 @@ const sensors = """
     signal tilt start=15 length=16 big signed scale=0.01 min=-90 max=90 absent=0x8000
     signal gear start=24 length=4 little unsigned scale=1 min=0 max=6
   """
+
+const battery = """
+  frame bms size=3
+    signal kind start=0 length=8 little unsigned scale=1 min=0 max=1 selector
+    page cell when=0
+      signal volts start=8 length=16 little unsigned scale=0.001 min=0 max=5 absent=0xffff
+    page idle when=1
+  """
+
+const nan = F64.nan()
+
+fn pod() -> Frame { signaldb.compile(sensors).frames[0] }
+
+fn bytes_of(hex: Str) -> List<u8> { codec.from_hex(hex) else panic("that isn't hex") }
 
 // The sensors' file, with a change to one line.
 fn changed(line: Int, before: Str, after: Str) -> Text {
@@ -88,4 +103,91 @@ test clash_in {
 test "a pattern isn't compared with a range that's faulty" {
   expect problems(changed(2, "max=125", "max=216"))
     == "line 2: the raw values only reach from -40 to 215, which falls short of the range"
+}
+
+test "a frame packs NaN as each signal's pattern, and unpacks that as NaN" {
+  cases: List<(List<F64>, Str)> = [([25.0, -1.5, 3.0], "41ff6a03"), ([nan, nan, 3.0], "ff800003")]
+  for (values, hex) in cases {
+    expect pod().pack(values) == bytes_of(hex) and "{pod().unpack(bytes_of(hex))}" == "{values}"
+  }
+
+  var bytes = bytes_of("000000f0")
+  pod().pack_into([nan, -1.5, 3.0], edit bytes)
+  expect bytes == bytes_of("ffff6af3")
+}
+
+test "one signal packs any NaN, whatever its sign or payload" {
+  bits: u64 =
+    each(0x7ff8_0000_0000_0000, 0xfff8_0000_0000_0000, 0x7ff0_0000_0000_0001, u64.max_value())
+  tilt = pod().signals[1]
+  var bytes = bytes_of("41ff6a03")
+  tilt.pack(F64.from_bits(bits), edit bytes)
+  expect bytes == bytes_of("41800003") and tilt.unpack(bytes).is_nan()
+}
+
+test "NaN is all that a pattern adds to what a signal accepts" {
+  (heat, gear) = (pod().signals[0], pod().signals[2])
+  expect heat.accepts(nan) and not gear.accepts(nan)
+
+  var bytes = bytes_of("a5a5a5a5")
+  expect pod().pack_into([nan, -1.5, nan], edit bytes) fails :out_of_range("gear", _)
+  value = each(126.0, 215.0, F64.infinity(), -F64.infinity())
+  expect heat.pack(value, edit bytes) fails :out_of_range("heat", _)
+  expect bytes == bytes_of("a5a5a5a5")
+}
+
+test "other patterns unpack as numbers, and the raw calls know of no pattern" {
+  expect pod().unpack(bytes_of("fe810003")) == [214.0, -325.12, 3.0]
+  expect pod().signals.map(signal => signal.unpack_raw(bytes_of("ff800003"))) == [255, -32768, 3]
+
+  var bytes = bytes_of("00000000")
+  pod().signals[1].pack_raw(-32768, edit bytes)
+  expect pod().signals[1].pack_raw(0x8000, edit bytes) fails :too_wide("tilt", 0x8000)
+  expect bytes == bytes_of("00800000")
+}
+
+test "a pattern may have 64 bits" {
+  for (sign, pattern, hex, neighbor) in [
+    ("unsigned", "0xffffffffffffffff", "ffffffffffffffff", "feffffffffffffff"),
+    ("signed", "0xffffffffffffffff", "ffffffffffffffff", "feffffffffffffff"),
+    ("unsigned", "0x8000000000000000", "0000000000000080", "ffffffffffffff7f"),
+    ("signed", "0x8000000000000000", "0000000000000080", "0100000000000080"),
+  ] {
+    settings = "start=0 length=64 little {sign} scale=1 min=0 max=1000 absent={pattern}"
+    wide = signaldb.compile("frame f size=8\nsignal s {settings}").frames[0]
+    expect wide.pack([nan]) == bytes_of(hex) and wide.unpack(bytes_of(hex))[0].is_nan()
+    expect wide.unpack(bytes_of(neighbor))[0].is_finite()
+  }
+}
+
+test "a value at the range's end isn't rounded to a pattern just past it" {
+  frame = signaldb.compile(changed(2, "max=125", "max=214.9")).frames[0]
+  expect frame.unpack(frame.pack([214.9, 0.0, 0.0])) == [214.0, 0.0, 0.0]
+}
+
+test "a page packs and unpacks NaN, and its own signal does so only in that page" {
+  cell = signaldb.compile(battery).frames[0].pages[0]
+  expect cell.pack([0.0, nan]) == bytes_of("00ffff")
+  expect "{cell.unpack(bytes_of("00ffff"))}" == "{[0.0, nan]}"
+  expect cell.pack([0.0, 3.7]) == bytes_of("00740e")
+
+  var bytes = bytes_of("01a5a5")
+  expect cell.own_signals[0].pack(nan, edit bytes) fails :wrong_page("cell", 1)
+  expect cell.own_signals[0].unpack(bytes_of("01ffff")) fails :wrong_page("cell", 1)
+  expect bytes == bytes_of("01a5a5")
+}
+
+test "a selector that has no reading chooses no page" {
+  with_pattern = battery.replace("selector", "selector absent=0xff")
+  bms = signaldb.compile(with_pattern).frames[0]
+  var bytes = bytes_of("00740e")
+  expect bms.pages[0].pack_into([nan, 1.0], edit bytes) fails :wrong_page("cell", 255)
+  expect bytes == bytes_of("00740e")
+
+  bms.signals[0].pack(nan, edit bytes)
+  expect bytes == bytes_of("ff740e") and bms.unpack(bytes)[0].is_nan()
+  expect bms.page_in(bytes) is none
+  expect bms.pages[0].unpack(bytes) fails :wrong_page("cell", 255)
+  expect problems(with_pattern.replace("when=1", "when=255"))
+    == "line 5: the value 255 is outside the selector's range"
 }
