@@ -45,6 +45,11 @@ pub fn Width.raw_of(self, pattern: u64) -> i128? {
   if pattern > @highest() { pattern - count } else { i128(pattern) }
 }
 
+// Returns a raw value's bits, which undoes `raw_of`.
+pub fn Width.pattern_of(self, raw: i128) -> u64 {
+  u64.wrap(raw) & (u64.max_value() >> (64 - @length))
+}
+
 // The window is the fast way to the signal's bits. Without one, they're moved a byte at a time.
 pub type Field {
   pub readonly placement: Placement,

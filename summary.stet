@@ -42,7 +42,8 @@ fn span_of(steps: Scaled) -> Span? {
 
 fn of_signals(signals: [Signal], size: Size) -> Text {
   if signals.is_empty() { return "  no signals\n" }
-  "{indented(bit_map(signals, size))}\n{indented(legend(signals))}{far_end_lines(signals)}"
+  remarks = far_end_lines(signals) + absent_lines(signals)
+  "{indented(bit_map(signals, size))}\n{indented(legend(signals))}{remarks}"
 }
 
 // A cell such as B3 is bit 3 of signal B's raw value, and a dot is a bit that no signal uses.
@@ -133,6 +134,17 @@ fn far_end_lines(signals: [Signal]) -> Text {
     for far in signal.remarks.far_ends {
       text.add("  {signal.name}: {far.end.title} is packed as {far.packed_as}\n")
     }
+  }
+
+  text
+}
+
+fn absent_lines(signals: [Signal]) -> Text {
+  var text = ""
+  for signal in signals {
+    raw = signal.absent() else continue
+    pattern = signal.field.width().pattern_of(raw)
+    text.add("  {signal.name}: 0x{pattern.hex(1)} means no reading\n")
   }
 
   text

@@ -191,3 +191,35 @@ test "a selector that has no reading chooses no page" {
   expect problems(with_pattern.replace("when=1", "when=255"))
     == "line 5: the value 255 is outside the selector's range"
 }
+
+test "the summary gives each pattern in hex, under the table" {
+  plain = signaldb.compile(changed(2, "absent=255", "").replace("absent=0x8000", "")).summary()
+  expect signaldb.compile(changed(2, "=255", each("=255", "=0xff", "=0X00FF"))).summary()
+    == "{plain}  heat: 0xff means no reading\n  tilt: 0x8000 means no reading\n"
+}
+
+test "the lines about patterns come after all those about ends" {
+  expect signaldb.compile(changed(4, "min=0 max=6", "min=1 max=6.9 absent=0"))
+      .summary()
+      .lines()
+      .last_items(4)
+    == [
+      "  gear: `max` is packed as 6",
+      "  heat: 0xff means no reading",
+      "  tilt: 0x8000 means no reading",
+      "  gear: 0x0 means no reading",
+    ]
+}
+
+test "a pattern's line is under each table that has its signal" {
+  volts = "  volts: 0xffff means no reading\n"
+  text = signaldb.compile(battery).summary()
+  expect text.count("no reading") == 1 and text.contains("0    5\n{volts}\npage idle")
+
+  kind = "  kind: 0xff means no reading\n"
+  shared = signaldb.compile(battery.replace("selector", "selector absent=0xff")).summary()
+  expect shared.count(kind) == 3 and shared.replace(kind, "") == text
+  expect shared.contains("{kind}\npage cell")
+    and shared.contains("{kind}{volts}")
+    and shared.ends_with(kind)
+}
