@@ -420,3 +420,51 @@ test "a page packs as the model does, and only where the selector chooses it" (
     }
   }
 }
+
+// The pattern is near an end of the range or of the width, where a slip would show.
+test "a pattern is accepted outside the range, and then it alone means no reading" (
+  draft: Draft,
+  a: u64,
+  b: u64,
+  anchor: u8,
+  nudge: u8,
+  fill: [u8; 12],
+) {
+  // It starts in the first three bytes, so it's inside the frame at any length.
+  signal = modeled(Draft { ..draft, length: 192 + draft.length % 64 }, 2)
+  (one, other) =
+    (small_raw(Modeled { ..signal, seed: a }), small_raw(Modeled { ..signal, seed: b }))
+  (low, high) = (min(one, other), max(one, other))
+  near = [low, high, signal.lowest, -1, i128(draft.seed)][anchor % 5] + i128(nudge % 3) - 1
+  pattern = (near % signal.count + signal.count) % signal.count
+  absent = if pattern >= signal.lowest + signal.count { pattern - signal.count } else { pattern }
+
+  line = "frame f size=12\nsignal s {signal.words.cut_text(" min=").0} min={low} max={high}"
+  expect brief_problems("{line} absent={pattern + signal.count}").size == 1
+  if low <= absent <= high {
+    expect signaldb.compile("{line} absent={pattern}") fails signaldb.Rejected {
+      problems: [signaldb.Problem { line: 2, fault: :absent_in_range(_) }],
+    }
+
+    return
+  }
+
+  (database, plain) = (signaldb.compile("{line} absent={pattern}"), signaldb.compile(line))
+  expect database.summary() == "{plain.summary()}  s: 0x{u64(pattern).hex(1)} means no reading\n"
+
+  frame = database.frames[0]
+  var bytes = fill, expected = fill
+  frame.pack_into([F64.nan()], edit bytes)
+  write(signal, absent, edit expected)
+  expect bytes == expected and frame.unpack(bytes)[0].is_nan()
+  expect plain.frames[0].pack([F64.nan()]) fails :out_of_range("s", _)
+
+  // Every bit of the pattern counts.
+  for bit in signal.bits {
+    bytes = copy expected
+    bytes[bit / 8] ^= u8(1) << (bit % 8)
+    expect frame.unpack(bytes) == plain.frames[0].unpack(bytes)
+  }
+
+  for raw in [low, high] { expect frame.unpack(frame.pack([F64(raw)])) == [F64(raw)] }
+}
