@@ -501,7 +501,7 @@ fn check_encoding(
 
   if declared.absent is some(pattern)
       and declared.length is some(length)
-      and pattern > u64.max_value() >> (64 - length) {
+      and not Width { length, is_signed: false }.fits(pattern) {
     faults.push(:absent_too_wide(length))
   }
 
