@@ -1,6 +1,7 @@
 // The files that must never be accepted, described without the help of rules.stet, so that a rule
 // which is misstated there is caught. `compile` fails unless a file `is_sound`. Lines count from 0.
-// Then come the things that a compiled page must never do.
+// Then come the things that a compiled page must never do, and last, that packing never takes a
+// reading and the lack of one for each other.
 
 import ./field { Width }
 import ./frame { Frame }
@@ -9,7 +10,7 @@ import ./page { Page }
 import ./placement { Placement }
 import ./rules
 import ./scaling { Scaling }
-import ./signal { Signal }
+import ./signal { Refusal, Signal }
 import ./syntax { SignalLine }
 
 pub proof fn overlap_is_unsound(lines: [Str], first: Int, second: Int, bit: Int) {
@@ -116,6 +117,54 @@ pub proof fn packed_bytes_hold_their_page(frame: Frame, at: Int, values: [F64]) 
 pub proof fn own_signals_are_only_in_their_page(page: Page, bytes: [u8]) {
   claim every signal in page.own_signals { signal.is_in(bytes) == page.is_in(bytes) }
   claim every signal in page.shared_signals() { signal.is_in(bytes) == (bytes.size == page.size) }
+}
+
+pub fn signal_keeps_nan_apart(signal: Signal, value: F64, edit bytes: [u8]) -> ProofOnly<Bool>
+    fails Refusal {
+  proved require avoids_its_selector(signal)
+  claim succeeds == (signal.is_in(old bytes) and signal.accepts(value))
+  claim if succeeds { result }
+
+  spec before = bytes
+  signal.pack(value, edit bytes)
+  if signal.condition is some(condition) {
+    proof field.ignores_other_bits(condition.value.selector, before, bytes)
+  }
+
+  found = signal.unpack(bytes)
+  proof_only(keeps_nan_apart(signal, value, bytes, found))
+}
+
+// So the rule above covers a page's own signals. No other signal has a condition.
+pub proof fn own_signals_avoid_their_selector(page: Page, at: Int) {
+  require 0 <= at < page.own_signals.size
+  claim avoids_its_selector(page.own_signals[at])
+}
+
+pub proof fn frame_keeps_nan_apart(frame: Frame, values: [F64]) {
+  claim if frame.pack(values) returns bytes {
+    frame.unpack(bytes) returns found
+      and every i, signal in frame.signals { keeps_nan_apart(signal, values[i], bytes, found[i]) }
+  }
+}
+
+pub proof fn page_keeps_nan_apart(page: Page, values: [F64]) {
+  claim if page.pack(values) returns bytes {
+    page.unpack(bytes) returns found
+      and every i, signal in page.layout() { keeps_nan_apart(signal, values[i], bytes, found[i]) }
+  }
+}
+
+// Whether a NaN that was packed is found as NaN, and a number didn't become the `absent` pattern.
+spec fn keeps_nan_apart(signal: Signal, packed: F64, bytes: [u8], found: F64) -> Bool {
+  signal.unpack_raw(bytes) returns raw
+    and (signal.absent() == raw) == packed.is_nan()
+    and (found.is_nan() or not packed.is_nan())
+}
+
+spec fn avoids_its_selector(signal: Signal) -> Bool {
+  condition = signal.condition else return true
+  signal.field.placement.avoids(condition.selector.placement)
 }
 
 spec fn has_a_frame(lines: [Str]) -> Bool {
