@@ -59,7 +59,7 @@ In the map, A7 is bit 7 of signal A's raw value, and a dot is an unused bit. dem
 | `signal.is_selector` | Says whether it's its frame's selector. |
 | `signal.range()`, `.accepts(value)` | Give the declared range, and say whether `pack` takes a value. |
 
-Packing refuses NaN and values outside the signal's range. Unpacking reports whatever the bytes hold, in range or not. The bytes must be exactly the frame's size, and `frame.pack` allocates that many. In bench/, packing takes about 7 ns a signal, unpacking 4 ns, and compiling 100,000 signals 0.25 s. Reducing a fraction takes time in the square of its length: 0.4 s for 100,000 digits, and half a minute for a million.
+Packing refuses values outside the signal's range, and NaN unless the signal has `absent`. Unpacking reports whatever the bytes hold, in range or not. The bytes must be exactly the frame's size, and `frame.pack` allocates that many. In bench/, packing takes about 7 ns a signal, unpacking 4 ns, and compiling 100,000 signals 0.25 s. Reducing a fraction takes time in the square of its length: 0.4 s for 100,000 digits, and half a minute for a million.
 
 ## The file
 A line is `frame NAME`, `page NAME` or `signal NAME`, followed by settings in any order. A signal belongs to the frame above it. Indentation is free, and `#` begins a comment.
@@ -75,6 +75,7 @@ A line is `frame NAME`, `page NAME` or `signal NAME`, followed by settings in an
 | signal | `scale=0.5 offset=-40` | The physical value is raw × scale + offset. The offset is 0 if it's left out. |
 | signal | `half` | In place of a scale: an IEEE 754 half float, of length 16. If `min` is below `max`, they mustn't round to the same half. |
 | signal | `min=-40 max=85` | Its physical range, with both ends included. |
+| signal | `absent=0xff` | The bits that mean no reading, for a scaled signal. Optional. |
 | signal | `selector` | Its value chooses the frame's page. Optional. |
 
 `scale`, `offset`, `min` and `max` may each be a fraction, with no spaces, which means exactly that quotient. So a byte for 0 to 100 % has `scale=100/255`, and 3.3 V in 12 bits has `scale=3.3/4095`.
@@ -82,6 +83,18 @@ A line is `frame NAME`, `page NAME` or `signal NAME`, followed by settings in an
 Packing never picks a step outside the range, so a rounded scale can cost a signal its end. Where an end is more than half a step from the nearest step inside the range, the summary says so under the frame's table. With `scale=0.392157 max=100`, it has the line ``throttle: `max` is packed as 99.607878``.
 
 Bits are numbered as in a DBC file: bit 0 is the lowest of byte 0, and bit 8 the lowest of byte 1. A little-endian signal starts at its least significant bit, and a big-endian one at its most significant. So the first two bytes are `start=0 length=16 little` or `start=7 length=16 big`.
+
+## No reading
+A controller may send an agreed pattern when its sensor is unplugged.
+
+```text
+frame pod id=0x20 size=3
+  signal heat start=0  length=8  little unsigned scale=1 offset=-40 min=-40 max=125 absent=255
+  signal tilt start=15 length=16 big    signed   scale=0.01         min=-90 max=90  absent=0x8000
+```
+Such a signal unpacks its pattern as NaN, and packs any NaN as its pattern, by itself or in a frame or a page. So `pod.pack([F64.nan(), -1.5])` gives ffff6a. The raw calls treat the pattern as any other raw value. Under the table, the summary has the line `heat: 0xff means no reading`.
+
+A pattern has to fit the signal's length, and is never negative: `tilt`'s is the raw value -32768. It can't be a step in the signal's range, since that reading would come back as NaN. So a byte with `scale=1 absent=255` can have `max=254`, but not `max=255`.
 
 ## Pages
 A multiplexed frame has a selector, whose value says which page of signals the rest of its bits hold.
@@ -109,11 +122,11 @@ The summary shows the frame with its shared signals, then any values left over, 
 
 ## What's proved
 **Compiling.** These are claims on `compile`, about a file's lines as they were read. rules.stet states the rules, and scaling.stet those for a scale.
-- A file is accepted exactly when every line could be read and none breaks a rule. So one with an overlap, a bit outside its frame, a scaling out of reach, a faulty selector, or a page whose value is repeated or outside the selector's range is rejected.
-- An accepted file gives all of its frames, pages and signals, in order, and no others. Each frame has its line's name, id and size, and each page its line's name and values. Each signal has its line's name, start, length, order and range, is a selector if its line says so, and is a half or has its line's sign, scale and offset. That its float arithmetic follows that scale and offset is only tested.
+- A file is accepted exactly when every line could be read and none breaks a rule. So one with an overlap, a bit outside its frame, a scaling out of reach, an `absent` pattern that's too wide or is a step in its range, a faulty selector, or a page whose value is repeated or outside the selector's range is rejected.
+- An accepted file gives all of its frames, pages and signals, in order, and no others. Each frame has its line's name, id and size, and each page its line's name and values. Each signal has its line's name, start, length, order and range, is a selector if its line says so, and is a half or has its line's sign, scale, offset and `absent` pattern. That its float arithmetic follows that scale and offset is only tested.
 - In a rejected file, each rule that a line breaks is reported on that line, and no other is. All the ways to write a line wrongly count as one rule here, and the checks that NOTES.md says are skipped don't count.
 - A line that's read without a fault has every setting that it needs, each taken from the word that names it.
-- A scaling is out of reach exactly when its raw range doesn't cover the declared range. One that does is accepted exactly when it has a step in the range and is within the limits of floats in NOTES.md. All of that is in exact fractions of the four numbers.
+- A scaling is out of reach exactly when its raw range doesn't cover the declared range. One that does is accepted exactly when it has a step in the range, is within the limits of floats in NOTES.md, and has no step in the range as its `absent` pattern. All of that is in exact fractions of the four numbers.
 - An accepted half whose `min` is below its `max` accepts at least two different half-precision values. That each of those is packed as itself is only tested.
 - A frame, a page or a signal is found exactly when there's one with that name, or a frame with that id, and what's found has it.
 - Reading a decimal never panics or runs out of stack. Reading a fraction has no panic but two that assume `big`'s gcd is right, which is only tested, and isn't proved to fit the stack.
@@ -123,8 +136,9 @@ The summary shows the frame with its shared signals, then any values left over, 
 - Any raw value that fits a signal's width is accepted, and unpacks as itself, in both byte orders.
 - Packing a signal changes no other bit. After packing a whole frame or page, each signal holds its own value's raw form, and unused bits are 0, or with `pack_into` as they were. A refusal changes nothing.
 - Packing a byte or a word at a time puts each bit where packing one bit at a time would.
-- A signal accepts exactly the values in its range, whose ends are taken as floats, and never NaN. A half also accepts those ends as it rounds them, and nothing beyond 65504.
-- Packing a scaled value never picks a step outside the declared range, and such a step never unpacks as a value that `pack` accepts.
+- A signal accepts exactly the values in its range, whose ends are taken as floats, and NaN exactly if it has `absent`. A half also accepts those ends as it rounds them, and nothing beyond 65504.
+- Packing a number in a scaled signal never picks a step outside the declared range, and such a step never unpacks as a number that `pack` accepts.
+- A signal's `absent` pattern unpacks as NaN. A NaN that's packed becomes that pattern and unpacks as NaN, and a number never becomes it, for one signal, a frame and a page. That a scaled signal's other patterns never unpack as NaN is only tested.
 - A half carries exactly the bits that Stet's `half` library rounds the value to, which are never an infinity or a NaN unless they come from `pack_raw`. Each pattern unpacks as the value that IEEE 754 gives it.
 - Packing and unpacking one signal never panic, and nor do `pack_into`, `unpack_into` and `page_in`.
 - Any bytes hold at most one page, and `page_in` finds it exactly when the selector's raw value is one of that page's. The bytes that a page packs hold that page.
@@ -132,11 +146,11 @@ The summary shows the frame with its shared signals, then any values left over, 
 
 ## What's only tested
 - Splitting a file into lines and a line into words, and turning a decimal or a fraction into a number and its float, or a `when` into its ranges. That includes that each way of writing a number gives the same one, and so the same problems, bytes and values.
-- That a well-written line is read without a fault, and which faults a badly written one gets. That includes refusing a repeated setting, or a misspelled one such as `ofset=-40`, and a name with an invisible character, for which every character is tried.
-- The order of the problems, and what each says beyond its rule, such as which bit overlaps with which line, which value is repeated from which line, its numbers and its escapes. That none is reported twice. Generated layouts and pages are compared with a separate model.
+- That a well-written line is read without a fault, and which faults a badly written one gets. That includes refusing a repeated setting, or a misspelled one such as `ofset=-40`, or `absent` on a half, and a name with an invisible character, for which every character is tried.
+- The order of the problems, and what each says beyond its rule, such as which bit overlaps with which line, which value is repeated from which line, its numbers and its escapes. That none is reported twice. Generated layouts, pages and `absent` patterns are compared with a separate model.
 - Which refusal a call gives, and the page and the value that it names.
 - The float arithmetic of a scaled signal: that a raw value unpacks as raw × scale + offset and a value goes to the nearest step in its range, both to within rounding, and that each such step survives unpacking and packing again. So the limits of floats are proved to be applied, but only tested to be tight enough.
 - That the `half` library rounds to the nearest half, on every finite half and around every tie, and that a zero keeps its sign.
-- The summary, including which ends get a line and which values have no page.
+- The summary, including which ends and patterns get a line and which values have no page.
 - That compiling and finding pages stay quick, with 50,000 pages and 10,000 shared signals.
 - That `compile` never panics.
