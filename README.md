@@ -121,33 +121,37 @@ A page refuses to pack a selector value that isn't its own once it's rounded to 
 The summary shows the frame with its shared signals, then any values left over, as in `no page when kind is 4..6,8..9`, and then each page. In bench/, 50,000 pages compile in 0.5 s, and `page_in` takes 100 ns among them. A file without pages can be compiled into a `const`, but one with pages has to be compiled as the program runs.
 
 ## What's proved
-**Compiling.** These are claims on `compile`, about a file's lines as they were read. rules.stet states the rules, and scaling.stet those for a scale.
-- A file is accepted exactly when every line could be read and none breaks a rule. So one with an overlap, a bit outside its frame, a scaling out of reach, an `absent` pattern that's too wide or is a step in its range, a faulty selector, or a page whose value is repeated or outside the selector's range is rejected.
-- An accepted file gives all of its frames, pages and signals, in order, and no others. Each frame has its line's name, id and size, and each page its line's name and values. Each signal has its line's name, start, length, order and range, is a selector if its line says so, and is a half or has its line's sign, scale, offset and `absent` pattern. That its float arithmetic follows that scale and offset is only tested.
-- In a rejected file, each rule that a line breaks is reported on that line, and no other is. All the ways to write a line wrongly count as one rule here, and the checks that NOTES.md says are skipped don't count.
+Two jobs that many of these rules rest on are only tested: reading a file's text as words and numbers, and the float arithmetic between a scaled signal's raw and physical values. So it's proved that a raw value comes back from a frame, but only tested that a scaled reading such as 3.7 does.
+
+**Compiling.** rules.stet states the rules, and scaling.stet those for a scale.
+- A file is accepted exactly when every line could be read and none breaks a rule. So these are all rejected: an overlap, a bit outside its frame, a scaling out of reach, a faulty selector, an `absent` pattern that's too wide or is a step in its range, and a page whose value is repeated or outside the selector's range.
+- An accepted file gives all of its frames, pages and signals, in order, and no others. Each frame has its line's name, id and size, and each page its line's name and values. Each signal has its line's name, start, length, order and range, and is a selector if its line says so. It's a half, or has its line's sign, scale, offset and `absent` pattern.
+- In a rejected file, each rule that a line breaks is reported on that line, and no other is. A badly written line is only proved to get at least one problem for that.
+- One problem can hide another until it's mended, and the rule above allows for that. NOTES.md lists most such cases. The others are that `min` above `max` hides the other checks of the range, an unreadable `scale` or `offset` hides the checks of both, and `half` with either of those hides the checks of a half.
 - A line that's read without a fault has every setting that it needs, each taken from the word that names it.
-- A scaling is out of reach exactly when its raw range doesn't cover the declared range. One that does is accepted exactly when it has a step in the range, is within the limits of floats in NOTES.md, and has no step in the range as its `absent` pattern. All of that is in exact fractions of the four numbers.
+- A scaling is out of reach exactly when its raw range doesn't cover the declared range. Any other is accepted exactly when it has a step in the range, is within the limits of floats in NOTES.md, and has no such step as its `absent` pattern. All of that is judged in exact fractions.
 - An accepted half whose `min` is below its `max` accepts at least two different half-precision values. That each of those is packed as itself is only tested.
-- A frame, a page or a signal is found exactly when there's one with that name, or a frame with that id, and what's found has it.
-- Reading a decimal never panics or runs out of stack. Reading a fraction has no panic but two that assume `big`'s gcd is right, which is only tested, and isn't proved to fit the stack.
+- Looking up a frame, a page or a signal by name, or a frame by id, finds one with that name or id whenever there is one.
+- Reading a decimal never panics or runs out of stack. Reading a fraction can only panic if the `big` library's gcd is wrong, or if it runs out of stack.
 
 **Packing and unpacking.**
 - No two signals in a compiled frame share a bit, nor two in a page, shared ones included, and each lies wholly inside the frame. Its bits are numbered as above.
 - Any raw value that fits a signal's width is accepted, and unpacks as itself, in both byte orders.
 - Packing a signal changes no other bit. After packing a whole frame or page, each signal holds its own value's raw form, and unused bits are 0, or with `pack_into` as they were. A refusal changes nothing.
 - Packing a byte or a word at a time puts each bit where packing one bit at a time would.
-- A signal accepts exactly the values in its range, whose ends are taken as floats, and NaN exactly if it has `absent`. A half also accepts those ends as it rounds them, and nothing beyond 65504.
-- Packing a number in a scaled signal never picks a step outside the declared range, and such a step never unpacks as a number that `pack` accepts.
+- A signal accepts exactly the values in its range, whose ends are taken as floats, and NaN exactly if it has `absent`. A half also accepts its two ends as it rounds them, and nothing beyond 65504.
+- A scaled signal never packs a number as a step outside its declared range. If the bytes hold such a step, it never unpacks as a number that `pack` accepts.
 - A signal's `absent` pattern unpacks as NaN. A NaN that's packed becomes that pattern and unpacks as NaN, and a number never becomes it, for one signal, a frame and a page. That a scaled signal's other patterns never unpack as NaN is only tested.
-- A half carries exactly the bits that Stet's `half` library rounds the value to, which are never an infinity or a NaN unless they come from `pack_raw`. Each pattern unpacks as the value that IEEE 754 gives it.
-- Packing and unpacking one signal never panic, and nor do `pack_into`, `unpack_into` and `page_in`.
+- A half carries exactly the bits that Stet's `half` library rounds the value to, even if that's just outside its range: with `max=30010`, 30010 is packed as 30016. Only `pack_raw` can give it an infinity or a NaN. Each pattern unpacks as the value that IEEE 754 gives it.
+- Packing and unpacking one signal never panic, and nor do `pack_into`, `unpack_into` and `page_in`. A frame's or a page's `pack` allocates the frame's size, so a huge `size` can make it run out of memory.
 - Any bytes hold at most one page, and `page_in` finds it exactly when the selector's raw value is one of that page's. The bytes that a page packs hold that page.
-- A page packs exactly when each value is accepted and the selector's step is one of its own, and unpacks exactly the bytes that hold it. Its own signals give or take a physical value only in those bytes, while a shared signal and the raw calls work in any. A frame with pages is never packed whole.
+- A page packs exactly when each value is accepted and the selector's, once it's rounded to a step, is one of the page's. It unpacks exactly the bytes that hold it.
+- A page's own signals give or take a physical value only in bytes that hold the page. A shared signal and the raw calls work whatever page the bytes hold. A frame with pages is never packed whole.
 
 ## What's only tested
-- Splitting a file into lines and a line into words, and turning a decimal or a fraction into a number and its float, or a `when` into its ranges. That includes that each way of writing a number gives the same one, and so the same problems, bytes and values.
+- Splitting a file into lines and a line into words, and reading its numbers: whole ones in decimal or hex, decimals, fractions, their floats, and the ranges in a `when`. That includes that each way of writing a number gives the same one, and so the same problems, bytes and values.
 - That a well-written line is read without a fault, and which faults a badly written one gets. That includes refusing a repeated setting, or a misspelled one such as `ofset=-40`, or `absent` on a half, and a name with an invisible character, for which every character is tried.
-- The order of the problems, and what each says beyond its rule, such as which bit overlaps with which line, which value is repeated from which line, its numbers and its escapes. That none is reported twice. Generated layouts, pages and `absent` patterns are compared with a separate model.
+- The order of the problems, and what each says beyond its rule, such as which bit overlaps with which line, which value is repeated from which line, its numbers and its escapes. Generated layouts, pages and `absent` patterns are compared with a separate model. That none is reported twice is tested too, but REVIEWS.md has a case where it fails.
 - Which refusal a call gives, and the page and the value that it names.
 - The float arithmetic of a scaled signal: that a raw value unpacks as raw × scale + offset and a value goes to the nearest step in its range, both to within rounding, and that each such step survives unpacking and packing again. So the limits of floats are proved to be applied, but only tested to be tight enough.
 - That the `half` library rounds to the nearest half, on every finite half and around every tie, and that a zero keeps its sign.
