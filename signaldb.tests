@@ -295,6 +295,50 @@ test "a signal acts the same with fractions as with their decimals" (
   ) == behavior_of("signed scale={step}e-2 offset={Int(offset) * 5}e-1 min=0 max={high}e-3")
 }
 
+const one_step = "only one raw value lands between `min` and `max`, so use a finer scale"
+
+test "a scaled signal whose range has only one step is rejected" {
+  settings = each(
+    "scale=1000 min=0 max=5",
+    "scale=1000 min=0 max=5 absent=0xffff",
+    "scale=1 min=0 max=1e-9",
+    "scale=1/3 min=0.2 max=0.5",
+    "scale=-2 offset=10 min=3 max=5",
+    "scale=1 min=0 max=0.5 selector",
+    // Floats can't tell these two from ranges that are accepted.
+    "scale=1 min=1 max=1.00000000000000000001",
+    "scale=1 min=0 max=0.99999999999999999999",
+  )
+  expect problems(file_with(16, "unsigned {settings}")) == "line 2: {one_step}"
+}
+
+test "two steps are enough, and so is one if `min` equals `max`" {
+  expect codec.hex(frame_with(16, "unsigned scale=5 min=0 max=5").pack([5.0])) == "0100"
+  expect problems(file_with(16, "unsigned scale=1000 min=0 max=0")) == ""
+  expect problems(file_with(16, "unsigned scale=1/3 min=1/3 max=2/6")) == ""
+}
+
+test "a scaling with another problem isn't also told that it has one step" {
+  for (settings, fault) in [
+    ("scale=1000 min=-1 max=5", Fault.out_of_reach("0", "65535000")),
+    ("scale=1 min=0.2 max=0.8", :no_step_in_range),
+    ("scale=1 offset=1e20 min=1e20 max=100000000000000000000.5", :too_many_steps),
+    ("scale=1000 min=0 max=5 absent=0", :absent_in_range("0")),
+  ] {
+    expect problems(file_with(16, "unsigned {settings}")) == "line 2: {fault}"
+  }
+}
+
+test "a problem that isn't the scaling's doesn't hide that it has one step" {
+  for (setting, fault) in [
+    ("absent=0x10000", Fault.absent_too_wide(16)),
+    ("selector", :bad_selector),
+  ] {
+    found = problems(file_with(16, "unsigned scale=1000 min=0 max=5 {setting}")).lines()
+    expect found.size == 2 and found.has("line 2: {fault}") and found.has("line 2: {one_step}")
+  }
+}
+
 test "a half whose ends round to the same half is rejected" {
   for range in ["min=0 max=1e-9", "min=-1e-9 max=1e-9", "min=2048 max=2049"] {
     expect problems(file_with(16, "signed half {range}"))
