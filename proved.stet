@@ -85,6 +85,17 @@ pub proof fn sound_half_carries_two_values(lines: [Str], at: Int, signal: Signal
   prove signal.accepts(rounded(low)) and signal.accepts(rounded(high))
 }
 
+// Its range has at least two steps for packing to choose among.
+pub proof fn sound_scaling_carries_two_values(lines: [Str], at: Int, signal: Signal) {
+  require 0 <= at < lines.size, rules.is_sound(lines)
+  require signal_on(lines[at]) is some(declared)
+    and rules.is_signal_of(signal, declared)
+    and declared.range is some(range)
+    and not range.max.exact().is_at_most(range.min.exact())
+
+  claim if signal.encoding is :scaled(steps) { steps.first < steps.last }
+}
+
 // `compile` reports each rule that a line breaks, so no such signal waits for a second run.
 pub proof fn signal_without_a_frame_is_reported(lines: [Str], at: Int) {
   require 0 <= at < lines.size, signal_on(lines[at]) is not none

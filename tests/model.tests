@@ -264,6 +264,35 @@ test "a half with a range is accepted exactly when it can carry two values" (
   }
 }
 
+type RawBits = Int where 0 <= it <= 47
+type Quarters = Int where 0 <= it <= 10
+
+// The ends are a few quarters of a step above a raw value, which may be near the limits of floats.
+test "a scaled signal with a range is accepted exactly when it can carry two values" (
+  step: Step,
+  offset: i8,
+  power: i8,
+  raw_bits: RawBits,
+  a: Quarters,
+  b: Quarters,
+) {
+  (unit, size) = (each("e{power}", "e{power}/7"), Int(step).abs())
+  base = (1 << raw_bits) * Int(step) + offset
+  [low, high] = [min(a, b), max(a, b)].map(quarters => "{25 * (4 * i128(base) + quarters * size)}")
+    else panic("a range has two ends")
+  numbers = "scale={step}00{unit} offset={offset}00{unit} min={low}{unit} max={high}{unit}"
+  text = "frame f size=8\nsignal s start=0 length=64 little signed {numbers}"
+  steps_inside = [0, 4, 8].count(quarters => min(a, b) <= quarters <= max(a, b))
+  if steps_inside < (if a == b { 1 } else { 2 }) {
+    expect signaldb.compile(text) fails signaldb.Rejected { problems: [_] }
+    return
+  }
+
+  frame = signaldb.compile(text).frames[0]
+  (bottom, top) = frame.signals[0].range()
+  expect (frame.unpack(frame.pack([bottom]))[0] < frame.unpack(frame.pack([top]))[0]) == (a != b)
+}
+
 type Choice = Int where 0 <= it <= 15
 data PageDraft { ranges: List<(Choice, Choice)>, first: Choice, own: List<Draft> }
 
