@@ -72,7 +72,7 @@ A line is `frame NAME`, `page NAME` or `signal NAME`, followed by settings in an
 | signal | `start=0 length=12` | Its start bit, and from 1 to 64 bits. |
 | signal | `little` or `big` | Its byte order. |
 | signal | `signed` or `unsigned` | Whether the raw value is in two's complement. For a half, whether `min` may be negative. |
-| signal | `scale=0.5 offset=-40` | The physical value is raw × scale + offset. The offset is 0 if it's left out. |
+| signal | `scale=0.5 offset=-40` | The physical value is raw × scale + offset. The offset is 0 if it's left out. If `min` is below `max`, at least two raw values have to land between them. |
 | signal | `half` | In place of a scale: an IEEE 754 half float, of length 16. If `min` is below `max`, they mustn't round to the same half. |
 | signal | `min=-40 max=85` | Its physical range, with both ends included. |
 | signal | `absent=0xff` | The bits that mean no reading, for a scaled signal. Optional. |
@@ -124,13 +124,13 @@ The summary shows the frame with its shared signals, then any values left over, 
 Two jobs that many of these rules rest on are only tested: reading a file's text as words and numbers, and the float arithmetic between a scaled signal's raw and physical values. So it's proved that a raw value comes back from a frame, but only tested that a scaled reading such as 3.7 does.
 
 **Compiling.** rules.stet states the rules, and scaling.stet those for a scale.
-- A file is accepted exactly when every line could be read and none breaks a rule. So these are all rejected: an overlap, a bit outside its frame, a scaling out of reach, a faulty selector, an `absent` pattern that's too wide or is a step in its range, and a page whose value is repeated or outside the selector's range.
+- A file is accepted exactly when every line could be read and none breaks a rule. So these are all rejected: an overlap, a bit outside its frame, a scaling that's out of reach or stuck on one step, a faulty selector, an `absent` pattern that's too wide or is a step in its range, and a page whose value is repeated or outside the selector's range.
 - An accepted file gives all of its frames, pages and signals, in order, and no others. Each frame has its line's name, id and size, and each page its line's name and values. Each signal has its line's name, start, length, order and range, and is a selector if its line says so. It's a half, or has its line's sign, scale, offset and `absent` pattern.
 - In a rejected file, each rule that a line breaks is reported on that line, and no other is. A badly written line is only proved to get at least one problem for that.
 - One problem can hide another until it's mended, and the rule above allows for that. NOTES.md lists most such cases. The others are that `min` above `max` hides the other checks of the range, an unreadable `scale` or `offset` hides the checks of both, and `half` with either of those hides the checks of a half.
 - A line that's read without a fault has every setting that it needs, each taken from the word that names it.
-- A scaling is out of reach exactly when its raw range doesn't cover the declared range. Any other is accepted exactly when it has a step in the range, is within the limits of floats in NOTES.md, and has no such step as its `absent` pattern. All of that is judged in exact fractions.
-- An accepted half whose `min` is below its `max` accepts at least two different half-precision values. That each of those is packed as itself is only tested.
+- A scaling is out of reach exactly when its raw range doesn't cover the declared range. Any other is accepted exactly when it has a step in the range, or two if `min` is below `max`, is within the limits of floats in NOTES.md, and has no such step as its `absent` pattern. All of that is judged in exact fractions.
+- If an accepted signal's `min` is below its `max`, it has at least two steps in its range, or as a half accepts at least two different half-precision values. That those come back as different values once they're packed is only tested.
 - Looking up a frame, a page or a signal by name, or a frame by id, finds one with that name or id whenever there is one.
 - Reading a decimal never panics or runs out of stack. Reading a fraction can only panic if the `big` library's gcd is wrong, or if it runs out of stack.
 

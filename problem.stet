@@ -59,6 +59,7 @@ pub type Fault =
   // The two ends of what the raw values do reach, written out exactly.
   | out_of_reach(Text, Text)
   | no_step_in_range
+  | one_step_in_range
   | too_many_steps
   | half_length
   | half_range
@@ -103,6 +104,7 @@ Fault is Shown {
       :out_of_reach(low, high) =>
         "the raw values only reach from {low} to {high}, which falls short of the range"
       :no_step_in_range => "no raw value lands between `min` and `max`"
+      :one_step_in_range => "only one raw value lands between `min` and `max`, so use a finer scale"
       :too_many_steps =>
         "a 64-bit float can't hold each step from `min` to `max`, so narrow the range or the offset"
       :half_length => "a half has to be 16 bits long"

@@ -84,6 +84,7 @@ pub spec type Rule =
   | no_overlap
   | reach
   | has_step
+  | has_two_steps
   | fits_floats
   | absent_fits
   | absent_out_of_range
@@ -107,6 +108,7 @@ pub spec fn rule_of(fault: Fault) -> Rule {
     :overlap(_) => :no_overlap
     :out_of_reach(_, _) => :reach
     :no_step_in_range => :has_step
+    :one_step_in_range => :has_two_steps
     :too_many_steps => :fits_floats
     :absent_too_wide(_) => :absent_fits
     :absent_in_range(_) => :absent_out_of_range
@@ -280,7 +282,8 @@ pub spec fn scaling_breaks(scaling: Scaling, width: Width, absent: Int?, rule: R
   if not scaling.is_reached(width) { return rule is :reach }
   if not scaling.has_step() { return rule is :has_step }
   if not scaling.fits_floats() { return rule is :fits_floats }
-  rule is :absent_out_of_range and absent is some(raw) and scaling.is_in_range(raw)
+  if absent is some(raw) and scaling.is_in_range(raw) { return rule is :absent_out_of_range }
+  rule is :has_two_steps and scaling.is_stuck()
 }
 
 pub spec fn half_breaks(declared: SignalLine, rule: Rule) -> Bool {

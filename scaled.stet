@@ -54,12 +54,17 @@ pub fn Scaled.new(
   spec exact = Scaling.of(scale, offset, range)
   spec is_taken = absent is some(raw) and exact.is_in_range(raw)
 
-  claim succeeds == (exact.is_sound(width) and not is_taken)
+  claim succeeds == (exact.is_sound(width) and not is_taken and not exact.is_stuck())
+  claim (fails :one_step_in_range) == (exact.is_sound(width) and not is_taken and exact.is_stuck())
   claim (fails :absent_in_range(_)) == (exact.is_sound(width) and is_taken)
   claim (fails :out_of_reach(_, _)) == not exact.is_reached(width)
   claim (fails :no_step_in_range) == (exact.is_reached(width) and not exact.has_step())
   claim if fails fault {
-    fault is :out_of_reach(_, _) | :no_step_in_range | :too_many_steps | :absent_in_range(_)
+    fault is :out_of_reach(_, _)
+      | :no_step_in_range
+      | :too_many_steps
+      | :absent_in_range(_)
+      | :one_step_in_range
   }
 
   claim if succeeds {
@@ -76,7 +81,8 @@ pub fn Scaled.new(
   }
 
   (first, last) = grid.steps_in_range(width) else fail :no_step_in_range
-  prove exact.is_in_range(first)
+  prove exact.is_in_range(first) and exact.is_in_range(last)
+  prove exact.is_stuck() == (first == last and not exact.max.is_at_most(exact.min))
   proof limits_alike(grid, exact)
   if not fits_floats(grid, is_whole: scale.is_whole() and offset.is_whole()) {
     fail :too_many_steps
@@ -87,6 +93,7 @@ pub fn Scaled.new(
     fail :absent_in_range(number.exact_text(grid.step_at(raw), grid.unit))
   }
 
+  if first == last and range.max.is_above(range.min) { fail :one_step_in_range }
   find_far_ends(grid, first, last, edit far_ends)
   Scaled {
     formula: formula_of(scale, offset),

@@ -15,6 +15,7 @@ fn verdict(length: Length, is_signed: Bool, numbers: Str) -> Text {
     return match fault {
       :out_of_reach(low, high) => "reaches {low} to {high}"
       :no_step_in_range => "no step"
+      :one_step_in_range => "one step"
       :too_many_steps => "too many steps"
       else => "{fault}"
     }
@@ -143,6 +144,8 @@ test "small grids agree with trying every raw value" (
       expect found.starts_with("reaches")
     } else if inside.is_empty() {
       expect found == "no step"
+    } else if inside.size == 1 and low < high {
+      expect found == "one step"
     } else {
       expect found == "{inside[0]}..{inside[inside.size - 1]}"
     }

@@ -35,6 +35,13 @@ pub spec fn Scaling.has_step(self) -> Bool {
   any raw: i128 { @is_in_range(raw) }
 }
 
+// Whether `min` is below `max`, and yet no two steps are in the range.
+pub spec fn Scaling.is_stuck(self) -> Bool {
+  not @max.is_at_most(@min) and not any one: i128 {
+    any other: i128 { one != other and @is_in_range(one) and @is_in_range(other) }
+  }
+}
+
 // The larger end of the range plus the offset, both without their signs.
 pub spec fn Scaling.span(self) -> Fraction {
   larger = if @min.abs().is_at_most(@max.abs()) { @max } else { @min }

@@ -68,7 +68,7 @@ test remarks_on {
   "unsigned scale=1 min=0.4 max=10.6"                 => "s: `min` is packed as 1; s: `max` is packed as 10"
   "signed scale=-1 min=0.4 max=10.6"                  => "s: `min` is packed as 1; s: `max` is packed as 10"
   "unsigned scale=1 min=0.5 max=11.5"                 => ""
-  "unsigned scale=1 min=0.49999999999999999999 max=1" => "s: `min` is packed as 1"
+  "unsigned scale=1 min=0.49999999999999999999 max=2" => "s: `min` is packed as 1"
   "unsigned scale=2/6 min=0 max=0.9"                  => "s: `max` is packed as 2/3"
 }
 

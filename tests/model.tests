@@ -131,6 +131,17 @@ test "a whole frame matches the model" (drafts: List<Draft>, size: FrameSize) {
   expect frame.unpack(expected) == values
 }
 
+// Whether exactly one step is in the range, and the file is rejected for that and nothing else.
+fn is_rejected_for_one_step(text: Str, step: Int, offset: Int, low: Int, high: Int) -> Bool {
+  count = (high - offset).floor_div(step.abs()) - (low - offset).ceil_div(step.abs()) + 1
+  if count != 1 { return false }
+  expect signaldb.compile(text) fails signaldb.Rejected {
+    problems: [signaldb.Problem { line: 2, fault: :one_step_in_range }],
+  }
+
+  true
+}
+
 test "a packed command is near its value, inside its range, and can be replayed" (
   scale: u16,
   is_reversed: Bool,
@@ -141,9 +152,11 @@ test "a packed command is near its value, inside its range, and can be replayed"
   // The range is in hundredths and at least a step wide, and its ends are seldom on a step.
   step = (Int(scale) + 1) * if is_reversed { -1 } else { 1 }
   (low, high) = (Int(min(a, b)), Int(max(a, b)) + step.abs())
-  text =
-    "signal s start=5 length=24 big signed scale={step}e-2 offset=0.07 min={low}e-2 max={high}e-2"
-  frame = signaldb.compile("frame f size=4\n{text}").frames[0]
+  numbers = "scale={step}e-2 offset=0.07 min={low}e-2 max={high}e-2"
+  text = "frame f size=4\nsignal s start=5 length=24 big signed {numbers}"
+  if is_rejected_for_one_step(text, step, 7, low, high) { return }
+
+  frame = signaldb.compile(text).frames[0]
   (bottom, top) = (F64(low) / 100.0, F64(high) / 100.0)
   for value in [bottom, top, bottom + (top - bottom) * F64(fraction) / 65_536.0] {
     bytes = frame.pack([value])
@@ -219,7 +232,10 @@ test "the summary tells of exactly the ends that are packed over half a step awa
   // The numbers are in sevenths, and the range is at least a step wide.
   (low, high) = (Int(min(a, b)), Int(max(a, b)) + Int(step).abs())
   numbers = "scale={step}/7 offset={offset}/7 min={low}/7 max={high}/7"
-  database = signaldb.compile("frame f size=2\nsignal s start=0 length=16 little signed {numbers}")
+  text = "frame f size=2\nsignal s start=0 length=16 little signed {numbers}"
+  if is_rejected_for_one_step(text, step, offset, low, high) { return }
+
+  database = signaldb.compile(text)
   frame = database.frames[0]
   var expected = List<Text>()
   for (name, end) in [("min", low), ("max", high)] {
