@@ -352,6 +352,10 @@ test "a half whose ends round to the same half is rejected" {
   }
 }
 
+test "a half's end is rounded to the nearest half, even one outside its range" {
+  expect codec.hex(frame_with(16, "unsigned half min=1e-8 max=30010").pack([30_010.0])) == "5477"
+}
+
 test "a narrow half's other problems are reported with it" {
   expect problems(file_with(8, "unsigned half min=-1e-9 max=1e-9")) == """
     line 2: a half has to be 16 bits long

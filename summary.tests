@@ -72,6 +72,45 @@ test remarks_on {
   "unsigned scale=2/6 min=0 max=0.9"                  => "s: `max` is packed as 2/3"
 }
 
+fn remarks_on_half(settings: Str) -> Text {
+  text = summary_of("frame f size=2\nsignal a start=0 length=16 little {settings}")
+  text.lines()[7..].map(line => line.trim()).join("; ")
+}
+
+test remarks_on_half {
+  "unsigned half min=1e-8 max=30010"                 => "a: `min` is packed as 0; a: `max` is packed as 30016"
+  "signed half min=-0.3 max=0.1"                     => "a: `min` is packed as -0.300048828125"
+  "signed half min=-1 max=-1e-9"                     => "a: `max` is packed as 0"
+  "signed half min=-8 max=30000"                     => ""
+  "signed half min=0 max=1000.00000000000000001"     => ""
+  "signed half min=0 max=999.99999999999999999"      => "a: `max` is packed as 1000"
+  "signed half min=0 max=5e-8"                       => "a: `max` is packed as 0.000000059604644775390625"
+  "signed half min=-65504.0000000000001 max=65503.9" => "a: `max` is packed as 65504"
+  // An end may also be packed past the other one.
+  "signed half min=2049 max=2049"                    => "a: `min` is packed as 2048; a: `max` is packed as 2048"
+}
+
+test "a half's lines about ends go among the others, under each table that has it" {
+  text = summary_of("""
+    frame f size=7
+      signal kind start=0  length=8  little unsigned scale=1 min=0 max=1.9 absent=255 selector
+      signal gain start=8  length=16 little unsigned half min=0 max=30010
+      page one when=1
+        signal heat start=24 length=16 little signed scale=4 min=-7 max=8
+        signal bias start=40 length=16 little signed half min=1e-8 max=1
+    """)
+  expect text.lines().filter(line => line.contains(": ")).map(line => line.trim()) == [
+    "kind: `max` is packed as 1",
+    "gain: `max` is packed as 30016",
+    "kind: 0xff means no reading",
+    "kind: `max` is packed as 1",
+    "gain: `max` is packed as 30016",
+    "heat: `min` is packed as -4",
+    "bias: `min` is packed as 0",
+    "kind: 0xff means no reading",
+  ]
+}
+
 test "the lines about ends are under their own frame's table, in the signals' order" {
   frames = compiler.compile_frames("""
     frame drive id=0x101 size=4
