@@ -252,7 +252,18 @@ test "the summary tells of exactly the ends that are packed over half a step awa
 type FiniteHalf = u16 where it < 0x7bfe
 type Eighths = Int where -8 <= it <= 8
 
-// The ends are near a half, in eighths of the gap above it, and the top one may be a hair higher.
+// A unit is 2^-27, and a hair is too fine for a float to show.
+const hairs_in_a_unit = i128(100_000_000_000) * 1_000_000_000
+
+// Counts the units in a number that's near a half, by eighths of the gap above it.
+fn units_near(pattern: FiniteHalf, is_negative: Bool, eighths: Eighths) -> Int {
+  exponent = Int(pattern) / 1024
+  significand = Int(pattern) % 1024 + if exponent > 0 { 1024 } else { 0 }
+  middle = 8 * if is_negative { -significand } else { significand }
+  (middle + eighths) * (1 << max(exponent - 1, 0))
+}
+
+// The ends are near one half, and the top one may be a hair higher.
 test "a half with a range is accepted exactly when it can carry two values" (
   pattern: FiniteHalf,
   is_negative: Bool,
@@ -260,14 +271,9 @@ test "a half with a range is accepted exactly when it can carry two values" (
   b: Eighths,
   has_hair: Bool,
 ) {
-  // They're counted in units of 2^-27, and a hair is too fine for a float to show.
-  exponent = Int(pattern) / 1024
-  significand = Int(pattern) % 1024 + if exponent > 0 { 1024 } else { 0 }
-  middle = 8 * if is_negative { -significand } else { significand }
-  ends = [min(a, b), max(a, b)].map(eighths => (middle + eighths) * (1 << max(exponent - 1, 0)))
-  hair = i128(100_000_000_000) * 1_000_000_000
-  top = hair * ends[1] + if has_hair { 1 } else { 0 }
-  range = "min={ends[0]}/{1 << 27} max={top}/{hair * (1 << 27)}"
+  ends = [min(a, b), max(a, b)].map(eighths => units_near(pattern, is_negative, eighths))
+  top = hairs_in_a_unit * ends[1] + if has_hair { 1 } else { 0 }
+  range = "min={ends[0]}/{1 << 27} max={top}/{hairs_in_a_unit << 27}"
 
   half = "frame f size=2\nsignal s start=0 length=16 little signed half"
   wide = signaldb.compile("{half} min=-65504 max=65504").frames[0]
@@ -278,6 +284,40 @@ test "a half with a range is accepted exactly when it can carry two values" (
   } else {
     expect signaldb.compile("{half} {range}") fails signaldb.Rejected { problems: [_] }
   }
+}
+
+type Hairs = Int where -1 <= it <= 1
+data EndDraft { pattern: FiniteHalf, is_negative: Bool, eighths: Eighths, hairs: Hairs }
+
+fn count_of_hairs(end: EndDraft) -> i128 {
+  hairs_in_a_unit * units_near(end.pattern, end.is_negative, end.eighths) + end.hairs
+}
+
+test "the summary tells of exactly the ends that a half sends from outside its range" (
+  a: EndDraft,
+  b: EndDraft,
+) {
+  ends = [count_of_hairs(a), count_of_hairs(each(a, b))].sorted()
+  range = "min={ends[0]}/{hairs_in_a_unit << 27} max={ends[1]}/{hairs_in_a_unit << 27}"
+  text = "frame f size=2\nsignal s start=0 length=16 little signed half {range}"
+  database = signaldb.compile(text) catch rejected {
+    expect rejected.problems is [signaldb.Problem { line: 2, fault: :half_too_narrow }]
+    return
+  }
+
+  frame = database.frames[0]
+  var expected = List<Text>()
+  for (name, end) in [("min", frame.signals[0].range().0), ("max", frame.signals[0].range().1)] {
+    sent = frame.unpack(frame.pack([end]))[0]
+    units = sent.ldexp(27).to_int() else panic("a half is a whole number of units")
+    if ends[0] <= hairs_in_a_unit * units <= ends[1] { continue }
+
+    // A half has at most 24 places.
+    value = if units == 0 { "0" } else { sent.to_fixed(24).trim_end_chars("0").trim_suffix(".") }
+    expected.push("  s: `{name}` is packed as {value}")
+  }
+
+  expect database.summary().lines()[7..].join("\n") == expected.join("\n")
 }
 
 type RawBits = Int where 0 <= it <= 47
