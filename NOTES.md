@@ -38,6 +38,7 @@ None.
 - A half's range is checked against 65504 once its ends are rounded to 64-bit floats.
 - A half's range is too narrow if `min` is below `max`, judged exactly, and their floats round to the same half, counting 0 and -0 as the same. A range that passes 65504 doesn't get this problem as well.
 - A half's rounding may take an end of its range just outside it. `pack` accepts that rounded end too, so that whatever it packed can be replayed.
+- Such an end, judged exactly, gets the same line in the summary as a scaled signal's far end, in the same order, with either zero given as 0. If `min` equals `max` and no half does, both ends get one.
 - A check is skipped if it needs a setting that couldn't be read, and its problem waits for the next run. `min` and `max` count as one setting here, so an unreadable `max` hides an unsigned half's negative `min`. A scaling gets only the first that applies of: out of reach, no step in range, too many steps, an `absent` pattern in range, only one step in range.
 - An `absent` pattern that's badly written or too wide hides none of its line's other problems. A line that says `half` gets one problem for having `absent`, whatever the pattern is.
 - An overlap is reported on the later signal's line, once for each signal that was first to take one of its bits.

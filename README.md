@@ -80,7 +80,7 @@ A line is `frame NAME`, `page NAME` or `signal NAME`, followed by settings in an
 
 `scale`, `offset`, `min` and `max` may each be a fraction, with no spaces, which means exactly that quotient. So a byte for 0 to 100 % has `scale=100/255`, and 3.3 V in 12 bits has `scale=3.3/4095`.
 
-Packing never picks a step outside the range, so a rounded scale can cost a signal its end. Where an end is more than half a step from the nearest step inside the range, the summary says so under the frame's table. With `scale=0.392157 max=100`, it has the line ``throttle: `max` is packed as 99.607878``.
+Packing never picks a step outside the range, so a rounded scale can cost a signal its end. Where an end is more than half a step from the nearest step inside the range, the summary says so under the frame's table. With `scale=0.392157 max=100`, it has the line ``throttle: `max` is packed as 99.607878``. A half is always rounded to the nearest, and gets such a line for an end that's packed as a value outside its range: with `max=30010`, ``gain: `max` is packed as 30016``.
 
 Bits are numbered as in a DBC file: bit 0 is the lowest of byte 0, and bit 8 the lowest of byte 1. A little-endian signal starts at its least significant bit, and a big-endian one at its most significant. So the first two bytes are `start=0 length=16 little` or `start=7 length=16 big`.
 

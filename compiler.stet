@@ -3,6 +3,7 @@
 
 part proofs/compiler
 
+import big { Integer }
 import ./field { Field, Width }
 import ./frame { Frame }
 import ./half_float { HalfFloat }
@@ -506,7 +507,7 @@ fn check_encoding(
   }
 
   match try declared.kind {
-    :half => :half(try check_half(declared, edit faults))
+    :half => :half(try check_half(declared, edit faults, edit far_ends))
     :scaled(scale, offset) => {
       width = Width { length: try declared.length, is_signed: try declared.is_signed }
       absent = if declared.absent is some(pattern) { width.raw_of(pattern) } else { none }
@@ -521,7 +522,11 @@ fn check_encoding(
   }
 }
 
-fn check_half(declared: SignalLine, edit faults: List<Fault>) -> HalfFloat? {
+fn check_half(
+  declared: SignalLine,
+  edit faults: List<Fault>,
+  edit far_ends: List<FarEnd>,
+) -> HalfFloat? {
   if declared.length is some(length) and length != half_float.length { faults.push(:half_length) }
   range = try declared.range
   if declared.is_signed == false and range.min.float < 0.0 { faults.push(:negative_unsigned_half) }
@@ -531,7 +536,23 @@ fn check_half(declared: SignalLine, edit faults: List<Fault>) -> HalfFloat? {
   }
 
   if halves.has_one_value() and range.max.is_above(range.min) { faults.push(:half_too_narrow) }
+  if half_outside(range, halves.min) is some(packed_as) {
+    far_ends.push(FarEnd { end: :min, packed_as })
+  }
+
+  if half_outside(range, halves.max) is some(packed_as) {
+    far_ends.push(FarEnd { end: :max, packed_as })
+  }
+
   if declared.length == half_float.length { halves } else { none }
+}
+
+// Returns the value of the half that an end is packed as, if that's outside the range.
+fn half_outside(range: Range, end: F64) -> Text? {
+  packed = half_float.to_physical(half_float.to_raw(end))
+  count = Integer.from_float(packed * F64(half_float.unit)) else panic("the end is within halves")
+  unit = Integer.from_int(half_float.unit)
+  if range.has_quotient(count, unit) { none } else { number.exact_text(count, unit) }
 }
 
 spec fn is_made_for(encoding: Encoding, declared: SignalLine) -> Bool {

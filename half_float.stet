@@ -7,6 +7,9 @@ must not panic
 pub const length = 16
 pub const largest = 65_504.0
 
+// Each finite half is a whole count of 1 / `unit`.
+pub const unit = 1 << 24
+
 // The rounded ends are what `min` and `max` unpack as, which may be just outside the range.
 pub type HalfFloat {
   pub readonly min: F64,

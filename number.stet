@@ -38,8 +38,16 @@ pub proof fn has_no_gaps(range: Range, low: Int, middle: Int, high: Int) {
 pub fn Range.has(self, count: u64) -> Bool {
   claim result == @includes(count)
 
-  value = Integer.from_i128(count)
-  @min.top.compare(value.mul(@min.bottom)) <= 0 and value.mul(@max.bottom).compare(@max.top) <= 0
+  @has_quotient(Integer.from_i128(count), one)
+}
+
+pub fn Range.has_quotient(self, top: Integer, bottom: Denominator) -> Bool {
+  spec value = Fraction { top: top.value(), bottom: bottom.value() }
+
+  claim result == (@min.exact().is_at_most(value) and value.is_at_most(@max.exact()))
+
+  @min.top.mul(bottom).compare(top.mul(@min.bottom)) <= 0
+    and top.mul(@max.bottom).compare(@max.top.mul(bottom)) <= 0
 }
 
 Number is Shown {

@@ -22,8 +22,8 @@ const max_rounded_steps = 1 << 48
 // A raw value stands for `(raw * step + base) / divisor`.
 data Formula { step: F64, base: F64, divisor: F64 }
 
-// An end of a range that's more than half a step from the nearest step in the range, and that
-// step's value, written out exactly.
+// An end of a range that's packed more than half a step away, or by a half as a value outside the
+// range, and what it's packed as, written out exactly.
 pub data FarEnd { end: Setting, packed_as: Text }
 
 // The raw values from `first` to `last` are those that stand for a value from `min` to `max`.

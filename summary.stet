@@ -127,7 +127,8 @@ fn cell(signal: Signal, setting: Setting, value: F64) -> Text {
   written
 }
 
-// A scale that was rounded on a data sheet can cost a range its end, which the table doesn't show.
+// A scale that was rounded on a data sheet can cost a range its end, and a half can round past one.
+// The table shows neither.
 fn far_end_lines(signals: [Signal]) -> Text {
   var text = ""
   for signal in signals {
