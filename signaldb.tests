@@ -188,6 +188,11 @@ test "a scaling whose offset is too much for floats is rejected" {
   }
 }
 
+test "a scale that a float can't tell from 0.1 still costs its range the last step" {
+  expect codec.hex(frame_with(16, "unsigned scale=0.10000000000000001 min=0 max=25.5").pack([25.5]))
+    == "fe00"
+}
+
 test "a step just outside the range doesn't pass for the range's end" {
   // The scale is 360 / 255 as a calculator gives it, so raw 255 is 360.000000000000015.
   heading = "start=0 length=8 little unsigned scale=1.411764705882353 min=0 max=360"

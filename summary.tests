@@ -56,6 +56,22 @@ test "a fraction is shown as it was written" {
     """
 }
 
+// Returns the table's scale, offset, min and max, for a frame with one signal of 16 bits.
+fn numbers_in_table(settings: Str) -> Text {
+  text = summary_of("frame f size=2\nsignal a start=0 length=16 little {settings}")
+  text.lines()[6].words().list().last_items(4).join(" ")
+}
+
+test numbers_in_table {
+  "unsigned scale=0.10000000000000001 min=0 max=25.5"                    => "0.10000000000000001 0 0 25.5"
+  "unsigned half min=0 max=1000.00000000000000001"                       => "half - 0 1000.00000000000000001"
+  "unsigned scale=1e-3 offset=0.50 min=5e-1 max=1.0E1"                   => "0.001 0.5 0.5 10"
+  "signed scale=1 offset=+1.00000000000000001E0 min=-0 max=9"            => "1 +1.00000000000000001E0 0 9"
+  "signed scale=0.500000000000000000000 min=0 max=0.30000000000000004e1" => "0.5 0 0 3.0000000000000004"
+  // A float holds 2^-24 exactly, but isn't printed with all of its digits.
+  "signed half min=0.000000059604644775390625 max=1"                     => "half - 0.000000059604644775390625 1"
+}
+
 // Returns the lines under the table, for a frame with one signal of 8 bits.
 fn remarks_on(settings: Str) -> Text {
   text = summary_of("frame f size=1\nsignal s start=0 length=8 little {settings}")
