@@ -1,4 +1,5 @@
 import ./compiler
+import ./number { Number }
 
 fn summary_of(text: Str) -> Text { of_frame(compiler.compile_frames(text)[0]) }
 
@@ -68,8 +69,36 @@ test numbers_in_table {
   "unsigned scale=1e-3 offset=0.50 min=5e-1 max=1.0E1"                   => "0.001 0.5 0.5 10"
   "signed scale=1 offset=+1.00000000000000001E0 min=-0 max=9"            => "1 +1.00000000000000001E0 0 9"
   "signed scale=0.500000000000000000000 min=0 max=0.30000000000000004e1" => "0.5 0 0 3.0000000000000004"
+  // No shorter text is printed as another number.
+  "signed scale=9007199254740993 min=0 max=0"                            => "9007199254740993 0 0 0"
   // A float holds 2^-24 exactly, but isn't printed with all of its digits.
   "signed half min=0.000000059604644775390625 max=1"                     => "half - 0.000000059604644775390625 1"
+}
+
+type Power = Int where -300 <= it <= 280
+
+// The digits are cut to each length in turn, so they pass the most that a float can give back.
+test "each number in the table is the file's, and is as written only if it has to be" (
+  seed: u64,
+  power: Power,
+  is_negative: Bool,
+) {
+  digits = "{(seed *% 0x9e37_79b9_7f4a_7c15) | 1}"
+  exponent = each("", "e{power}", "E{power % 20}")
+  for size in 1..=digits.size {
+    // The leading zeros tell the four settings apart.
+    sign = if is_negative { "-" } else { "" }
+    written = List.filled_by(4, zeros => "{sign}{"0".repeat(zeros)}{digits[..size]}{exponent}")
+    exact = Number.parse(written[0]) else panic("that's a number")
+    cells = numbers_in_table(
+      "signed scale={written[0]} offset={written[1]} min={written[2]} max={written[3]}"
+    )
+    for at, shown in cells.words().list() {
+      expect Number.parse(shown) == exact
+      float = "{exact.float}"
+      expect shown == if Number.parse(float) == exact { float } else { written[at] }
+    }
+  }
 }
 
 // Returns the lines under the table, for a frame with one signal of 8 bits.
