@@ -25,6 +25,7 @@ None.
 - `id`, `size`, `start`, `length`, `absent` and the values in `when` may be decimal, or hex after `0x`. The other numbers are decimal, with an optional exponent, and must be 0 or within a 64-bit float's normal range.
 - `scale`, `offset`, `min` and `max` may also be `A/B`, where A and B are such decimals and B is above 0. The quotient too must be 0 or within the normal range. That's judged, as for a decimal, by the float nearest to it. Anything else with a `/` is a bad value.
 - Every rule judges the number and not how it's written, so `6/2` is a whole number. Only the summary's table shows a fraction as it was written, even `offset=0/5`.
+- The table shows a decimal as its float is printed, so `1e-3` is 0.001. Where that would be a different number from the file's, it shows the decimal as it was written.
 - A message gives a number exactly: as a decimal if one will do, and otherwise as a fraction in lowest terms.
 - Where a message quotes the file, it shows an invisible or a control character as an escape, such as `\u{200b}`.
 - A scale may be negative, and `min` may equal `max`.

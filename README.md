@@ -40,7 +40,7 @@ frame drive, id 0x101, 4 bytes
   A  speed   0      12      little  signed  0.01   0       -5   5
   B  gain    23     16      big     -       half   -       -8   8
 ```
-In the map, A7 is bit 7 of signal A's raw value, and a dot is an unused bit. demo/ has a longer program, which `stet run demo/main.stet` builds and runs.
+In the map, A7 is bit 7 of signal A's raw value, and a dot is an unused bit. The table's numbers are exactly the file's, even `scale=0.10000000000000001`. demo/ has a longer program, which `stet run demo/main.stet` builds and runs.
 
 | Call | What it does |
 |-|-|
@@ -155,6 +155,6 @@ Two jobs that many of these rules rest on are only tested: reading a file's text
 - Which refusal a call gives, and the page and the value that it names.
 - The float arithmetic of a scaled signal: that a raw value unpacks as raw × scale + offset and a value goes to the nearest step in its range, both to within rounding, and that each such step survives unpacking and packing again. So the limits of floats are proved to be applied, but only tested to be tight enough.
 - That the `half` library rounds to the nearest half, on every finite half and around every tie, and that a zero keeps its sign.
-- The summary, including which ends and patterns get a line and which values have no page.
+- The summary, including that its table has the file's numbers, which ends and patterns get a line, and which values have no page.
 - That compiling and finding pages stay quick, with 50,000 pages and 10,000 shared signals.
 - That `compile` never panics.

@@ -390,7 +390,7 @@ fn OpenFrame.lay_out(
     faults.push(:name_in_use(first))
   }
 
-  var remarks = Remarks { fractions: declared.fractions }
+  var remarks = Remarks { verbatim: declared.verbatim }
   encoding = check_encoding(declared, edit faults, edit remarks.far_ends)
   placement = placement_of(declared) else return
   proof ends_inside(placement, @layout.size)

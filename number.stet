@@ -17,6 +17,9 @@ pub type Denominator = decimal.Denominator
 
 const one = Integer.from_int(1)
 
+// A decimal of up to this many digits is always printed by its float as the same number.
+const float_digits = 15
+
 pub spec fn Number.exact(self) -> Fraction {
   Fraction { top: @top.value(), bottom: @bottom.value() }
 }
@@ -68,6 +71,14 @@ pub fn Number.parse(text: Str) -> Number? {
   dividend = try parse_decimal(before_slash)
   divisor = try parse_decimal(after_slash else return dividend)
   quotient(dividend.top.mul(divisor.bottom), try Denominator.of(divisor.top.mul(dividend.bottom)))
+}
+
+// Whether `text` is a number whose float would be printed as a different one.
+pub fn is_misprinted(text: Str) -> Bool {
+  // Printing and reading every number again would slow compiling down.
+  if text.size <= float_digits { return false }
+  written = Number.parse(text) else return false
+  Number.parse("{written.float}") != written
 }
 
 fn quotient(top: Integer, bottom: Denominator) -> Number? {

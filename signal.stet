@@ -5,7 +5,7 @@ import ./field { Field }
 import ./half_float { HalfFloat, is_within_halves, rounded }
 import ./plain
 import ./scaled { FarEnd, Scaled }
-import ./syntax { Fractions }
+import ./syntax { Verbatim }
 import ./values { Values }
 
 must only panic explicitly
@@ -42,7 +42,7 @@ Refusal is Shown {
 pub type Encoding = scaled(Scaled) | half(HalfFloat)
 
 // What the summary shows of a signal, and packing has no use for.
-internal data Remarks { fractions: Fractions = [], far_ends: List<FarEnd> = [] }
+internal data Remarks { verbatim: Verbatim = [], far_ends: List<FarEnd> = [] }
 
 // What a page's own signals know of it: they mean something only while the selector holds one of
 // these values.

@@ -120,10 +120,10 @@ fn legend_row(key: Str, signal: Signal) -> List<Text> {
   row + [cell(signal, :min, low), cell(signal, :max, high)]
 }
 
-// Shows a fraction as it was written, and any other number as its float.
+// Shows a number as its float, unless its line kept it as it was written.
 fn cell(signal: Signal, setting: Setting, value: F64) -> Text {
   (_, written) =
-    signal.remarks.fractions.first_where(each => each.0 == setting) else return "{value}"
+    signal.remarks.verbatim.first_where(each => each.0 == setting) else return "{value}"
   written
 }
 

@@ -39,14 +39,15 @@ pub data SignalLine {
   // The bits that mean no reading.
   absent: u64?,
   is_selector: Bool,
-  fractions: Fractions,
+  verbatim: Verbatim,
 }
 
 // A scaled signal has a scale and an offset.
 pub type Kind = half | scaled(Scale, Number)
 
-// The settings that were written as fractions, with their text. Only the summary uses them.
-pub type Fractions = List<(Setting, Text)>
+// The settings that the summary shows as they were written, with their text. They're the fractions,
+// and the decimals whose floats would be printed as other numbers.
+pub type Verbatim = List<(Setting, Text)>
 
 // Each setting on a line, with its value. One that was repeated has none, since either may be
 // meant.
@@ -140,7 +141,7 @@ fn read_signal(words: [Str], edit faults: List<Fault>) -> SignalLine {
     kind: read_kind(settings, edit faults),
     absent: read_absent(settings, edit faults),
     is_selector: settings.has(:selector),
-    fractions: settings.fractions(),
+    verbatim: settings.verbatim(),
   }
 
   // Taking the numbers first spares the prover a long search.
@@ -271,9 +272,10 @@ fn setting_of(word: Str) -> (Setting, Str)? {
 
 fn Settings.has(self, setting: Setting) -> Bool { @values.has(setting) }
 
-fn Settings.fractions(self) -> Fractions {
+fn Settings.verbatim(self) -> Verbatim {
   @values.filter_map((setting, value) => {
-    if value is some(text) and text.has('/') { (setting, text) } else { none }
+    text = try value
+    if text.has('/') or number.is_misprinted(text) { (setting, text) } else { none }
   })
 }
 
