@@ -75,6 +75,33 @@ test "every problem is reported at once, with its line" {
       """
 }
 
+test "a setting that's given three times is one problem" {
+  expect problems(file_with(16, "unsigned scale=1 min=0 max=9 absent=255 absent=255 absent=255"))
+    == "line 2: `absent` is given more than once"
+  expect problems(file_with(16, "little little unsigned scale=1 min=0 max=9"))
+    == "line 2: `little` or `big` is given more than once"
+}
+
+test "a stray word is one problem on each line that has it, where it first comes" {
+  expect problems(file_with(16, "unsigned scale = 1 min = 0 max = 9")) == """
+    line 2: "scale" doesn't belong on this line
+    line 2: "=" doesn't belong on this line
+    line 2: "1" doesn't belong on this line
+    line 2: "min" doesn't belong on this line
+    line 2: "0" doesn't belong on this line
+    line 2: "max" doesn't belong on this line
+    line 2: "9" doesn't belong on this line
+    line 2: `min` is missing
+    line 2: `max` is missing
+    line 2: `scale` or `half` is missing
+    """
+  expect problems("frame f size=1 x x\nframe g size=1 x y x") == """
+    line 1: "x" doesn't belong on this line
+    line 2: "x" doesn't belong on this line
+    line 2: "y" doesn't belong on this line
+    """
+}
+
 test "each signal above the first frame is reported" {
   expect problems("""
     signal x start=0 length=8 little unsigned scale=1 min=0 max=1
