@@ -52,6 +52,7 @@ pub fn compile_frames(text: Str) -> List<Frame> fails Rejected {
   claim succeeds == rules.is_sound(lines)
   claim if succeeds { rules.are_frames_of(result, rules.sections_of(lines)) }
   claim if fails rejected { rules.is_full_report(rejected.problems, lines) }
+  claim if fails rejected { rules.are_distinct(rejected.problems) }
 
   var compiler = Compiler {}, problems = List<Problem>()
   spec var above = List<Section>()

@@ -139,6 +139,12 @@ pub spec fn is_full_report(problems: [Problem], lines: [Str]) -> Bool {
   }
 }
 
+pub spec fn are_distinct(problems: [Problem]) -> Bool {
+  every later in 0..problems.size {
+    every earlier in 0..later { problems[earlier] != problems[later] }
+  }
+}
+
 pub spec fn is_reported(problems: [Problem], line: Int, rule: Rule) -> Bool {
   any problem in problems { problem.line == line and rule_of(problem.fault) == rule }
 }

@@ -51,6 +51,7 @@ pub fn compile(definitions: [u8]) -> Database fails Rejected {
   claim succeeds == rules.is_sound(lines)
   claim if succeeds { rules.are_frames_of(result.frames, rules.sections_of(lines)) }
   claim if fails rejected { rules.is_full_report(rejected.problems, lines) }
+  claim if fails rejected { rules.are_distinct(rejected.problems) }
 
   frames = compiler.compile_frames(text_of(definitions))
   var by_name = Map<Text, Int>(), by_id = Map<u64, Int>()
