@@ -42,6 +42,7 @@ None.
 - Such an end, judged exactly, gets the same line in the summary as a scaled signal's far end, in the same order, with either zero given as 0. If `min` equals `max` and no half does, both ends get one.
 - A check is skipped if it needs a setting that couldn't be read, and its problem waits for the next run. `min` and `max` count as one setting here, so an unreadable `max` hides an unsigned half's negative `min`. A scaling gets only the first that applies of: out of reach, no step in range, too many steps, an `absent` pattern in range, only one step in range.
 - An `absent` pattern that's badly written or too wide hides none of its line's other problems. A line that says `half` gets one problem for having `absent`, whatever the pattern is.
+- No line gets two problems that read the same, however often it repeats a stray word or a setting. The first keeps its place.
 - An overlap is reported on the later signal's line, once for each signal that was first to take one of its bits.
 - The signals and pages above a file's first frame are also checked against each other, but such a page isn't also told that it has no selector.
 - A line with an unknown keyword and a `size=` is taken for a misspelled frame, so the signals below it aren't checked against the frame before. With a `when=` and no `size=`, it begins a page, whose name and values aren't checked. Any other is passed over, even if it says `selector`.

@@ -126,7 +126,7 @@ Two jobs that many of these rules rest on are only tested: reading a file's text
 **Compiling.** rules.stet states the rules, and scaling.stet those for a scale.
 - A file is accepted exactly when every line could be read and none breaks a rule. So these are all rejected: an overlap, a bit outside its frame, a scaling that's out of reach or stuck on one step, a faulty selector, an `absent` pattern that's too wide or is a step in its range, and a page whose value is repeated or outside the selector's range.
 - An accepted file gives all of its frames, pages and signals, in order, and no others. Each frame has its line's name, id and size, and each page its line's name and values. Each signal has its line's name, start, length, order and range, and is a selector if its line says so. It's a half, or has its line's sign, scale, offset and `absent` pattern.
-- In a rejected file, each rule that a line breaks is reported on that line, and no other is. A badly written line is only proved to get at least one problem for that.
+- In a rejected file, each rule that a line breaks is reported on that line, and no other is. No problem is in the list twice. A badly written line is only proved to get at least one problem for that.
 - One problem can hide another until it's mended, and the rule above allows for that. NOTES.md lists most such cases. The others are that `min` above `max` hides the other checks of the range, an unreadable `scale` or `offset` hides the checks of both, and `half` with either of those hides the checks of a half.
 - A line that's read without a fault has every setting that it needs, each taken from the word that names it.
 - A scaling is out of reach exactly when its raw range doesn't cover the declared range. Any other is accepted exactly when it has a step in the range, or two if `min` is below `max`, is within the limits of floats in NOTES.md, and has no such step as its `absent` pattern. All of that is judged in exact fractions.
@@ -151,10 +151,10 @@ Two jobs that many of these rules rest on are only tested: reading a file's text
 ## What's only tested
 - Splitting a file into lines and a line into words, and reading its numbers: whole ones in decimal or hex, decimals, fractions, their floats, and the ranges in a `when`. That includes that each way of writing a number gives the same one, and so the same problems, bytes and values.
 - That a well-written line is read without a fault, and which faults a badly written one gets. That includes refusing a repeated setting, or a misspelled one such as `ofset=-40`, or `absent` on a half, and a name with an invisible character, for which every character is tried.
-- The order of the problems, and what each says beyond its rule, such as which bit overlaps with which line, which value is repeated from which line, its numbers and its escapes. Generated layouts, pages and `absent` patterns are compared with a separate model. That none is reported twice is tested too, but REVIEWS.md has a case where it fails.
+- The order of the problems, and what each says beyond its rule, such as which bit overlaps with which line, which value is repeated from which line, its numbers and its escapes. Generated layouts, pages and `absent` patterns are compared with a separate model. That two different problems never read the same is tested too.
 - Which refusal a call gives, and the page and the value that it names.
 - The float arithmetic of a scaled signal: that a raw value unpacks as raw × scale + offset and a value goes to the nearest step in its range, both to within rounding, and that each such step survives unpacking and packing again. So the limits of floats are proved to be applied, but only tested to be tight enough.
 - That the `half` library rounds to the nearest half, on every finite half and around every tie, and that a zero keeps its sign.
 - The summary, including that its table has the file's numbers, which ends and patterns get a line, and which values have no page.
-- That compiling and finding pages stay quick, with 50,000 pages and 10,000 shared signals.
+- That compiling and finding pages stay quick, with 50,000 pages and 10,000 shared signals, or a line of 200,000 stray words.
 - That `compile` never panics.

@@ -60,6 +60,7 @@ pub fn compile_frames(text: Str) -> List<Frame> fails Rejected {
     invariant identical(above, rules.sections_of(lines[..index]))
     invariant compiler.tracks(above, index + 1)
     invariant if problems.is_empty() { compiler.holds(above) }
+    invariant rules.are_distinct(problems) and every problem in problems { problem.line <= index }
     invariant every number: Int {
       every rule: Rule {
         rules.is_reported(problems, number, rule)
@@ -84,8 +85,11 @@ pub fn compile_frames(text: Str) -> List<Frame> fails Rejected {
   compiler.frames
 }
 
+// Adds a problem for each fault, unless the line has had the same one.
 fn report(take faults: List<Fault>, line: Int, edit problems: List<Problem>) {
-  claim problems.size == old problems.size + old faults.size
+  proved require rules.are_distinct(problems), every problem in problems { problem.line < line }
+  claim rules.are_distinct(problems) and every problem in problems { problem.line <= line }
+  claim problems.is_empty() == ((old problems).is_empty() and (old faults).is_empty())
   claim every number: Int {
     every rule: Rule {
       rules.is_reported(problems, number, rule)
@@ -94,7 +98,19 @@ fn report(take faults: List<Fault>, line: Int, edit problems: List<Problem>) {
     }
   }
 
-  for fault in take faults { problems.push(Problem { line, fault }) }
+  var seen = Set<Fault>()
+  for at, fault in take faults {
+    invariant every earlier: Fault { seen.has(earlier) == (old faults)[..at].has(earlier) }
+    invariant every number: Int {
+      every rule: Rule {
+        rules.is_reported(problems, number, rule)
+          == (rules.is_reported(old problems, number, rule)
+            or (number == line and mentions((old faults)[..at], rule)))
+      }
+    }
+
+    if seen.add(fault) { problems.push(Problem { line, fault }) }
+  }
 }
 
 // Checks a line against those above it, and adds what's wrong to the faults that reading it found.
