@@ -229,6 +229,31 @@ test "a page refuses what a frame would" {
   expect bytes == bytes_of("a5a5a5a5") and values == [7.0; 3]
 }
 
+test "a page that's given the wrong count of values names itself, and not its frame" {
+  frame = signaldb.compile("""
+    frame bms size=3
+      signal kind start=0 length=4 little unsigned scale=1 min=0 max=9 selector
+      signal tick start=4 length=4 little unsigned scale=1 min=0 max=15
+      page cell when=0
+        signal volts start=8 length=16 little unsigned scale=0.001 min=0 max=5
+    """).frames[0]
+  cell = frame.pages[0]
+  var bytes = bytes_of("00740e"), values = [7.0], refusals = List<Text>()
+  _ = cell.pack(values) catch refusal { refusals.push("{refusal}") }
+  cell.pack_into(values, edit bytes) catch refusal { refusals.push("{refusal}") }
+  cell.unpack_into(bytes, edit values) catch refusal { refusals.push("{refusal}") }
+  frame.unpack_into(bytes, edit values) catch refusal { refusals.push("{refusal}") }
+  _ = cell.unpack(bytes[..2]) catch refusal { refusals.push("{refusal}") }
+  expect bytes == bytes_of("00740e") and values == [7.0]
+  expect refusals == [
+    "the page cell has 3 signals, not 1",
+    "the page cell has 3 signals, not 1",
+    "the page cell has 3 signals, not 1",
+    "the frame has 2 signals, not 1",
+    "the frame has 3 bytes, not 2",
+  ]
+}
+
 test "a page's own signal has a physical value only in its page, and a raw one in any" {
   cell = page("cell")
   volts = cell.signal("volts") else panic("no such signal")
