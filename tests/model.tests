@@ -506,6 +506,37 @@ test "a page packs as the model does, and only where the selector chooses it" (
   }
 }
 
+test "a refusal of a count of values is true of the frame or the page that it names" (
+  drafts: List<Draft>,
+  page_drafts: List<PageDraft>,
+  size: FrameSize,
+) {
+  selector = selector_of(false)
+  others = sound_ones(drafts.first_items(2), size + 1).filter(each => not clashes(each, [selector]))
+  (text, pages) = sound_pages(others + [selector], page_drafts, size + 1)
+  frame = signaldb.compile(text).frames[0]
+  for count in 0..6 {
+    var bytes = List.filled(size + 1, u8(0)), values = List.filled(count, 0.0)
+    var found = List<Text>(), expected = List<Text>()
+    if count != others.size + 1 {
+      frame.unpack_into(bytes, edit values) catch refusal { found.push("{refusal}") }
+      expected.push("the frame has {(others.size + 1).with_noun("signal", "signals")}, not {count}")
+    }
+
+    for at, model in pages {
+      if count == model.signals.size { continue }
+      page = frame.pages[at]
+      _ = page.pack(values) catch refusal { found.push("{refusal}") }
+      page.pack_into(values, edit bytes) catch refusal { found.push("{refusal}") }
+      page.unpack_into(bytes, edit values) catch refusal { found.push("{refusal}") }
+      signals = model.signals.size.with_noun("signal", "signals")
+      for _ in 0..3 { expected.push("the page p{at} has {signals}, not {count}") }
+    }
+
+    expect found == expected
+  }
+}
+
 // The pattern is near an end of the range or of the width, where a slip would show.
 test "a pattern is accepted outside the range, and then it alone means no reading" (
   draft: Draft,
