@@ -116,7 +116,7 @@ limit = bms.page("limit") else panic("bms has a limit page")
 bytes = limit.pack([2.0, 5.0, -2.0])  // kind, tick and amps
 if bms.page_in(bytes) is some(page) { Console.print("{page.name}: {page.unpack(bytes)}") }
 ```
-A page refuses to pack a selector value that isn't its own once it's rounded to a step, and to unpack bytes that hold one. Its own signals refuse to pack or unpack a physical value in such bytes, but their raw calls ignore the selector. The frame itself lists, finds and unpacks only the shared signals, and refuses to be packed whole.
+A page refuses to pack a selector value that isn't its own once it's rounded to a step, and to unpack bytes that hold one. Given the wrong count of values, it fails with `wrong_page_count`, which names the page, where a frame fails with `wrong_count`. Its own signals refuse to pack or unpack a physical value in such bytes, but their raw calls ignore the selector. The frame itself lists, finds and unpacks only the shared signals, and refuses to be packed whole.
 
 The summary shows the frame with its shared signals, then any values left over, as in `no page when kind is 4..6,8..9`, and then each page. In bench/, 50,000 pages compile in 0.5 s, and `page_in` takes 100 ns among them. A file without pages can be compiled into a `const`, but one with pages has to be compiled as the program runs.
 

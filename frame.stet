@@ -1,10 +1,10 @@
 // A compiled frame, whose signals lie inside it and share no bit.
 
-import ./layout { Layout, are_disjoint, are_unconditional, check_count }
+import ./layout { Layout, are_disjoint, are_unconditional }
 import ./page { Page, are_exclusive }
 import ./page_index { PageIndex }
 import ./plain
-import ./signal { Refusal, Signal, check_size }
+import ./signal { Mismatch, Refusal, Signal, check_size }
 
 must only panic explicitly
 
@@ -101,7 +101,7 @@ pub fn Frame.pack_into(self, values: [F64], edit bytes: [u8]) fails Refusal {
   // The selector would choose a page whose signals hadn't been set.
   if not @pages.is_empty() { fail :has_pages(@name) }
   check_size(bytes, @size)
-  check_count(values, @signals.size)
+  @check_count(values)
   layout.check_values(@signals, values)
   layout.store_all(@signals, values, edit bytes)
 }
@@ -123,8 +123,13 @@ pub fn Frame.unpack_into(self, bytes: [u8], edit values: [F64]) fails Refusal {
   claim if succeeds { @reads_as(bytes, values) } else { identical(values, old values) }
 
   check_size(bytes, @size)
-  check_count(values, @signals.size)
+  @check_count(values)
   layout.load_all(@signals, bytes, edit values)
+}
+
+inline fn Frame.check_count(self, values: [F64]) fails Refusal {
+  counts = Mismatch { expected: @signals.size, given: values.size }
+  if counts.given != counts.expected { fail :wrong_count(counts) }
 }
 
 pub spec fn Frame.accepts_all(self, values: [F64]) -> Bool {

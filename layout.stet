@@ -5,7 +5,7 @@ import ./field
 import ./placement { Placement }
 import ./plain
 import ./problem { Overlap }
-import ./signal { Mismatch, Refusal, Signal }
+import ./signal { Refusal, Signal }
 
 must only panic explicitly
 
@@ -139,10 +139,6 @@ internal fn Layout.end_page(edit self) -> List<Signal> {
 
   @owners = Map()
   @signals.split_off(@shared_count)
-}
-
-pub inline fn check_count(values: [F64], expected: Size) fails Refusal {
-  if values.size != expected { fail :wrong_count(Mismatch { expected, given: values.size }) }
 }
 
 // Every value is checked before any is stored, so that a refusal never leaves half a command in the

@@ -1,9 +1,9 @@
 // A compiled page: the layout that a frame has while its selector holds one of the page's values.
 
 import ./field
-import ./layout { are_disjoint, are_sized, are_unconditional, check_count }
+import ./layout { are_disjoint, are_sized, are_unconditional }
 import ./plain
-import ./signal { Condition, Refusal, Signal, check_choice, check_size }
+import ./signal { Condition, Mismatch, Refusal, Signal, check_choice, check_size }
 import ./values { Values }
 
 must only panic explicitly
@@ -125,7 +125,7 @@ pub fn Page.pack_into(self, values: [F64], edit bytes: [u8]) fails Refusal {
   claim if succeeds { layout.kept_other_bits(@layout(), old bytes, bytes) }
 
   check_size(bytes, @size)
-  check_count(values, @signal_count())
+  @check_count(values)
   (shared_values, own_values) = (values[..@shared.value.size], values[@shared.value.size..])
   layout.check_values(@shared.value, shared_values)
   layout.check_values(@own_signals, own_values)
@@ -162,11 +162,16 @@ pub fn Page.unpack_into(self, bytes: [u8], edit values: [F64]) fails Refusal {
   }
 
   check_size(bytes, @size)
-  check_count(values, @signal_count())
+  @check_count(values)
   check_choice(@name, @values, @selector().field.load(bytes))
 
   layout.load_all(@shared.value, bytes, edit values[..@shared.value.size])
   layout.load_all(@own_signals, bytes, edit values[@shared.value.size..])
+}
+
+inline fn Page.check_count(self, values: [F64]) fails Refusal {
+  counts = Mismatch { expected: @signal_count(), given: values.size }
+  if counts.given != counts.expected { fail :wrong_page_count(@name, counts) }
 }
 
 pub fn Page.signal_count(self) -> Int { @shared.value.size + @own_signals.size }

@@ -21,6 +21,8 @@ pub type Refusal =
   | has_pages(Text)
   // The page's name, and the selector's value that isn't one of the page's.
   | wrong_page(Text, i128)
+  // What a page gives in place of `wrong_count`, with its name.
+  | wrong_page_count(Text, Mismatch)
 
 pub data Mismatch { expected: Size, given: Size }
 
@@ -35,6 +37,8 @@ Refusal is Shown {
       :too_wide(name, raw) => "the raw value {raw} doesn't fit in {name}"
       :has_pages(name) => "the frame {name} has pages, so it has to be packed as one of them"
       :wrong_page(name, value) => "the selector's value {value} doesn't choose the page {name}"
+      :wrong_page_count(name, counts) =>
+        "the page {name} has {counts.expected.with_noun("signal", "signals")}, not {counts.given}"
     }
   }
 }

@@ -218,13 +218,13 @@ test "a page refuses what a frame would" {
   var bytes = bytes_of("a5a5a5a5"), values = [7.0; 3]
   expect idle.pack_into([each(9.4, F64.nan()), 0.0], edit bytes) fails :out_of_range("kind", _)
   expect page("limit").pack_into([2.0, 5.0, 201.0], edit bytes) fails :out_of_range("amps", _)
-  expect page("cell").pack_into([0.0, 5.0], edit bytes) fails :wrong_count(signaldb.Mismatch {
-    expected: 4,
-    given: 2,
-  })
+  expect page("cell").pack_into([0.0, 5.0], edit bytes) fails :wrong_page_count(
+    "cell",
+    signaldb.Mismatch { expected: 4, given: 2 },
+  )
 
   expect idle.pack_into([9.0, 0.0], edit bytes[..3]) fails :wrong_size(_)
-  expect idle.unpack_into(bytes_of("09000000"), edit values) fails :wrong_count(_)
+  expect idle.unpack_into(bytes_of("09000000"), edit values) fails :wrong_page_count("idle", _)
   expect idle.unpack([]) fails :wrong_size(_)
   expect bytes == bytes_of("a5a5a5a5") and values == [7.0; 3]
 }
