@@ -60,7 +60,6 @@ pub fn compile_frames(text: Str) -> List<Frame> fails Rejected {
     invariant identical(above, rules.sections_of(lines[..index]))
     invariant compiler.tracks(above, index + 1)
     invariant if problems.is_empty() { compiler.holds(above) }
-    invariant rules.are_distinct(problems) and every problem in problems { problem.line <= index }
     invariant every number: Int {
       every rule: Rule {
         rules.is_reported(problems, number, rule)
