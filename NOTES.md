@@ -16,43 +16,41 @@ None.
 10. Any bytes hold at most one page, and the bytes that a page packs hold that page.
 11. A page's own signal never gives or takes a physical value unless the selector chooses its page, and a refusal changes nothing.
 12. A NaN that a signal has packed unpacks as NaN, and a number is never packed as the pattern that means no reading.
-13. A file that doesn't use `absent` gives the same answers as if there were no such setting.
 
 ## Other rules
-- A big-endian signal's start is its most significant bit, as in DBC files.
-- A signal is at most 64 bits long, so that its raw value fits a machine word. A frame may be empty, and its size is only limited by what Stet can count (2^56).
-- Frames' names, frames' ids, the names of one frame's pages, and the names of one frame's or one page's signals, shared ones included, must each be unique. A name is any printable UTF-8 word without `=` or `#`, and case matters. It can't have a character that Unicode calls default-ignorable or white space, even a joiner in a Persian word or an emoji's variation selector.
-- `id`, `size`, `start`, `length`, `absent` and the values in `when` may be decimal, or hex after `0x`. The other numbers are decimal, with an optional exponent, and must be 0 or within a 64-bit float's normal range.
-- `scale`, `offset`, `min` and `max` may also be `A/B`, where A and B are such decimals and B is above 0. The quotient too must be 0 or within the normal range. That's judged, as for a decimal, by the float nearest to it. Anything else with a `/` is a bad value.
-- Every rule judges the number and not how it's written, so `6/2` is a whole number. Only the summary's table shows a fraction as it was written, even `offset=0/5`.
-- The table shows a decimal as its float is printed, so `1e-3` is 0.001. Where that would be a different number from the file's, it shows the decimal as it was written.
-- A message gives a number exactly: as a decimal if one will do, and otherwise as a fraction in lowest terms.
-- Where a message quotes the file, it shows an invisible or a control character as an escape, such as `\u{200b}`.
-- A scale may be negative, and `min` may equal `max`.
-- The ends of a range needn't fall on a step. A value near such an end is packed as the nearest step *inside* the range, so that a command never goes past its declared limit.
-- If that step is more than half a step from the end, judged exactly, the summary has a line for the end under the frame's table. It gives the step's value as a message would. The lines are in the signals' order, with `min` before `max`.
-- The fields that "cannot round-trip" are those that can't reach their range, a scale of zero, a range with no step in it, or only one though `min` is below `max`, an `absent` pattern that's a step in the range, a half that isn't 16 bits long or whose range passes 65504 or is too narrow, and a range that floats can't follow. So a 64-bit counter has to declare a narrower range than its width allows, though the raw calls still carry all 64 bits.
-- Floats can follow a range if its larger end plus the offset, both without their signs, comes to at most 2^48 steps and under half the largest float, or to at most 2^53 when the scale and the offset are whole numbers. So `scale=0.5 max=1e15` is rejected.
-- A value that falls midway between two steps, as floats compute it, goes to the even raw value. Near the limits above, floats can take a value that's only close to midway for that, so it may go to the farther of its two steps: with `scale=3`, 6755399441055748 packs as …750 and not …747.
+
+### Text, names and numbers
+- A line ends at LF, CR LF or CR, and nothing else ends a comment, not even U+2028. A comment may have invisible characters and bytes that aren't UTF-8. A byte order mark may begin the file, but not a later line.
+- A name is any printable UTF-8 word without `=` or `#`. It can't have a character that Unicode calls default-ignorable or white space, even a joiner in a Persian word or an emoji's variation selector. Names are compared exactly as they're written, so case matters, and two that only look alike are different names, such as `é` as one character and as two.
+- Frames can't share a name or an id, and nor can one frame's or one page's signals share a name. A frame may be empty, and its size is only limited by what Stet can count (2^56).
+- `id`, `size`, `start`, `length`, `absent` and the values in `when` are decimal, or hex after `0x`. The other numbers are decimals with an optional exponent, or `A/B` of two such decimals with B above 0. Each decimal and each quotient must be 0 or have its nearest float in a 64-bit float's normal range. Rules judge the number and not how it's written, so `scale=6/2` is whole.
+- The summary's table shows a decimal as its float is printed, so `1e-3` is 0.001, unless that would be a different number. Then it's shown as it was written, as every fraction is, even `0/5`. A message or a line under the table gives a number exactly, as a decimal if one will do and otherwise as a fraction in lowest terms.
+
+### Scaled signals and halves
+- The fields that SPEC.md says "cannot round-trip" are those whose scale, range, length or `absent` pattern README.md rules out, and those whose range floats can't follow. Floats can follow a range if its larger end plus the offset, both without their signs, comes to at most 2^48 steps and under half the largest float, or to at most 2^53 when the scale and the offset are whole. So `scale=0.5 max=1e15` is rejected, and a 64-bit counter has to declare a narrower range than its width allows.
+- A value that falls midway between two steps, as floats compute it, goes to the even raw value. Near the limits above, floats can take a value that's only close to midway for that: with `scale=3`, 6755399441055748 packs as …750 and not …747.
 - A step that's outside the range by less than floats can show unpacks as the next float past that end, such as 360.00000000000006 for `max=360`.
-- An unsigned half is an ordinary half whose range may not go below zero. It still packs -0 with its sign bit set.
-- A half's range is checked against 65504 once its ends are rounded to 64-bit floats.
-- A half's range is too narrow if `min` is below `max`, judged exactly, and their floats round to the same half, counting 0 and -0 as the same. A range that passes 65504 doesn't get this problem as well.
-- A half's rounding may take an end of its range just outside it. `pack` accepts that rounded end too, so that whatever it packed can be replayed.
-- Such an end, judged exactly, gets the same line in the summary as a scaled signal's far end, in the same order, with either zero given as 0. If `min` equals `max` and no half does, both ends get one.
-- A check is skipped if it needs a setting that couldn't be read, and its problem waits for the next run. `min` and `max` count as one setting here, so an unreadable `max` hides an unsigned half's negative `min`. A scaling gets only the first that applies of: out of reach, no step in range, too many steps, an `absent` pattern in range, only one step in range.
-- An `absent` pattern that's badly written or too wide hides none of its line's other problems. A line that says `half` gets one problem for having `absent`, whatever the pattern is.
-- No line gets two problems that read the same, however often it repeats a stray word or a setting. The first keeps its place.
+- A half's range is judged by its ends as 64-bit floats, both against 65504 and for whether they round to the same half, where 0 and -0 are the same. Whether `min` is below `max` is judged exactly. `unsigned` only rules out a negative `min`, so such a half still packs -0 with its sign bit set.
+
+### Pages
+- A frame's selector is its first signal that says `selector`, however faulty that line is, and pages' values are judged against its `min` and `max` exactly. If it's inside a page, that's a problem, and it only counts for the pages below it.
+- A selector may have `absent`. Its pattern is outside its range, so bytes that hold it hold no page.
+- A call with several faults gives the first that applies of: a frame with pages being packed whole, the wrong size of bytes, the wrong count of values, a value outside its signal's range (even the selector's), and the wrong page. A page's own signal, by itself, checks the page before the range. A refusal for the wrong page gives the step that the selector's value was rounded to, or for NaN its pattern.
+
+### Problems
+- A line above the first frame is told that before anything else. Then come the faults in a line's words, and then the rules that it breaks, which for a signal are in the order of its name, its encoding, its place and its being a selector. A problem that a line repeats keeps its first place.
+- Some problems hide others, which wait for the next run. These are all the cases:
+  - A check is skipped if it needs a setting that couldn't be read. `min` and `max` count as one setting here, and so do `scale` and `offset`. So an unreadable `max` hides an unsigned half's negative `min`, and an unreadable `offset` hides that a selector's scale isn't 1.
+  - `min` above `max` hides the other checks of the range. `half` with a `scale` or an `offset` hides the checks of a half and of a scaling. A `when` with any bad item is one bad value, and none of its values count.
+  - A scaling gets only the first that applies of: out of reach, no step in range, too many steps, an `absent` pattern in range, only one step in range. An `absent` pattern that's badly written or too wide hides none of these.
+  - A half whose range passes 65504 isn't also told that it's too narrow. A half with `absent` gets one problem for that, whatever the pattern is.
+  - The signals and pages above the first frame are checked against each other, but such a page isn't also told that it has no selector.
+  - A line with an unknown keyword and a `size=` is taken for a misspelled frame, so the signals below it aren't checked against the frame before. With a `when=` and no `size=`, it begins a page, whose name and values aren't checked. Any other is passed over, even if it says `selector`.
 - An overlap is reported on the later signal's line, once for each signal that was first to take one of its bits.
-- The signals and pages above a file's first frame are also checked against each other, but such a page isn't also told that it has no selector.
-- A line with an unknown keyword and a `size=` is taken for a misspelled frame, so the signals below it aren't checked against the frame before. With a `when=` and no `size=`, it begins a page, whose name and values aren't checked. Any other is passed over, even if it says `selector`.
-- A frame's selector is its first signal that says `selector`, however faulty that line is. Each later one is a problem. A first one that's inside a page is a problem too, and only counts for the pages below it.
-- A signal that says `selector` and is signed, a half, or has another scale or offset gets one problem for all of that, besides any for where it stands or for its scaling.
-- A page's values are judged against the selector's `min` and `max` exactly, even if the selector is faulty. A page with values outside them gets one problem.
-- A `when` with any bad item is one bad value, and none of its values count. Otherwise a faulty page still takes its name and its values. A page that repeats earlier pages' values gets one problem, with the least such value and the first line that has it.
-- A page refuses a selector value that's outside the selector's range as it would any signal's. For one that's inside and isn't its own, the refusal gives the step that the value was rounded to.
-- A selector may have `absent`. Its pattern is outside its range, so bytes that hold it hold no page. A page refuses NaN for such a selector as a value that isn't its own, and the refusal gives the pattern.
-- A shared signal packs and unpacks whatever page the bytes hold, even if it was found through a page. So packing the selector alone changes the page, and leaves the other bits as they were.
-- In the summary, a blank line comes before the `no page` line and before each page. Values are in decimal, and two neighbors are already a range, as in `8..9`. A line about a shared signal's end or its pattern is repeated under each page.
-- A line ends at LF, CR LF or CR. Nothing else ends a comment, not even Unicode's line separator U+2028.
-- Invisible characters and bytes that aren't UTF-8 are allowed in comments. A byte order mark may begin the file, but not a later line.
+- A selector that's signed, a half, or has another scale or offset gets one problem for all of that, besides any for where it stands or for its scaling.
+- A page gets one problem for all its values outside the selector's range, and one for all that it repeats, with the least such value and the first line that has it. A faulty page still takes its name and its values.
+- Where a message quotes the file, it shows an invisible or a control character as an escape, such as `\u{200b}`.
+
+### The summary
+- Under a table, the lines about ends come before those about patterns, each in the signals' order, with `min` before `max`. Ends are judged exactly, so if a half's `min` equals its `max` and no half does, both get a line. Either zero is given as 0. A shared signal's lines are repeated under each page.
+- A blank line comes before the `no page` line and before each page. Their values are in decimal, and two neighbors are already a range, as in `8..9`.

@@ -72,15 +72,15 @@ A line is `frame NAME`, `page NAME` or `signal NAME`, followed by settings in an
 | signal | `start=0 length=12` | Its start bit, and from 1 to 64 bits. |
 | signal | `little` or `big` | Its byte order. |
 | signal | `signed` or `unsigned` | Whether the raw value is in two's complement. For a half, whether `min` may be negative. |
-| signal | `scale=0.5 offset=-40` | The physical value is raw × scale + offset. The offset is 0 if it's left out. If `min` is below `max`, at least two raw values have to land between them. |
-| signal | `half` | In place of a scale: an IEEE 754 half float, of length 16. If `min` is below `max`, they mustn't round to the same half. |
-| signal | `min=-40 max=85` | Its physical range, with both ends included. |
+| signal | `scale=0.5 offset=-40` | The physical value is raw × scale + offset. The scale may be negative but not 0, and the offset is 0 if it's left out. If `min` is below `max`, at least two raw values have to land between them. |
+| signal | `half` | In place of a scale: an IEEE 754 half float, of length 16, with a range inside ±65504. If `min` is below `max`, they mustn't round to the same half. |
+| signal | `min=-40 max=85` | Its physical range, with both ends included. They may be equal. |
 | signal | `absent=0xff` | The bits that mean no reading, for a scaled signal. Optional. |
 | signal | `selector` | Its value chooses the frame's page. Optional. |
 
 `scale`, `offset`, `min` and `max` may each be a fraction, with no spaces, which means exactly that quotient. So a byte for 0 to 100 % has `scale=100/255`, and 3.3 V in 12 bits has `scale=3.3/4095`.
 
-Packing never picks a step outside the range, so a rounded scale can cost a signal its end. Where an end is more than half a step from the nearest step inside the range, the summary says so under the frame's table. With `scale=0.392157 max=100`, it has the line ``throttle: `max` is packed as 99.607878``. A half is always rounded to the nearest, and gets such a line for an end that's packed as a value outside its range: with `max=30010`, ``gain: `max` is packed as 30016``.
+A value is packed as the nearest step inside the range, so that a command never passes its limit. So a rounded scale can cost a signal its end. Where an end is more than half a step from the nearest step inside the range, the summary says so under the frame's table. With `scale=0.392157 max=100`, it has the line ``throttle: `max` is packed as 99.607878``. A half is always rounded to the nearest, and gets such a line for an end that's packed as a value outside its range: with `max=30010`, ``gain: `max` is packed as 30016``.
 
 Bits are numbered as in a DBC file: bit 0 is the lowest of byte 0, and bit 8 the lowest of byte 1. A little-endian signal starts at its least significant bit, and a big-endian one at its most significant. So the first two bytes are `start=0 length=16 little` or `start=7 length=16 big`.
 
@@ -116,7 +116,7 @@ limit = bms.page("limit") else panic("bms has a limit page")
 bytes = limit.pack([2.0, 5.0, -2.0])  // kind, tick and amps
 if bms.page_in(bytes) is some(page) { Console.print("{page.name}: {page.unpack(bytes)}") }
 ```
-A page refuses to pack a selector value that isn't its own once it's rounded to a step, and to unpack bytes that hold one. Given the wrong count of values, it fails with `wrong_page_count`, which names the page, where a frame fails with `wrong_count`. Its own signals refuse to pack or unpack a physical value in such bytes, but their raw calls ignore the selector. The frame itself lists, finds and unpacks only the shared signals, and refuses to be packed whole.
+A page refuses to pack a selector value that isn't its own once it's rounded to a step, and to unpack bytes that hold one. Given the wrong count of values, it fails with `wrong_page_count`, which names the page, where a frame fails with `wrong_count`. Its own signals refuse to pack or unpack a physical value in such bytes, but their raw calls ignore the selector. A shared signal works whatever page the bytes hold, even if it was found through a page, so packing the selector alone changes the page and leaves the other bits as they were. The frame itself lists, finds and unpacks only the shared signals, and refuses to be packed whole.
 
 The summary shows the frame with its shared signals, then any values left over, as in `no page when kind is 4..6,8..9`, and then each page. In bench/, 50,000 pages compile in 0.5 s, and `page_in` takes 100 ns among them. A file without pages can be compiled into a `const`, but one with pages has to be compiled as the program runs.
 
@@ -127,7 +127,7 @@ Two jobs that many of these rules rest on are only tested: reading a file's text
 - A file is accepted exactly when every line could be read and none breaks a rule. So these are all rejected: an overlap, a bit outside its frame, a scaling that's out of reach or stuck on one step, a faulty selector, an `absent` pattern that's too wide or is a step in its range, and a page whose value is repeated or outside the selector's range.
 - An accepted file gives all of its frames, pages and signals, in order, and no others. Each frame has its line's name, id and size, and each page its line's name and values. Each signal has its line's name, start, length, order and range, and is a selector if its line says so. It's a half, or has its line's sign, scale, offset and `absent` pattern.
 - In a rejected file, each rule that a line breaks is reported on that line, and no other is. No problem is in the list twice. A badly written line is only proved to get at least one problem for that.
-- One problem can hide another until it's mended, and the rule above allows for that. NOTES.md lists most such cases. The others are that `min` above `max` hides the other checks of the range, an unreadable `scale` or `offset` hides the checks of both, and `half` with either of those hides the checks of a half.
+- One problem can hide another until it's mended, and the rule above allows for that. NOTES.md lists the cases.
 - A line that's read without a fault has every setting that it needs, each taken from the word that names it.
 - A scaling is out of reach exactly when its raw range doesn't cover the declared range. Any other is accepted exactly when it has a step in the range, or two if `min` is below `max`, is within the limits of floats in NOTES.md, and has no such step as its `absent` pattern. All of that is judged in exact fractions.
 - If an accepted signal's `min` is below its `max`, it has at least two steps in its range, or as a half accepts at least two different half-precision values. That those come back as different values once they're packed is only tested.
