@@ -1,11 +1,10 @@
 import ./field { Field }
-import ./number { Number, Range }
+import ./number { Range }
+import ./number_helpers { exact }
 import ./placement { ByteOrder, Length, Placement }
 import ./problem { Overlap }
 import ./scaled { Scaled }
 import ./signal { Mismatch }
-
-fn exact(text: Str) -> Number { Number.parse(text) else panic("that isn't a number") }
 
 // An unsigned signal in a frame of 4 bytes, whose physical value is its raw value.
 fn counter(name: Str, start: Size, length: Length, order: ByteOrder) -> Signal {

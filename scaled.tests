@@ -1,7 +1,6 @@
 import ./decimal
+import ./number_helpers { exact }
 import ./placement { Length }
-
-fn exact(text: Str) -> Number { Number.parse(text) else panic("that isn't a number") }
 
 // The numbers are the scale, the offset, the min and the max.
 fn scaled(length: Length, is_signed: Bool, numbers: Str) -> Scaled {

@@ -1,7 +1,6 @@
-import ./number { Number, Range }
+import ./number { Range }
+import ./number_helpers { exact }
 import ./placement { Placement }
-
-fn exact(text: Str) -> Number { Number.parse(text) else panic("that isn't a number") }
 
 fn speed() -> Signal {
   field = Field(Placement { start: 3, length: 12, order: :big }, is_signed: true, frame_size: 3)

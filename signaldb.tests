@@ -1,6 +1,7 @@
 import codec
 import random
 import unicode
+import ./tests/helpers { file_with, frame_with, problems }
 
 const rig = """
   # A test rig.
@@ -11,11 +12,6 @@ const rig = """
 
   frame heartbeat size=0
   """
-
-fn problems(definitions: [u8]) -> Text {
-  _ = compile(definitions) catch rejected { return "{rejected}" }
-  ""
-}
 
 test "a file compiles into frames that pack and unpack" {
   database = compile(rig)
@@ -246,14 +242,6 @@ test "no character that's unsafe to print gets from a file into a message or a s
       expect shown.char_list().filter(each => each != '\n' and each.is_unsafe_to_print()) == []
     }
   }
-}
-
-fn file_with(length: Int, settings: Str) -> Text {
-  "frame f size={length.ceil_div(8)}\nsignal s start=0 length={length} little {settings}"
-}
-
-fn frame_with(length: Int, settings: Str) -> Frame {
-  compile(file_with(length, settings)).frames[0]
 }
 
 test "a fraction's steps are packed and unpacked exactly" {

@@ -1,5 +1,6 @@
 import ./compiler
 import ./number { Number }
+import ./tests/helpers { file_with, row_and_remarks }
 
 fn summary_of(text: Str) -> Text { of_frame(compiler.compile_frames(text)[0]) }
 
@@ -59,8 +60,7 @@ test "a fraction is shown as it was written" {
 
 // Returns the table's scale, offset, min and max, for a frame with one signal of 16 bits.
 fn numbers_in_table(settings: Str) -> Text {
-  text = summary_of("frame f size=2\nsignal a start=0 length=16 little {settings}")
-  text.lines()[6].words().list().last_items(4).join(" ")
+  row_and_remarks(file_with(16, settings))[0].words().list().last_items(4).join(" ")
 }
 
 test numbers_in_table {
@@ -101,38 +101,32 @@ test "each number in the table is the file's, and is as written only if it has t
   }
 }
 
-// Returns the lines under the table, for a frame with one signal of 8 bits.
-fn remarks_on(settings: Str) -> Text {
-  text = summary_of("frame f size=1\nsignal s start=0 length=8 little {settings}")
-  text.lines()[6..].map(line => line.trim()).join("; ")
+// Returns the lines under the table, for a frame with one signal.
+fn remarks_on(length: Int, settings: Str) -> Text {
+  row_and_remarks(file_with(length, settings))[1..].map(line => line.trim()).join("; ")
 }
 
 test remarks_on {
-  "unsigned scale=100/255 min=0 max=100"              => ""
-  "unsigned scale=0.392157 min=0 max=100"             => "s: `max` is packed as 99.607878"
-  "unsigned scale=1 min=0.4 max=10.6"                 => "s: `min` is packed as 1; s: `max` is packed as 10"
-  "signed scale=-1 min=0.4 max=10.6"                  => "s: `min` is packed as 1; s: `max` is packed as 10"
-  "unsigned scale=1 min=0.5 max=11.5"                 => ""
-  "unsigned scale=1 min=0.49999999999999999999 max=2" => "s: `min` is packed as 1"
-  "unsigned scale=2/6 min=0 max=0.9"                  => "s: `max` is packed as 2/3"
+  8, "unsigned scale=100/255 min=0 max=100"              => ""
+  8, "unsigned scale=0.392157 min=0 max=100"             => "s: `max` is packed as 99.607878"
+  8, "unsigned scale=1 min=0.4 max=10.6"                 => "s: `min` is packed as 1; s: `max` is packed as 10"
+  8, "signed scale=-1 min=0.4 max=10.6"                  => "s: `min` is packed as 1; s: `max` is packed as 10"
+  8, "unsigned scale=1 min=0.5 max=11.5"                 => ""
+  8, "unsigned scale=1 min=0.49999999999999999999 max=2" => "s: `min` is packed as 1"
+  8, "unsigned scale=2/6 min=0 max=0.9"                  => "s: `max` is packed as 2/3"
 }
 
-fn remarks_on_half(settings: Str) -> Text {
-  text = summary_of("frame f size=2\nsignal a start=0 length=16 little {settings}")
-  text.lines()[7..].map(line => line.trim()).join("; ")
-}
-
-test remarks_on_half {
-  "unsigned half min=1e-8 max=30010"                 => "a: `min` is packed as 0; a: `max` is packed as 30016"
-  "signed half min=-0.3 max=0.1"                     => "a: `min` is packed as -0.300048828125"
-  "signed half min=-1 max=-1e-9"                     => "a: `max` is packed as 0"
-  "signed half min=-8 max=30000"                     => ""
-  "signed half min=0 max=1000.00000000000000001"     => ""
-  "signed half min=0 max=999.99999999999999999"      => "a: `max` is packed as 1000"
-  "signed half min=0 max=5e-8"                       => "a: `max` is packed as 0.000000059604644775390625"
-  "signed half min=-65504.0000000000001 max=65503.9" => "a: `max` is packed as 65504"
+test remarks_on {
+  16, "unsigned half min=1e-8 max=30010"                 => "s: `min` is packed as 0; s: `max` is packed as 30016"
+  16, "signed half min=-0.3 max=0.1"                     => "s: `min` is packed as -0.300048828125"
+  16, "signed half min=-1 max=-1e-9"                     => "s: `max` is packed as 0"
+  16, "signed half min=-8 max=30000"                     => ""
+  16, "signed half min=0 max=1000.00000000000000001"     => ""
+  16, "signed half min=0 max=999.99999999999999999"      => "s: `max` is packed as 1000"
+  16, "signed half min=0 max=5e-8"                       => "s: `max` is packed as 0.000000059604644775390625"
+  16, "signed half min=-65504.0000000000001 max=65503.9" => "s: `max` is packed as 65504"
   // An end may also be packed past the other one.
-  "signed half min=2049 max=2049"                    => "a: `min` is packed as 2048; a: `max` is packed as 2048"
+  16, "signed half min=2049 max=2049"                    => "s: `min` is packed as 2048; s: `max` is packed as 2048"
 }
 
 test "a half's lines about ends go among the others, under each table that has it" {

@@ -1,7 +1,7 @@
 // Checks signals that can say that they have no reading from outside, by example.
 
-import codec
 import signaldb { Frame }
+import ./helpers { bytes_of, changed, file_with, frame_with, problems }
 
 const sensors = """
   frame pod id=0x20 size=4
@@ -22,21 +22,6 @@ const nan = F64.nan()
 
 fn pod() -> Frame { signaldb.compile(sensors).frames[0] }
 
-fn bytes_of(hex: Str) -> List<u8> { codec.from_hex(hex) else panic("that isn't hex") }
-
-// The sensors' file, with a change to one line.
-fn changed(line: Int, before: Str, after: Str) -> Text {
-  var lines = sensors.lines().map(content => "{content}")
-  if not lines[line - 1].contains(before) { panic("the line doesn't say that") }
-  lines[line - 1] = lines[line - 1].replace(before, after)
-  lines.join("\n")
-}
-
-fn problems(definitions: Str) -> Text {
-  _ = signaldb.compile(definitions) catch rejected { return "{rejected}" }
-  ""
-}
-
 test "a pattern that's badly written, too wide or out of place is one problem" {
   expect problems(sensors) == ""
 
@@ -54,34 +39,35 @@ test "a pattern that's badly written, too wide or out of place is one problem" {
     (3, "scale=0.01", "half", "a half can't have `absent`"),
     (1, "size=4", "size=4 absent=0", "\"absent=0\" doesn't belong on this line"),
   ] {
-    expect problems(changed(line, before, after)) == "line {line}: {message}"
+    expect problems(changed(sensors, line, before, after)) == "line {line}: {message}"
   }
 }
 
 test "a faulty pattern hides no other problem, and a faulty scale doesn't hide it" {
   too_wide = "line 2: `absent` doesn't fit in the signal's 8 bits"
   short = "line 2: the raw values only reach from -40 to 215, which falls short of the range"
-  expect problems(changed(2, "125 absent=255", "216 absent=256")) == "{too_wide}\n{short}"
-  expect problems(changed(2, "125 absent=255", "216 absent=x")).lines()[1..] == [short]
-  expect problems(changed(2, "unsigned scale=1", "").replace("=255", "=256")).lines()[2..]
+  expect problems(changed(sensors, 2, "125 absent=255", "216 absent=256")) == "{too_wide}\n{short}"
+  expect problems(changed(sensors, 2, "125 absent=255", "216 absent=x")).lines()[1..] == [short]
+  expect problems(changed(sensors, 2, "unsigned scale=1", "").replace("=255", "=256")).lines()[2..]
     == [too_wide]
-  expect problems(changed(2, "length=8", "").replace("=255", "=256"))
+  expect problems(changed(sensors, 2, "length=8", "").replace("=255", "=256"))
     == "line 2: `length` is missing"
 }
 
 test "`absent` on a half is one problem whatever its pattern, beside the half's own" {
   pattern = each("0", "0x10000", "2.5")
-  expect problems(changed(4, "scale=1", "half absent={pattern}"))
+  expect problems(changed(sensors, 4, "scale=1", "half absent={pattern}"))
     == "line 4: a half can't have `absent`\nline 4: a half has to be 16 bits long"
 }
 
 test "a signal may still be named absent" {
-  expect signaldb.compile(changed(4, "gear", "absent")).frames[0].signal("absent") is not none
+  expect signaldb.compile(changed(sensors, 4, "gear", "absent")).frames[0].signal("absent")
+    is not none
 }
 
 // Returns the reading that a pattern of 8 bits is rejected for also being.
 fn clash_in(settings: Str) -> Text {
-  found = problems("frame f size=1\nsignal s start=0 length=8 little {settings}")
+  found = problems(file_with(8, settings))
   found.trim_prefix("line 2: `absent` is also the reading ")
     .trim_suffix(", so narrow the range or use another pattern")
 }
@@ -101,7 +87,7 @@ test clash_in {
 }
 
 test "a pattern isn't compared with a range that's faulty" {
-  expect problems(changed(2, "max=125", "max=216"))
+  expect problems(changed(sensors, 2, "max=125", "max=216"))
     == "line 2: the raw values only reach from -40 to 215, which falls short of the range"
 }
 
@@ -153,15 +139,14 @@ test "a pattern may have 64 bits" {
     ("unsigned", "0x8000000000000000", "0000000000000080", "ffffffffffffff7f"),
     ("signed", "0x8000000000000000", "0000000000000080", "0100000000000080"),
   ] {
-    settings = "start=0 length=64 little {sign} scale=1 min=0 max=1000 absent={pattern}"
-    wide = signaldb.compile("frame f size=8\nsignal s {settings}").frames[0]
+    wide = frame_with(64, "{sign} scale=1 min=0 max=1000 absent={pattern}")
     expect wide.pack([nan]) == bytes_of(hex) and wide.unpack(bytes_of(hex))[0].is_nan()
     expect wide.unpack(bytes_of(neighbor))[0].is_finite()
   }
 }
 
 test "a value at the range's end isn't rounded to a pattern just past it" {
-  frame = signaldb.compile(changed(2, "max=125", "max=214.9")).frames[0]
+  frame = signaldb.compile(changed(sensors, 2, "max=125", "max=214.9")).frames[0]
   expect frame.unpack(frame.pack([214.9, 0.0, 0.0])) == [214.0, 0.0, 0.0]
 }
 
@@ -193,13 +178,14 @@ test "a selector that has no reading chooses no page" {
 }
 
 test "the summary gives each pattern in hex, under the table" {
-  plain = signaldb.compile(changed(2, "absent=255", "").replace("absent=0x8000", "")).summary()
-  expect signaldb.compile(changed(2, "=255", each("=255", "=0xff", "=0X00FF"))).summary()
+  plain =
+    signaldb.compile(changed(sensors, 2, "absent=255", "").replace("absent=0x8000", "")).summary()
+  expect signaldb.compile(changed(sensors, 2, "=255", each("=255", "=0xff", "=0X00FF"))).summary()
     == "{plain}  heat: 0xff means no reading\n  tilt: 0x8000 means no reading\n"
 }
 
 test "the lines about patterns come after all those about ends" {
-  expect signaldb.compile(changed(4, "min=0 max=6", "min=1 max=6.9 absent=0"))
+  expect signaldb.compile(changed(sensors, 4, "min=0 max=6", "min=1 max=6.9 absent=0"))
       .summary()
       .lines()
       .last_items(4)

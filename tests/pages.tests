@@ -1,7 +1,7 @@
 // Checks frames that have pages from outside, by example.
 
-import codec
 import signaldb { Frame, Page }
+import ./helpers { bytes_of, changed, problems }
 
 const battery = """
   frame bms id=0x300 size=4
@@ -18,21 +18,6 @@ const battery = """
 fn bms() -> Frame { signaldb.compile(battery).frames[0] }
 
 fn page(name: Str) -> Page { bms().page(name) else panic("no such page") }
-
-fn bytes_of(hex: Str) -> List<u8> { codec.from_hex(hex) else panic("that isn't hex") }
-
-// The battery's file, with a change to one line.
-fn changed(line: Int, before: Str, after: Str) -> Text {
-  var lines = battery.lines().map(content => "{content}")
-  if not lines[line - 1].contains(before) { panic("the line doesn't say that") }
-  lines[line - 1] = lines[line - 1].replace(before, after)
-  lines.join("\n")
-}
-
-fn problems(definitions: Str) -> Text {
-  _ = signaldb.compile(definitions) catch rejected { return "{rejected}" }
-  ""
-}
 
 test "a frame with a selector and no pages packs as any other" {
   plain = signaldb.compile(battery.lines()[..3].join("\n")).frames[0]
@@ -51,14 +36,14 @@ test "a selector's physical value has to be its raw value" {
       "start=0 length=4 little unsigned scale=-1 offset=9",
     ),
   ] {
-    expect problems(changed(2, before, after))
+    expect problems(changed(battery, 2, before, after))
       == "line 2: a selector has to be unsigned, with a scale of 1 and an offset of 0"
   }
 
   selector = "frame f size=2\nsignal s start=0 length=16 little min=0 max=9 selector"
   expect problems("{selector} {each("unsigned half", "signed scale=1")}")
     == "line 2: a selector has to be unsigned, with a scale of 1 and an offset of 0"
-  expect problems(changed(2, "scale=1", each("scale=2/2", "scale=1.0 offset=0/5"))) == ""
+  expect problems(changed(battery, 2, "scale=1", each("scale=2/2", "scale=1.0 offset=0/5"))) == ""
 }
 
 test "a faulty selector gets one problem, and still counts as one" {
@@ -73,7 +58,7 @@ test "a faulty selector gets one problem, and still counts as one" {
     (3, "tick", "selector", ""),
   ] {
     expected = if message.is_empty() { "" } else { "line {line}: {message}" }
-    expect problems(changed(line, before, after)) == expected
+    expect problems(changed(battery, line, before, after)) == expected
   }
 }
 
@@ -131,18 +116,18 @@ test "a fault in or under a page's line is one problem" {
     (6, "start=24", "start=23", "bit 23 already belongs to the signal on line 5"),
     (6, "offset=-40 min=-40", "min=0 selector", "the frame already has a selector, on line 2"),
   ] {
-    expect problems(changed(line, before, after)) == "line {line}: {message}"
+    expect problems(changed(battery, line, before, after)) == "line {line}: {message}"
   }
 
   list = each("9..8", "8,", "-1", "18/2")
-  expect problems(changed(9, "=9", "={list}"))
+  expect problems(changed(battery, 9, "=9", "={list}"))
     == "line 9: `when` has to be whole numbers and rising ranges, such as 1..3,0x10, not \"{list}\""
 }
 
 test "pages may reuse each other's bits and names, and not the shared signals'" {
-  expect problems(changed(8, "amps", "volts")) == ""
-  expect problems(changed(9, "=9", "=9,9..9")) == ""
-  expect problems(changed(8, "start=15", "start=7")) == """
+  expect problems(changed(battery, 8, "amps", "volts")) == ""
+  expect problems(changed(battery, 9, "=9", "=9,9..9")) == ""
+  expect problems(changed(battery, 8, "start=15", "start=7")) == """
     line 8: bit 0 already belongs to the signal on line 2
     line 8: bit 4 already belongs to the signal on line 3
     """
@@ -150,7 +135,7 @@ test "pages may reuse each other's bits and names, and not the shared signals'" 
 
 test "each page needs a selector above it" {
   message = "the frame has no `selector` signal above this page"
-  without = changed(2, " selector", "")
+  without = changed(battery, 2, " selector", "")
   expect problems(without) == "line 4: {message}\nline 7: {message}\nline 9: {message}"
   expect problems(without.replace("offset=-40 min=-40", "min=0 selector"))
     == "line 4: {message}\nline 6: a selector has to be above its frame's pages"
@@ -163,25 +148,26 @@ test "each page needs a selector above it" {
 }
 
 test "a page's values are judged by the selector's range exactly, even if it's faulty" {
-  expect problems(changed(2, "min=0 max=9", "min=1e-30 max=8.99999999999999999999")) == """
+  expect problems(changed(battery, 2, "min=0 max=9", "min=1e-30 max=8.99999999999999999999")) == """
     line 4: the value 0 is outside the selector's range
     line 9: the value 9 is outside the selector's range
     """
-  expect problems(changed(2, "scale=1 min=0 max=9", "scale=2 min=0 max=8")) == """
+  expect problems(changed(battery, 2, "scale=1 min=0 max=9", "scale=2 min=0 max=8")) == """
     line 2: a selector has to be unsigned, with a scale of 1 and an offset of 0
     line 9: the value 9 is outside the selector's range
     """
 }
 
 test "a page that repeats values gets one problem, with the least and its first line" {
-  expect problems(changed(9, "=9", "=2..9"))
+  expect problems(changed(battery, 9, "=9", "=2..9"))
     == "line 9: the value 2 already belongs to the page on line 7"
-  expect problems(changed(9, "=9", "=7,2..10\npage more when=3..4\npage last when=4")) == """
-    line 9: the value 10 is outside the selector's range
-    line 9: the value 2 already belongs to the page on line 7
-    line 10: the value 3 already belongs to the page on line 7
-    line 11: the value 4 already belongs to the page on line 9
-    """
+  expect problems(changed(battery, 9, "=9", "=7,2..10\npage more when=3..4\npage last when=4"))
+    == """
+      line 9: the value 10 is outside the selector's range
+      line 9: the value 2 already belongs to the page on line 7
+      line 10: the value 3 already belongs to the page on line 7
+      line 11: the value 4 already belongs to the page on line 9
+      """
   expect problems("{battery}\n{battery.replace("bms id=0x300", "other")}") == ""
 }
 
@@ -338,7 +324,7 @@ test "the summary shows the shared signals, the values left over, and then each 
 }
 
 test "the summary has no line about values left over if there are none, or no pages" {
-  full = signaldb.compile(changed(9, "=9", "=4..6,8..9")).summary()
+  full = signaldb.compile(changed(battery, 9, "=9", "=4..6,8..9")).summary()
   expect not full.contains("no page") and full.contains("\npage idle, when kind is 4..6,8..9\n")
   expect not signaldb.compile(battery.lines()[..3].join("\n")).summary().contains("page")
 }
