@@ -3,6 +3,17 @@
 import codec
 import signaldb { Frame }
 
+// A sound file, with each kind of signal and an empty frame.
+pub const rig = """
+  # A test rig.
+  frame drive id=0x101 size=6
+    signal speed start=0  length=12 little signed   scale=0.01 min=-20 max=20  # m/s
+    signal heat  start=23 length=10 big    unsigned scale=0.25 offset=-40 min=-40 max=150
+    signal gain  start=39 length=16 big    signed   half min=-8 max=8
+
+  frame heartbeat size=0
+  """
+
 // Returns a file's problems, one on each line, or nothing if it's accepted.
 pub fn problems(definitions: [u8]) -> Text {
   _ = signaldb.compile(definitions) catch rejected { return "{rejected}" }

@@ -1,0 +1,102 @@
+// Checks which problems a file gets, and in what order.
+
+import ./helpers { file_with, problems }
+
+test "every problem is reported at once, with its line" {
+  expect problems("""
+    signal stray start=0 length=1 little unsigned scale=1 min=0 max=1
+    frame a id=1 size=2
+      signal x start=0 length=8 little unsigned scale=1 min=0 max=256
+      signal x start=7 length=10 little unsigned scale=4 min=1 max=3
+
+    frame a id=0x1 size=4
+      signal x start=0 length=16 big signed half min=0 max=1
+      signal y start=24 length=8 little unsigned half min=-1 max=1e5
+      signl z
+    """)
+    == """
+      line 1: there's no `frame` line above this signal
+      line 3: the raw values only reach from 0 to 255, which falls short of the range
+      line 4: the name is already used on line 3
+      line 4: no raw value lands between `min` and `max`
+      line 4: the signal runs past the end of its frame, which would need `size=3`
+      line 4: bit 7 already belongs to the signal on line 3
+      line 6: the name is already used on line 2
+      line 6: the id is already used on line 2
+      line 8: a half has to be 16 bits long
+      line 8: an unsigned half can't have a negative `min`
+      line 8: a half only reaches from -65504 to 65504, which falls short of the range
+      line 9: a line has to begin with `frame`, `page` or `signal`, not "signl"
+      """
+}
+
+test "a setting that's given three times is one problem" {
+  expect problems(file_with(16, "unsigned scale=1 min=0 max=9 absent=255 absent=255 absent=255"))
+    == "line 2: `absent` is given more than once"
+  expect problems(file_with(16, "little little unsigned scale=1 min=0 max=9"))
+    == "line 2: `little` or `big` is given more than once"
+}
+
+test "a stray word is one problem on each line that has it, where it first comes" {
+  expect problems(file_with(16, "unsigned scale = 1 min = 0 max = 9")) == """
+    line 2: "scale" doesn't belong on this line
+    line 2: "=" doesn't belong on this line
+    line 2: "1" doesn't belong on this line
+    line 2: "min" doesn't belong on this line
+    line 2: "0" doesn't belong on this line
+    line 2: "max" doesn't belong on this line
+    line 2: "9" doesn't belong on this line
+    line 2: `min` is missing
+    line 2: `max` is missing
+    line 2: `scale` or `half` is missing
+    """
+  expect problems("frame f size=1 x x\nframe g size=1 x y x") == """
+    line 1: "x" doesn't belong on this line
+    line 2: "x" doesn't belong on this line
+    line 2: "y" doesn't belong on this line
+    """
+}
+
+test "each signal above the first frame is reported" {
+  expect problems("""
+    signal x start=0 length=8 little unsigned scale=1 min=0 max=1
+    signal y start=7 length=8 little unsigned scale=1 min=0 max=1
+    frame a size=2
+    """)
+    == """
+      line 1: there's no `frame` line above this signal
+      line 2: there's no `frame` line above this signal
+      line 2: bit 7 already belongs to the signal on line 1
+      """
+}
+
+test "a broken line neither hides problems nor invents them" {
+  expect problems("""
+    frame a size=eight
+      signal x start=64 length=8 little unsigned scale=1 min=0
+      signal y start=71 length=8 little unsigned scale=1 min=0 max=1
+      signal z start=64 length=8 unsigned scale=1 min=-1 max=1
+    frme b size=8
+      signal x start=64 length=8 little unsigned scale=1 min=0 max=1
+    """)
+    == """
+      line 1: `size` has to be a count of bytes, not "eight"
+      line 2: `max` is missing
+      line 3: bit 71 already belongs to the signal on line 2
+      line 4: `little` or `big` is missing
+      line 4: the raw values only reach from 0 to 255, which falls short of the range
+      line 5: a line has to begin with `frame`, `page` or `signal`, not "frme"
+      """
+}
+
+test "a huge frame costs no more to compile than a small one" {
+  expect problems("""
+    frame a size=1000000000000000
+      signal x start=7999999999999999 length=8 big unsigned scale=1 min=0 max=1
+      signal y start=7999999999999999 length=2 little unsigned scale=1 min=0 max=1
+    """)
+    == """
+      line 3: the signal runs past the end of its frame, which would need `size=1000000000000001`
+      line 3: bit 7999999999999999 already belongs to the signal on line 2
+      """
+}
