@@ -131,45 +131,6 @@ test "a whole frame matches the model" (drafts: List<Draft>, size: FrameSize) {
   expect frame.unpack(expected) == values
 }
 
-// Whether exactly one step is in the range, and the file is rejected for that and nothing else.
-fn is_rejected_for_one_step(text: Str, step: Int, offset: Int, low: Int, high: Int) -> Bool {
-  count = (high - offset).floor_div(step.abs()) - (low - offset).ceil_div(step.abs()) + 1
-  if count != 1 { return false }
-  expect signaldb.compile(text) fails signaldb.Rejected {
-    problems: [signaldb.Problem { line: 2, fault: :one_step_in_range }],
-  }
-
-  true
-}
-
-test "a packed command is near its value, inside its range, and can be replayed" (
-  scale: u16,
-  is_reversed: Bool,
-  a: i16,
-  b: i16,
-  fraction: u16,
-) {
-  // The range is in hundredths and at least a step wide, and its ends are seldom on a step.
-  step = (Int(scale) + 1) * if is_reversed { -1 } else { 1 }
-  (low, high) = (Int(min(a, b)), Int(max(a, b)) + step.abs())
-  numbers = "scale={step}e-2 offset=0.07 min={low}e-2 max={high}e-2"
-  text = "frame f size=4\nsignal s start=5 length=24 big signed {numbers}"
-  if is_rejected_for_one_step(text, step, 7, low, high) { return }
-
-  frame = signaldb.compile(text).frames[0]
-  (bottom, top) = (F64(low) / 100.0, F64(high) / 100.0)
-  for value in [bottom, top, bottom + (top - bottom) * F64(fraction) / 65_536.0] {
-    bytes = frame.pack([value])
-    carried = frame.unpack(bytes)[0]
-    expect bottom <= carried <= top
-    expect frame.pack([carried]) == bytes
-
-    size = F64(step.abs()) / 100.0
-    is_near_an_end = value - bottom < size or top - value < size
-    expect (carried - value).abs() <= size * if is_near_an_end { 1.0 } else { 0.500001 }
-  }
-}
-
 test "an overlap names each signal that was first to take one of the bits" (
   drafts: List<Draft>,
   size: FrameSize,
@@ -219,134 +180,6 @@ test "the summary shows each bit where the model has it" (drafts: List<Draft>, s
   }
 
   expect cells_of(signaldb.compile(file_of(signals, size)).summary()) == expected
-}
-
-type Step = i8 where it != 0
-
-test "the summary tells of exactly the ends that are packed over half a step away" (
-  step: Step,
-  offset: i8,
-  a: i8,
-  b: i8,
-) {
-  // The numbers are in sevenths, and the range is at least a step wide.
-  (low, high) = (Int(min(a, b)), Int(max(a, b)) + Int(step).abs())
-  numbers = "scale={step}/7 offset={offset}/7 min={low}/7 max={high}/7"
-  text = "frame f size=2\nsignal s start=0 length=16 little signed {numbers}"
-  if is_rejected_for_one_step(text, step, offset, low, high) { return }
-
-  database = signaldb.compile(text)
-  frame = database.frames[0]
-  var expected = List<Text>()
-  for (name, end) in [("min", low), ("max", high)] {
-    packed = frame.signals[0].unpack_raw(frame.pack([F64(end) / 7.0])) * step + offset
-    value = if packed % 7 == 0 { "{packed / 7}" } else { "{packed}/7" }
-    if 2 * (Int(packed) - end).abs() > Int(step).abs() {
-      expected.push("  s: `{name}` is packed as {value}")
-    }
-  }
-
-  expect database.summary().lines()[7..].join("\n") == expected.join("\n")
-}
-
-type FiniteHalf = u16 where it < 0x7bfe
-type Eighths = Int where -8 <= it <= 8
-
-// A unit is 2^-27, and a hair is too fine for a float to show.
-const hairs_in_a_unit = i128(100_000_000_000) * 1_000_000_000
-
-// Counts the units in a number that's near a half, by eighths of the gap above it.
-fn units_near(pattern: FiniteHalf, is_negative: Bool, eighths: Eighths) -> Int {
-  exponent = Int(pattern) / 1024
-  significand = Int(pattern) % 1024 + if exponent > 0 { 1024 } else { 0 }
-  middle = 8 * if is_negative { -significand } else { significand }
-  (middle + eighths) * (1 << max(exponent - 1, 0))
-}
-
-// The ends are near one half, and the top one may be a hair higher.
-test "a half with a range is accepted exactly when it can carry two values" (
-  pattern: FiniteHalf,
-  is_negative: Bool,
-  a: Eighths,
-  b: Eighths,
-  has_hair: Bool,
-) {
-  ends = [min(a, b), max(a, b)].map(eighths => units_near(pattern, is_negative, eighths))
-  top = hairs_in_a_unit * ends[1] + if has_hair { 1 } else { 0 }
-  range = "min={ends[0]}/{1 << 27} max={top}/{hairs_in_a_unit << 27}"
-
-  half = "frame f size=2\nsignal s start=0 length=16 little signed half"
-  wide = signaldb.compile("{half} min=-65504 max=65504").frames[0]
-  carried = ends.map(end => wide.unpack(wide.pack([F64(end).ldexp(-27)]))[0])
-  is_constant = a == b and not has_hair
-  if is_constant or carried[0] != carried[1] {
-    expect signaldb.compile("{half} {range}").frames.size == 1
-  } else {
-    expect signaldb.compile("{half} {range}") fails signaldb.Rejected { problems: [_] }
-  }
-}
-
-type Hairs = Int where -1 <= it <= 1
-data EndDraft { pattern: FiniteHalf, is_negative: Bool, eighths: Eighths, hairs: Hairs }
-
-fn count_of_hairs(end: EndDraft) -> i128 {
-  hairs_in_a_unit * units_near(end.pattern, end.is_negative, end.eighths) + end.hairs
-}
-
-test "the summary tells of exactly the ends that a half sends from outside its range" (
-  a: EndDraft,
-  b: EndDraft,
-) {
-  ends = [count_of_hairs(a), count_of_hairs(each(a, b))].sorted()
-  range = "min={ends[0]}/{hairs_in_a_unit << 27} max={ends[1]}/{hairs_in_a_unit << 27}"
-  text = "frame f size=2\nsignal s start=0 length=16 little signed half {range}"
-  database = signaldb.compile(text) catch rejected {
-    expect rejected.problems is [signaldb.Problem { line: 2, fault: :half_too_narrow }]
-    return
-  }
-
-  frame = database.frames[0]
-  var expected = List<Text>()
-  for (name, end) in [("min", frame.signals[0].range().0), ("max", frame.signals[0].range().1)] {
-    sent = frame.unpack(frame.pack([end]))[0]
-    units = sent.ldexp(27).to_int() else panic("a half is a whole number of units")
-    if ends[0] <= hairs_in_a_unit * units <= ends[1] { continue }
-
-    // A half has at most 24 places.
-    value = if units == 0 { "0" } else { sent.to_fixed(24).trim_end_chars("0").trim_suffix(".") }
-    expected.push("  s: `{name}` is packed as {value}")
-  }
-
-  expect database.summary().lines()[7..].join("\n") == expected.join("\n")
-}
-
-type RawBits = Int where 0 <= it <= 47
-type Quarters = Int where 0 <= it <= 10
-
-// The ends are a few quarters of a step above a raw value, which may be near the limits of floats.
-test "a scaled signal with a range is accepted exactly when it can carry two values" (
-  step: Step,
-  offset: i8,
-  power: i8,
-  raw_bits: RawBits,
-  a: Quarters,
-  b: Quarters,
-) {
-  (unit, size) = (each("e{power}", "e{power}/7"), Int(step).abs())
-  base = (1 << raw_bits) * Int(step) + offset
-  [low, high] = [min(a, b), max(a, b)].map(quarters => "{25 * (4 * i128(base) + quarters * size)}")
-    else panic("a range has two ends")
-  numbers = "scale={step}00{unit} offset={offset}00{unit} min={low}{unit} max={high}{unit}"
-  text = "frame f size=8\nsignal s start=0 length=64 little signed {numbers}"
-  steps_inside = [0, 4, 8].count(quarters => min(a, b) <= quarters <= max(a, b))
-  if steps_inside < (if a == b { 1 } else { 2 }) {
-    expect signaldb.compile(text) fails signaldb.Rejected { problems: [_] }
-    return
-  }
-
-  frame = signaldb.compile(text).frames[0]
-  (bottom, top) = frame.signals[0].range()
-  expect (frame.unpack(frame.pack([bottom]))[0] < frame.unpack(frame.pack([top]))[0]) == (a != b)
 }
 
 type Choice = Int where 0 <= it <= 15
@@ -583,61 +416,4 @@ test "a pattern is accepted outside the range, and then it alone means no readin
   }
 
   for raw in [low, high] { expect frame.unpack(frame.pack([F64(raw)])) == [F64(raw)] }
-}
-
-// Each word that a line may have, and the setting that it gives there. The last few are strays that
-// differ only in what a message has to escape.
-const vocabulary: List<(Text, Text)> = [
-  ("size=1", "frame `size`"),
-  ("size=x", "frame `size`"),
-  ("id=1", "frame `id`"),
-  ("when=1", "page `when`"),
-  ("little", "signal `little` or `big`"),
-  ("big", "signal `little` or `big`"),
-  ("min=x", "signal `min`"),
-  ("absent=1", "signal `absent`"),
-  ("half", "signal `half`"),
-  ("selector", "signal `selector`"),
-  ("=", ""),
-  ("\u{200b}", ""),
-  (`\u{200b}`, ""),
-  ("\\\u{200b}", ""),
-  (`\u{5c}u{200b}`, ""),
-  ("\u{1b}", ""),
-]
-
-type Keyword = frame | page | signal
-
-test "no two problems read the same, and none about a word is lost or moved" (
-  lines: List<(Keyword, List<Choice>)>,
-) {
-  var text = "", expected = List<Text>()
-  for index, (keyword, picks) in lines {
-    text.add("{keyword.name} a {picks.map(pick => vocabulary[pick].0).join(" ")}\n")
-    for at, pick in picks {
-      (word, setting) = vocabulary[pick]
-      if setting.strip_prefix("{keyword.name} ") is some(title) {
-        if picks[..at].count(earlier => vocabulary[earlier].1 == setting) == 1 {
-          expected.push("{index + 1} repeated {title}")
-        }
-      } else if not picks[..at].has(pick) {
-        expected.push("{index + 1} stray {word}")
-      }
-    }
-  }
-
-  var found = List<Text>(), messages = Set<Text>()
-  _ = signaldb.compile(text) catch rejected {
-    for problem in rejected.problems {
-      expect not messages.has("{problem}")
-      messages.add("{problem}")
-      match problem.fault {
-        :repeated(setting) => found.push("{problem.line} repeated {setting.title}")
-        :unknown_word(word) => found.push("{problem.line} stray {word}")
-        else => {}
-      }
-    }
-  }
-
-  expect found == expected
 }

@@ -1,5 +1,6 @@
 // Checks which problems a file gets, and in what order.
 
+import signaldb { compile }
 import ./helpers { file_with, problems }
 
 test "every problem is reported at once, with its line" {
@@ -99,4 +100,62 @@ test "a huge frame costs no more to compile than a small one" {
       line 3: the signal runs past the end of its frame, which would need `size=1000000000000001`
       line 3: bit 7999999999999999 already belongs to the signal on line 2
       """
+}
+
+// Each word that a line may have, and the setting that it gives there. The last few are strays that
+// differ only in what a message has to escape.
+const vocabulary: List<(Text, Text)> = [
+  ("size=1", "frame `size`"),
+  ("size=x", "frame `size`"),
+  ("id=1", "frame `id`"),
+  ("when=1", "page `when`"),
+  ("little", "signal `little` or `big`"),
+  ("big", "signal `little` or `big`"),
+  ("min=x", "signal `min`"),
+  ("absent=1", "signal `absent`"),
+  ("half", "signal `half`"),
+  ("selector", "signal `selector`"),
+  ("=", ""),
+  ("\u{200b}", ""),
+  (`\u{200b}`, ""),
+  ("\\\u{200b}", ""),
+  (`\u{5c}u{200b}`, ""),
+  ("\u{1b}", ""),
+]
+
+type Keyword = frame | page | signal
+type Pick = Int where 0 <= it < vocabulary.size
+
+test "no two problems read the same, and none about a word is lost or moved" (
+  lines: List<(Keyword, List<Pick>)>,
+) {
+  var text = "", expected = List<Text>()
+  for index, (keyword, picks) in lines {
+    text.add("{keyword.name} a {picks.map(pick => vocabulary[pick].0).join(" ")}\n")
+    for at, pick in picks {
+      (word, setting) = vocabulary[pick]
+      if setting.strip_prefix("{keyword.name} ") is some(title) {
+        if picks[..at].count(earlier => vocabulary[earlier].1 == setting) == 1 {
+          expected.push("{index + 1} repeated {title}")
+        }
+      } else if not picks[..at].has(pick) {
+        expected.push("{index + 1} stray {word}")
+      }
+    }
+  }
+
+  var found = List<Text>(), messages = Set<Text>()
+  _ = compile(text) catch rejected {
+    for problem in rejected.problems {
+      expect not messages.has("{problem}")
+      messages.add("{problem}")
+      match problem.fault {
+        :repeated(setting) => found.push("{problem.line} repeated {setting.title}")
+        :unknown_word(word) => found.push("{problem.line} stray {word}")
+        else => {}
+      }
+    }
+  }
+
+  expect found == expected
 }

@@ -21,7 +21,7 @@ test "a scaling whose offset is too much for floats is rejected" {
     "signed scale=0.001 offset=1e15 min=0 max=1",
     "unsigned scale=1 offset=0.5 min=0.5 max=9007199254740000",
   )
-  expect compile("frame f size=8\nsignal s start=0 length=64 little {numbers}") fails Rejected {
+  expect compile(file_with(64, numbers)) fails Rejected {
     problems: [Problem { line: 2, fault: :too_many_steps }],
   }
 }
@@ -33,8 +33,7 @@ test "a scale that a float can't tell from 0.1 still costs its range the last st
 
 test "a step just outside the range doesn't pass for the range's end" {
   // The scale is 360 / 255 as a calculator gives it, so raw 255 is 360.000000000000015.
-  heading = "start=0 length=8 little unsigned scale=1.411764705882353 min=0 max=360"
-  compass = compile("frame f size=1\nsignal s {heading}").frames[0]
+  compass = frame_with(8, "unsigned scale=1.411764705882353 min=0 max=360")
   expect compass.pack(compass.unpack([255])) fails :out_of_range("s", _)
   expect compass.pack(compass.unpack([254])) == [254]
 
@@ -85,4 +84,98 @@ test "a problem that isn't the scaling's doesn't hide that it has one step" {
     found = problems(file_with(16, "unsigned scale=1000 min=0 max=5 {setting}")).lines()
     expect found.size == 2 and found.has("line 2: {fault}") and found.has("line 2: {one_step}")
   }
+}
+
+// Whether exactly one step is in the range, and the file is rejected for that and nothing else.
+fn is_rejected_for_one_step(text: Str, step: Int, offset: Int, low: Int, high: Int) -> Bool {
+  count = (high - offset).floor_div(step.abs()) - (low - offset).ceil_div(step.abs()) + 1
+  if count != 1 { return false }
+  expect compile(text) fails Rejected { problems: [Problem { line: 2, fault: :one_step_in_range }] }
+
+  true
+}
+
+test "a packed command is near its value, inside its range, and can be replayed" (
+  scale: u16,
+  is_reversed: Bool,
+  a: i16,
+  b: i16,
+  fraction: u16,
+) {
+  // The range is in hundredths and at least a step wide, and its ends are seldom on a step.
+  step = (Int(scale) + 1) * if is_reversed { -1 } else { 1 }
+  (low, high) = (Int(min(a, b)), Int(max(a, b)) + step.abs())
+  numbers = "scale={step}e-2 offset=0.07 min={low}e-2 max={high}e-2"
+  text = "frame f size=4\nsignal s start=5 length=24 big signed {numbers}"
+  if is_rejected_for_one_step(text, step, 7, low, high) { return }
+
+  frame = compile(text).frames[0]
+  (bottom, top) = (F64(low) / 100.0, F64(high) / 100.0)
+  for value in [bottom, top, bottom + (top - bottom) * F64(fraction) / 65_536.0] {
+    bytes = frame.pack([value])
+    carried = frame.unpack(bytes)[0]
+    expect bottom <= carried <= top
+    expect frame.pack([carried]) == bytes
+
+    size = F64(step.abs()) / 100.0
+    is_near_an_end = value - bottom < size or top - value < size
+    expect (carried - value).abs() <= size * if is_near_an_end { 1.0 } else { 0.500001 }
+  }
+}
+
+type Step = i8 where it != 0
+
+test "the summary tells of exactly the ends that are packed over half a step away" (
+  step: Step,
+  offset: i8,
+  a: i8,
+  b: i8,
+) {
+  // The numbers are in sevenths, and the range is at least a step wide.
+  (low, high) = (Int(min(a, b)), Int(max(a, b)) + Int(step).abs())
+  numbers = "scale={step}/7 offset={offset}/7 min={low}/7 max={high}/7"
+  text = file_with(16, "signed {numbers}")
+  if is_rejected_for_one_step(text, step, offset, low, high) { return }
+
+  database = compile(text)
+  frame = database.frames[0]
+  var expected = List<Text>()
+  for (name, end) in [("min", low), ("max", high)] {
+    packed = frame.signals[0].unpack_raw(frame.pack([F64(end) / 7.0])) * step + offset
+    value = if packed % 7 == 0 { "{packed / 7}" } else { "{packed}/7" }
+    if 2 * (Int(packed) - end).abs() > Int(step).abs() {
+      expected.push("  s: `{name}` is packed as {value}")
+    }
+  }
+
+  expect database.summary().lines()[7..].join("\n") == expected.join("\n")
+}
+
+type RawBits = Int where 0 <= it <= 47
+type Quarters = Int where 0 <= it <= 10
+
+// The ends are a few quarters of a step above a raw value, which may be near the limits of floats.
+test "a scaled signal with a range is accepted exactly when it can carry two values" (
+  step: Step,
+  offset: i8,
+  power: i8,
+  raw_bits: RawBits,
+  a: Quarters,
+  b: Quarters,
+) {
+  (unit, size) = (each("e{power}", "e{power}/7"), Int(step).abs())
+  base = (1 << raw_bits) * Int(step) + offset
+  [low, high] = [min(a, b), max(a, b)].map(quarters => "{25 * (4 * i128(base) + quarters * size)}")
+    else panic("a range has two ends")
+  numbers = "scale={step}00{unit} offset={offset}00{unit} min={low}{unit} max={high}{unit}"
+  text = file_with(64, "signed {numbers}")
+  steps_inside = [0, 4, 8].count(quarters => min(a, b) <= quarters <= max(a, b))
+  if steps_inside < (if a == b { 1 } else { 2 }) {
+    expect compile(text) fails Rejected { problems: [_] }
+    return
+  }
+
+  frame = compile(text).frames[0]
+  (bottom, top) = frame.signals[0].range()
+  expect (frame.unpack(frame.pack([bottom]))[0] < frame.unpack(frame.pack([top]))[0]) == (a != b)
 }
