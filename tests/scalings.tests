@@ -86,30 +86,50 @@ test "a problem that isn't the scaling's doesn't hide that it has one step" {
   }
 }
 
-// Whether exactly one step is in the range, and the file is rejected for that and nothing else.
-fn is_rejected_for_one_step(text: Str, step: Int, offset: Int, low: Int, high: Int) -> Bool {
-  count = (high - offset).floor_div(step.abs()) - (low - offset).ceil_div(step.abs()) + 1
-  if count != 1 { return false }
-  expect compile(text) fails Rejected { problems: [Problem { line: 2, fault: :one_step_in_range }] }
+// A file of one signal, and that signal's numbers as counts of some unit. The range is at least a
+// step wide, and its ends are seldom on a step.
+data Drawn { file: Text, step: Int, offset: Int, low: Int, high: Int }
 
-  true
+fn Drawn.has_one_step(self) -> Bool {
+  (@high - @offset).floor_div(@step.abs()) == (@low - @offset).ceil_div(@step.abs())
+}
+
+type Step = i8 where it != 0
+data Hundredths { scale: u16, is_reversed: Bool, a: i16, b: i16 }
+data Sevenths { step: Step, offset: i8, a: i8, b: i8 }
+
+fn Hundredths.drawn(self) -> Drawn {
+  step = (Int(@scale) + 1) * if @is_reversed { -1 } else { 1 }
+  (low, high) = (Int(min(@a, @b)), Int(max(@a, @b)) + step.abs())
+  numbers = "scale={step}e-2 offset=0.07 min={low}e-2 max={high}e-2"
+  file = "frame f size=4\nsignal s start=5 length=24 big signed {numbers}"
+  Drawn { file, step, offset: 7, low, high }
+}
+
+fn Sevenths.drawn(self) -> Drawn {
+  (low, high) = (Int(min(@a, @b)), Int(max(@a, @b)) + Int(@step).abs())
+  file = file_with(16, "signed scale={@step}/7 offset={@offset}/7 min={low}/7 max={high}/7")
+  Drawn { file, step: @step, offset: @offset, low, high }
+}
+
+test "a range that's a step wide is rejected exactly when only one step is in it" (
+  hundredths: Hundredths,
+  sevenths: Sevenths,
+) {
+  for drawn in [hundredths.drawn(), sevenths.drawn()] {
+    expect problems(drawn.file) == if drawn.has_one_step() { "line 2: {one_step}" } else { "" }
+  }
 }
 
 test "a packed command is near its value, inside its range, and can be replayed" (
-  scale: u16,
-  is_reversed: Bool,
-  a: i16,
-  b: i16,
+  hundredths: Hundredths,
   fraction: u16,
 ) {
-  // The range is in hundredths and at least a step wide, and its ends are seldom on a step.
-  step = (Int(scale) + 1) * if is_reversed { -1 } else { 1 }
-  (low, high) = (Int(min(a, b)), Int(max(a, b)) + step.abs())
-  numbers = "scale={step}e-2 offset=0.07 min={low}e-2 max={high}e-2"
-  text = "frame f size=4\nsignal s start=5 length=24 big signed {numbers}"
-  if is_rejected_for_one_step(text, step, 7, low, high) { return }
+  drawn = hundredths.drawn()
+  if drawn.has_one_step() { return }
 
-  frame = compile(text).frames[0]
+  Drawn { file, step, low, high, .. } = drawn
+  frame = compile(file).frames[0]
   (bottom, top) = (F64(low) / 100.0, F64(high) / 100.0)
   for value in [bottom, top, bottom + (top - bottom) * F64(fraction) / 65_536.0] {
     bytes = frame.pack([value])
@@ -123,27 +143,20 @@ test "a packed command is near its value, inside its range, and can be replayed"
   }
 }
 
-type Step = i8 where it != 0
-
 test "the summary tells of exactly the ends that are packed over half a step away" (
-  step: Step,
-  offset: i8,
-  a: i8,
-  b: i8,
+  sevenths: Sevenths,
 ) {
-  // The numbers are in sevenths, and the range is at least a step wide.
-  (low, high) = (Int(min(a, b)), Int(max(a, b)) + Int(step).abs())
-  numbers = "scale={step}/7 offset={offset}/7 min={low}/7 max={high}/7"
-  text = file_with(16, "signed {numbers}")
-  if is_rejected_for_one_step(text, step, offset, low, high) { return }
+  drawn = sevenths.drawn()
+  if drawn.has_one_step() { return }
 
-  database = compile(text)
+  Drawn { file, step, offset, low, high } = drawn
+  database = compile(file)
   frame = database.frames[0]
   var expected = List<Text>()
   for (name, end) in [("min", low), ("max", high)] {
     packed = frame.signals[0].unpack_raw(frame.pack([F64(end) / 7.0])) * step + offset
     value = if packed % 7 == 0 { "{packed / 7}" } else { "{packed}/7" }
-    if 2 * (Int(packed) - end).abs() > Int(step).abs() {
+    if 2 * (Int(packed) - end).abs() > step.abs() {
       expected.push("  s: `{name}` is packed as {value}")
     }
   }
