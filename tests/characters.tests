@@ -1,4 +1,4 @@
-// Checks names and messages that have invisible or unsafe characters.
+// Checks names and messages that have invisible, unsafe or look-alike characters.
 
 import signaldb { Problem, Rejected, compile }
 import unicode
@@ -81,4 +81,17 @@ test "an invisible character in any word is refused, and the message shows where
       }
     }
   }
+}
+
+test "names that only look alike are different" {
+  (composed, combined) = ("\u{e9}", "e\u{301}")
+  flag = "length=1 little unsigned scale=1 min=0 max=1"
+  frame = compile("""
+    frame f size=1
+      signal {composed} start=0 {flag}
+      signal {combined} start=1 {flag}
+    """).frames[0]
+  expect frame.pack([0.0, 1.0]) == [0x02]
+  expect frame.signal(composed) is some(first) and first.unpack([0x02]) == 0.0
+  expect frame.signal(combined) is some(second) and second.unpack([0x02]) == 1.0
 }

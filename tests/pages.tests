@@ -15,6 +15,19 @@ const battery = """
     page idle when=9
   """
 
+// Its pages reuse the same bits, and some of its numbers aren't printed as their floats are.
+const meter = """
+  frame rig size=4
+    signal kind start=0 length=4 little unsigned scale=1 min=0 max=6/2 selector
+    page cell when=0
+      signal volts start=8 length=16 little unsigned scale=0.001 min=0 max=5
+      signal load start=24 length=8 little unsigned scale=0.10000000000000001 min=0 max=25.5 absent=255
+    page limit when=1
+      signal amps start=8 length=16 little unsigned scale=1/100 min=0 max=20
+    page trim when=2
+      signal gain start=8 length=16 little signed half min=-1/3 max=5/3
+  """
+
 fn bms() -> Frame { signaldb.compile(battery).frames[0] }
 
 fn page(name: Str) -> Page { bms().page(name) else panic("no such page") }
@@ -259,6 +272,38 @@ test "a page's own signal has a physical value only in its page, and a raw one i
   expect other == bytes_of("52740e00")
 }
 
+test "a call with several faults gives the first that applies, and changes no byte" {
+  frame = signaldb.compile(meter).frames[0]
+  limit = frame.pages[1]
+  var short = bytes_of("0000"), bytes = bytes_of("00000000"), refusals = List<Text>()
+  limit.pack_into([1.0], edit short) catch refusal { refusals.push("{refusal}") }
+  limit.pack_into([0.0], edit bytes) catch refusal { refusals.push("{refusal}") }
+  limit.pack_into([0.0, 37.0], edit bytes) catch refusal { refusals.push("{refusal}") }
+  limit.pack_into([0.0, 1.0], edit bytes) catch refusal { refusals.push("{refusal}") }
+  limit.own_signals[0].pack(37.0, edit bytes) catch refusal { refusals.push("{refusal}") }
+  frame.pack_into([1.0, 1.0], edit short) catch refusal { refusals.push("{refusal}") }
+  expect short == bytes_of("0000") and bytes == bytes_of("00000000")
+  expect refusals == [
+    "the frame has 4 bytes, not 2",
+    "the page limit has 2 signals, not 1",
+    "37 is outside the range of amps",
+    "the selector's value 0 doesn't choose the page limit",
+    "the selector's value 0 doesn't choose the page limit",
+    "the frame rig has pages, so it has to be packed as one of them",
+  ]
+}
+
+test "packing the selector alone changes the page, and leaves the other bits" {
+  frame = signaldb.compile(meter).frames[0]
+  (kind, cell, limit) = (frame.signals[0], frame.pages[0], frame.pages[1])
+  var bytes = cell.pack([0.0, 3.7, 25.5])
+  expect bytes == bytes_of("00740efe")
+
+  kind.pack(1.0, edit bytes)
+  expect bytes == bytes_of("01740efe") and frame.page_in(bytes)?.name == "limit"
+  expect limit.unpack(bytes) == [1.0, 37.0] and not limit.own_signals[0].accepts(37.0)
+}
+
 test "bytes hold the page that their selector chooses, if any" {
   frame = bms()
   for (hex, name) in [("50740e41", "cell"), ("52c00000", "limit"), ("09000000", "idle")] {
@@ -320,6 +365,37 @@ test "the summary shows the shared signals, the values left over, and then each 
       A  kind    0      4       little  unsigned  1      0       0    9
       B  tick    4      4       little  unsigned  1      0       0    15
 
+    """
+}
+
+test "the summary shows numbers as they were written under pages too" {
+  // The bit maps are left out, and each run of spaces becomes one.
+  blocks = signaldb.compile(meter).summary().split_text("\n\n").list()
+  shown = blocks.flat_map(block => {
+    if block.contains("  byte  ") { block.lines().first_items(1) } else { block.lines() }
+  })
+
+  expect shown.map(line => line.words().list().join(" ")).join("\n") == """
+    frame rig, 4 bytes
+    signal start length order sign scale offset min max
+    A kind 0 4 little unsigned 1 0 0 6/2
+    no page when kind is 3
+    page cell, when kind is 0
+    signal start length order sign scale offset min max
+    A kind 0 4 little unsigned 1 0 0 6/2
+    B volts 8 16 little unsigned 0.001 0 0 5
+    C load 24 8 little unsigned 0.10000000000000001 0 0 25.5
+    load: `max` is packed as 25.40000000000000254
+    load: 0xff means no reading
+    page limit, when kind is 1
+    signal start length order sign scale offset min max
+    A kind 0 4 little unsigned 1 0 0 6/2
+    B amps 8 16 little unsigned 1/100 0 0 20
+    page trim, when kind is 2
+    signal start length order sign scale offset min max
+    A kind 0 4 little unsigned 1 0 0 6/2
+    B gain 8 16 little - half - -1/3 5/3
+    gain: `max` is packed as 1.6669921875
     """
 }
 

@@ -31,6 +31,56 @@ test "every problem is reported at once, with its line" {
       """
 }
 
+test "some problems wait until another is mended" {
+  for (settings, message) in [
+    ("scale=1 min=300 max=299", "`min` is above `max`"),
+    (
+      "scale=2 offset=x min=0 max=9 selector",
+      "`offset` has to be a number that a 64-bit float can hold, not \"x\"",
+    ),
+    ("half scale=1 min=-1 max=1e9", "a half can't have a `scale` or an `offset`"),
+  ] {
+    expect problems("frame f size=2\nsignal a start=0 length=8 little unsigned {settings}")
+      == "line 2: {message}"
+  }
+}
+
+test "a missing frame is a line's first problem, and a missing selector follows its words" {
+  expect problems("""
+    signal a start=0 length=8 little unsigned scale=1 min=0 max=300 x
+    page p when=0 y
+    frame f size=1
+    page p when=0 z
+    """)
+    == """
+      line 1: there's no `frame` line above this signal
+      line 1: "x" doesn't belong on this line
+      line 1: the raw values only reach from 0 to 255, which falls short of the range
+      line 2: there's no `frame` line above this page
+      line 2: "y" doesn't belong on this line
+      line 4: "z" doesn't belong on this line
+      line 4: the frame has no `selector` signal above this page
+      """
+}
+
+test "a signal's problems are about its words, name, encoding, place and selector, in order" {
+  expect problems("""
+    frame f size=1
+    signal a start=0 length=4 little unsigned scale=1 min=0 max=9 selector
+    signal a start=3 length=8 little unsigned scale=2 min=0 max=1 absent=256 selector x
+    """)
+    == """
+      line 3: "x" doesn't belong on this line
+      line 3: the name is already used on line 2
+      line 3: `absent` doesn't fit in the signal's 8 bits
+      line 3: only one raw value lands between `min` and `max`, so use a finer scale
+      line 3: the signal runs past the end of its frame, which would need `size=2`
+      line 3: bit 3 already belongs to the signal on line 2
+      line 3: a selector has to be unsigned, with a scale of 1 and an offset of 0
+      line 3: the frame already has a selector, on line 2
+      """
+}
+
 test "a setting that's given three times is one problem" {
   expect problems(file_with(16, "unsigned scale=1 min=0 max=9 absent=255 absent=255 absent=255"))
     == "line 2: `absent` is given more than once"
