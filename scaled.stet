@@ -7,8 +7,9 @@ import ./field { Width }
 import ./fraction { Fraction }
 import ./grid { Grid, judges_alike, size, spans_alike }
 import ./number { Number, Range, Scale }
-import ./problem { Fault, Setting }
+import ./problem { Fault }
 import ./scaling { Scaling }
+import ./setting { Setting }
 
 must only panic explicitly
 

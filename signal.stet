@@ -5,7 +5,7 @@ import ./field { Field }
 import ./half_float { HalfFloat, is_within_halves, rounded }
 import ./plain
 import ./scaled { FarEnd, Scaled }
-import ./syntax { Verbatim }
+import ./setting { Verbatim }
 import ./values { Values }
 
 must only panic explicitly

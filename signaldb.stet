@@ -7,6 +7,7 @@ import ./frame
 import ./page
 import ./problem
 import ./rules
+import ./setting
 import ./signal
 import ./summary
 import ./values
@@ -25,7 +26,7 @@ pub type Problem = problem.Problem
 pub type Fault = problem.Fault
 pub type Overlap = problem.Overlap
 pub type Repeat = problem.Repeat
-pub type Setting = problem.Setting
+pub type Setting = setting.Setting
 
 // A file's frames, in the order that it gives them.
 pub type Database {

@@ -3,8 +3,8 @@
 import unicode
 import ./frame { Frame }
 import ./page { Page }
-import ./problem { Setting }
 import ./scaled { Scaled }
+import ./setting { Setting }
 import ./signal { Signal }
 import ./values { Span, Values }
 

@@ -7,7 +7,8 @@ part wording
 
 import ./number { Number, Range, Scale }
 import ./placement { ByteOrder, Length }
-import ./problem { Fault, Setting, is_invisible }
+import ./problem { Fault, is_invisible }
+import ./setting { Setting, Verbatim }
 import ./values { Span, Values, covers }
 
 must only panic explicitly
@@ -44,10 +45,6 @@ pub data SignalLine {
 
 // A scaled signal has a scale and an offset.
 pub type Kind = half | scaled(Scale, Number)
-
-// The settings that the summary shows as they were written, with their text. They're the fractions,
-// and the decimals whose floats would be printed as other numbers.
-pub type Verbatim = List<(Setting, Text)>
 
 // Each setting on a line, with its value. One that was repeated has none, since either may be
 // meant.
