@@ -3,9 +3,10 @@
 
 part proofs/compiler
 
-import big { Integer }
+import ./ends { EndWarning }
 import ./field { Field, Width }
 import ./frame { Frame }
+import ./grid { Grid }
 import ./half_float { HalfFloat }
 import ./layout { Layout }
 import ./number { Range }
@@ -13,7 +14,7 @@ import ./paging { Paging }
 import ./placement { Placement, ends_inside }
 import ./problem { Fault, Problem, Rejected }
 import ./rules { Rule, Section, mentions }
-import ./scaled { FarEnd, Scaled }
+import ./scaled { Scaled }
 import ./signal { Encoding, Remarks, Signal }
 import ./syntax { FrameLine, Line, PageLine, SignalLine, Statement }
 import ./values { Values, covers }
@@ -406,15 +407,14 @@ fn OpenFrame.lay_out(
     faults.push(:name_in_use(first))
   }
 
-  var remarks = Remarks { verbatim: declared.verbatim }
-  encoding = check_encoding(declared, edit faults, edit remarks.far_ends)
+  encoded = compile_encoding(declared, edit faults)
   placement = placement_of(declared) else return
   proof ends_inside(placement, @layout.size)
   if @header.size is some(size) and placement.end() > size {
     faults.push(:outside_frame(placement.end()))
   }
 
-  overlaps = match signal_of(declared, placement, encoding, remarks, @layout.size) {
+  overlaps = match signal_of(declared, placement, encoded, @layout.size) {
     some(signal) => @layout.add(signal, line)
     none => @layout.reserve(placement, line)
   }
@@ -474,12 +474,11 @@ fn placement_of(declared: SignalLine) -> Placement? {
 fn signal_of(
   declared: SignalLine,
   placement: Placement,
-  take encoding: Encoding?,
-  take remarks: Remarks,
+  take encoded: Encoded?,
   frame_size: Size,
 ) -> Signal? {
   proved require declared.length == placement.length
-  proved require if encoding is some(found) { is_made_for(found, declared) }
+  proved require if encoded is some(found) { is_made_for(found.encoding, declared) }
   claim if result is some(signal) {
     signal.field.placement == placement
       and signal.field.frame_size == frame_size
@@ -489,27 +488,27 @@ fn signal_of(
   claim if declared.is_complete()
       and rules.place_of(declared) == placement
       and placement.end() <= frame_size
-      and old encoding is some(found)
-      and rules.is_encoding_of(found, declared) {
+      and old encoded is some(found)
+      and rules.is_encoding_of(found.encoding, declared) {
     result is some(signal) and rules.is_signal_of(signal, declared)
   }
 
   if placement.end() > frame_size { return none }
-  sound = try encoding
+  Encoded { encoding, end_warnings } = try take encoded
 
   // A half's sign is inside its bit pattern, so its raw value is never negative.
-  field = Field(placement, try declared.is_signed and sound is :scaled(_), frame_size)
-  Signal(try declared.name, field, sound, remarks, declared.is_selector)
+  field = Field(placement, try declared.is_signed and encoding is :scaled(_), frame_size)
+  remarks = Remarks { verbatim: declared.verbatim, end_warnings }
+  Signal(try declared.name, field, encoding, remarks, declared.is_selector)
 }
 
+// An encoding that can carry its signal's range, and the ends that the summary warns of.
+data Encoded { encoding: Encoding, end_warnings: List<EndWarning> }
+
 // Returns none if the signal couldn't carry its range, or there isn't enough to tell.
-fn check_encoding(
-  declared: SignalLine,
-  edit faults: List<Fault>,
-  edit far_ends: List<FarEnd>,
-) -> Encoding? {
-  claim if result is some(encoding) { is_made_for(encoding, declared) }
-  claim if result is some(encoding) { rules.is_encoding_of(encoding, declared) }
+fn compile_encoding(declared: SignalLine, edit faults: List<Fault>) -> Encoded? {
+  claim if result is some(found) { is_made_for(found.encoding, declared) }
+  claim if result is some(found) { rules.is_encoding_of(found.encoding, declared) }
   claim if faults.is_empty() and declared.is_complete() { result is not none }
   claim faults.size >= old faults.size
   claim every rule: Rule {
@@ -523,26 +522,25 @@ fn check_encoding(
   }
 
   match try declared.kind {
-    :half => :half(try check_half(declared, edit faults, edit far_ends))
+    :half => {
+      halves = try check_half(declared, edit faults)
+      Encoded { encoding: :half(halves), end_warnings: ends.of_half(try declared.range) }
+    }
     :scaled(scale, offset) => {
       width = Width { length: try declared.length, is_signed: try declared.is_signed }
       absent = if declared.absent is some(pattern) { width.raw_of(pattern) } else { none }
-      range = try declared.range
-      steps = Scaled(width, scale, offset, range, edit far_ends, absent) catch fault {
+      grid = Grid(scale, offset, try declared.range)
+      steps = Scaled(width, grid, absent) catch fault {
         faults.push(fault)
         return none
       }
 
-      :scaled(steps)
+      Encoded { encoding: :scaled(steps), end_warnings: ends.of_scaled(grid, steps) }
     }
   }
 }
 
-fn check_half(
-  declared: SignalLine,
-  edit faults: List<Fault>,
-  edit far_ends: List<FarEnd>,
-) -> HalfFloat? {
+fn check_half(declared: SignalLine, edit faults: List<Fault>) -> HalfFloat? {
   if declared.length is some(length) and length != half_float.length { faults.push(:half_length) }
   range = try declared.range
   if declared.is_signed == false and range.min.float < 0.0 { faults.push(:negative_unsigned_half) }
@@ -552,23 +550,7 @@ fn check_half(
   }
 
   if halves.has_one_value() and range.max.is_above(range.min) { faults.push(:half_too_narrow) }
-  if half_outside(range, halves.min) is some(packed_as) {
-    far_ends.push(FarEnd { end: :min, packed_as })
-  }
-
-  if half_outside(range, halves.max) is some(packed_as) {
-    far_ends.push(FarEnd { end: :max, packed_as })
-  }
-
   if declared.length == half_float.length { halves } else { none }
-}
-
-// Returns the value of the half that an end is packed as, if that's outside the range.
-fn half_outside(range: Range, end: F64) -> Text? {
-  packed = half_float.to_physical(half_float.to_raw(end))
-  count = Integer.from_float(packed * F64(half_float.unit)) else panic("the end is within halves")
-  unit = Integer.from_int(half_float.unit)
-  if range.has_quotient(count, unit) { none } else { number.exact_text(count, unit) }
 }
 
 spec fn is_made_for(encoding: Encoding, declared: SignalLine) -> Bool {

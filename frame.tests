@@ -1,4 +1,5 @@
 import ./field { Field }
+import ./grid { Grid }
 import ./number { Range }
 import ./number_helpers { exact }
 import ./placement { ByteOrder, Length, Placement }
@@ -12,9 +13,8 @@ fn counter(name: Str, start: Size, length: Length, order: ByteOrder) -> Signal {
 
   field = Field(Placement { start, length, order }, is_signed: false, frame_size: 4)
   range = Range { min: exact("0"), max: exact("{field.width().highest()}") }
-  var remarks = signal.Remarks {}
-  steps = Scaled(field.width(), exact("1"), exact("0"), range, edit remarks.far_ends)
-  Signal(name, field, :scaled(steps), remarks)
+  steps = Scaled(field.width(), Grid(exact("1"), exact("0"), range))
+  Signal(name, field, :scaled(steps), signal.Remarks {})
 }
 
 test "signals of both orders can touch without overlapping" {

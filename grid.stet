@@ -10,18 +10,34 @@ import ./scaling { Scaling }
 
 must only panic explicitly
 
-// A raw value stands for `raw * scale + offset`. All four numbers are counts of 1 / `unit`.
-pub data Grid { scale: Integer, offset: Integer, min: Integer, max: Integer, unit: Denominator }
+// A scaled signal's numbers, borrowed from its line.
+pub data Numbers { scale: read Scale, offset: read Number, range: read Range }
+
+pub spec fn Numbers.exact(self) -> Scaling { Scaling.of(@scale, @offset, @range) }
+
+// A raw value stands for `raw * scale + offset`. All four are `numbers` as counts of 1 / `unit`.
+// Finding that unit can be slow, so one grid serves both to judge a signal and to find its
+// warnings.
+pub type Grid {
+  pub readonly numbers: Numbers,
+  pub readonly scale: Integer,
+  pub readonly offset: Integer,
+  pub readonly min: Integer,
+  pub readonly max: Integer,
+  pub readonly unit: Denominator,
+}
+  claim @scale.value() != 0
+  claim @stands_for(@numbers.exact())
 
 pub fn Grid.new(scale: Scale, offset: Number, range: Range) -> Grid {
-  claim result.scale.value() != 0
-  claim result.stands_for(Scaling.of(scale, offset, range))
+  claim identical(result.numbers, Numbers { scale, offset, range })
 
   unit = least_common_multiple(
     least_common_multiple(scale.bottom, offset.bottom),
     least_common_multiple(range.min.bottom, range.max.bottom),
   )
   Grid {
+    numbers: Numbers { scale, offset, range },
     scale: scale.in_units(unit),
     offset: offset.in_units(unit),
     min: range.min.in_units(unit),

@@ -5,11 +5,10 @@ part proofs/scaled
 import big { Integer }
 import ./field { Width }
 import ./fraction { Fraction }
-import ./grid { Grid, judges_alike, size, spans_alike }
-import ./number { Number, Range, Scale }
+import ./grid { Grid, Numbers, judges_alike, size, spans_alike }
+import ./number { Number, Range }
 import ./problem { Fault }
 import ./scaling { Scaling }
-import ./setting { Setting }
 
 must only panic explicitly
 
@@ -22,10 +21,6 @@ const max_rounded_steps = 1 << 48
 
 // A raw value stands for `(raw * step + base) / divisor`.
 data Formula { step: F64, base: F64, divisor: F64 }
-
-// An end of a range that's packed more than half a step away, or by a half as a value outside the
-// range, and what it's packed as, written out exactly.
-pub data FarEnd { end: Setting, packed_as: Text }
 
 // The raw values from `first` to `last` are those that stand for a value from `min` to `max`.
 pub type Scaled {
@@ -42,17 +37,8 @@ pub type Scaled {
   claim @min.is_finite() and @max.is_finite()
   claim if @absent is some(raw) { not (@first <= raw <= @last) }
 
-// Adds the range's far ends to `far_ends`. A list inside Scaled would make unpacking a tenth
-// slower.
-pub fn Scaled.new(
-  width: Width,
-  scale: Scale,
-  offset: Number,
-  range: Range,
-  edit far_ends: List<FarEnd>,
-  absent: i128? = none,
-) -> Scaled fails Fault {
-  spec exact = Scaling.of(scale, offset, range)
+pub fn Scaled.new(width: Width, grid: Grid, absent: i128? = none) -> Scaled fails Fault {
+  spec exact = grid.numbers.exact()
   spec is_taken = absent is some(raw) and exact.is_in_range(raw)
 
   claim succeeds == (exact.is_sound(width) and not is_taken and not exact.is_stuck())
@@ -69,12 +55,13 @@ pub fn Scaled.new(
   }
 
   claim if succeeds {
-    result.follows(scale, offset, range) and result.absent == absent
+    result.follows(grid.numbers.scale, grid.numbers.offset, grid.numbers.range)
+      and result.absent == absent
   }
 
   claim if succeeds { width.fits(result.first) and width.fits(result.last) }
 
-  grid = Grid(scale, offset, range)
+  Numbers { scale, offset, range } = grid.numbers
   proof judges_alike(grid, exact, width)
   if not grid.is_reached(width) {
     (low, high) = grid.reach(width)
@@ -95,7 +82,6 @@ pub fn Scaled.new(
   }
 
   if first == last and range.max.is_above(range.min) { fail :one_step_in_range }
-  find_far_ends(grid, first, last, edit far_ends)
   Scaled {
     formula: formula_of(scale, offset),
     scale: scale.float,
@@ -106,24 +92,6 @@ pub fn Scaled.new(
     last: Int.of(last) else panic("a span that fits floats has at most 2^53 steps"),
     absent,
   }
-}
-
-fn find_far_ends(grid: Grid, first: i128, last: i128, edit found: List<FarEnd>) {
-  (lowest, highest) = if grid.scale.negative { (last, first) } else { (first, last) }
-  if far_step(grid, grid.min, lowest) is some(packed_as) {
-    found.push(FarEnd { end: :min, packed_as })
-  }
-
-  if far_step(grid, grid.max, highest) is some(packed_as) {
-    found.push(FarEnd { end: :max, packed_as })
-  }
-}
-
-// Returns the value of a raw value's step, if that's more than half a step from `end`.
-fn far_step(grid: Grid, end: Integer, raw: i128) -> Text? {
-  step = grid.step_at(raw)
-  is_far = step.sub(end).magnitude.shl(1).compare(grid.scale.magnitude) > 0
-  if is_far { number.exact_text(step, grid.unit) } else { none }
 }
 
 // Whether it has these numbers, and packing chooses among exactly the steps in their range.

@@ -5,8 +5,7 @@ import ./placement { Length }
 // The numbers are the scale, the offset, the min and the max.
 fn scaled(length: Length, is_signed: Bool, numbers: Str) -> Scaled {
   [scale, offset, low, high] = numbers.words().map(word => exact(word)) else panic("four numbers")
-  var far_ends = List<FarEnd>()
-  Scaled(Width { length, is_signed }, scale, offset, Range { min: low, max: high }, edit far_ends)
+  Scaled(Width { length, is_signed }, Grid(scale, offset, Range { min: low, max: high }))
 }
 
 fn verdict(length: Length, is_signed: Bool, numbers: Str) -> Text {

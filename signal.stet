@@ -1,10 +1,11 @@
 // A compiled signal, which packs its value into a frame's bytes and unpacks it again.
 
 import half { F16 }
+import ./ends { EndWarning }
 import ./field { Field }
 import ./half_float { HalfFloat, is_within_halves, rounded }
 import ./plain
-import ./scaled { FarEnd, Scaled }
+import ./scaled { Scaled }
 import ./setting { Verbatim }
 import ./values { Values }
 
@@ -45,8 +46,9 @@ Refusal is Shown {
 
 pub type Encoding = scaled(Scaled) | half(HalfFloat)
 
-// What the summary shows of a signal, and packing has no use for.
-internal data Remarks { verbatim: Verbatim = [], far_ends: List<FarEnd> = [] }
+// What the summary shows of a signal, and packing has no use for. A list inside Scaled would make
+// unpacking a tenth slower.
+internal data Remarks { verbatim: Verbatim = [], end_warnings: List<EndWarning> = [] }
 
 // What a page's own signals know of it: they mean something only while the selector holds one of
 // these values.

@@ -1,3 +1,4 @@
+import ./grid { Grid }
 import ./number { Range }
 import ./number_helpers { exact }
 import ./placement { Placement }
@@ -5,9 +6,8 @@ import ./placement { Placement }
 fn speed() -> Signal {
   field = Field(Placement { start: 3, length: 12, order: :big }, is_signed: true, frame_size: 3)
   range = Range { min: exact("-20"), max: exact("20") }
-  var remarks = Remarks {}
-  steps = Scaled(field.width(), exact("0.01"), exact("0"), range, edit remarks.far_ends)
-  Signal("speed", field, :scaled(steps), remarks)
+  steps = Scaled(field.width(), Grid(exact("0.01"), exact("0"), range))
+  Signal("speed", field, :scaled(steps), Remarks {})
 }
 
 fn gain() -> Signal {

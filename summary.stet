@@ -42,7 +42,7 @@ fn span_of(steps: Scaled) -> Span? {
 
 fn of_signals(signals: [Signal], size: Size) -> Text {
   if signals.is_empty() { return "  no signals\n" }
-  remarks = far_end_lines(signals) + absent_lines(signals)
+  remarks = end_lines(signals) + absent_lines(signals)
   "{indented(bit_map(signals, size))}\n{indented(legend(signals))}{remarks}"
 }
 
@@ -127,13 +127,11 @@ fn cell(signal: Signal, setting: Setting, value: F64) -> Text {
   written
 }
 
-// A scale that was rounded on a data sheet can cost a range its end, and a half can round past one.
-// The table shows neither.
-fn far_end_lines(signals: [Signal]) -> Text {
+fn end_lines(signals: [Signal]) -> Text {
   var text = ""
   for signal in signals {
-    for far in signal.remarks.far_ends {
-      text.add("  {signal.name}: {far.end.title} is packed as {far.packed_as}\n")
+    for warning in signal.remarks.end_warnings {
+      text.add("  {signal.name}: {warning.end.title} is packed as {warning.packed_as}\n")
     }
   }
 
