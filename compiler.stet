@@ -3,16 +3,12 @@
 
 part proofs/compiler
 
+import ./first_use { earlier_use }
 import ./frame { Frame }
-import ./layout { Layout }
-import ./number { Range }
-import ./paging { Paging }
-import ./placement { ends_inside }
+import ./open_frame { OpenFrame }
 import ./problem { Fault, Problem, Rejected }
 import ./rules { Rule, Section, mentions }
-import ./signal_line
 import ./syntax { FrameLine, Line, PageLine, SignalLine, Statement }
-import ./values { Values, covers }
 
 must only panic explicitly
 
@@ -25,22 +21,6 @@ type Compiler {
   frame_names: Map<Text, Int> = Map(),
   frame_ids: Map<u64, Int> = Map(),
 }
-
-// The frame that signals are being added to. If its size couldn't be read, its layout's is 0.
-type OpenFrame {
-  header: FrameLine,
-  layout: Layout,
-  signal_names: Map<Text, Int> = Map(),
-  // In a page, the shared signals' names are here instead.
-  shared_names: Map<Text, Int> = Map(),
-  selector: Selector? = none,
-  paging: Paging? = none,
-  page_names: Map<Text, Int> = Map(),
-}
-  claim if @paging is some(paging) { paging.is_for(@layout) }
-
-// A frame's first signal that says `selector`, however faulty it is.
-type Selector { line: Int, range: Range? }
 
 pub fn compile_frames(text: Str) -> List<Frame> fails Rejected {
   spec lines = text.lines()
@@ -132,7 +112,7 @@ fn Compiler.add(
     :page(header) => {
       if not @has_frame {
         faults.insert(0, :page_outside_any_frame)
-      } else if @open?.selector is none {
+      } else if @open is some(frame) and not frame.has_selector() {
         faults.push(:no_selector)
       }
 
@@ -247,213 +227,6 @@ fn Compiler.add_signal(
 fn Compiler.close_frame(edit self, above: ProofOnly<List<Section>>) {
   claim if (old self).holds(above) { rules.are_frames_of(@frames, above) }
 
-  var open = @open.take() else return
-  open.close_page(proof_only(rules.open_of(above)))
-  OpenFrame { header, layout, paging, .. } = take open
-  name = header.name else return
-  pages = if take paging is some(done) { done.pages } else { [] }
-  @frames.push(Frame(name, header.id, layout, pages))
-}
-
-fn OpenFrame.new(header: FrameLine) -> OpenFrame {
-  OpenFrame { header, layout: Layout(header.size else 0) }
-}
-
-fn OpenFrame.unknown() -> OpenFrame { OpenFrame(FrameLine { name: none, id: none, size: none }) }
-
-fn OpenFrame.open_page(
-  edit self,
-  header: PageLine,
-  line: Int,
-  edit faults: List<Fault>,
-  section: ProofOnly<Section>,
-) {
-  proved require @tracks(section, line)
-  claim @tracks(section.with_page(header), line + 1)
-  claim faults.size >= old faults.size
-  claim if faults.is_empty()
-      and header.is_complete()
-      and section.selector is not none
-      and (old self).holds(section) {
-    @holds(section.with_page(header))
-  }
-
-  claim every rule: Rule {
-    mentions(faults, rule)
-      == (mentions(old faults, rule) or rules.page_breaks(section, header, rule))
-  }
-
-  @close_page(section)
-  if @paging is none {
-    @paging = Paging(@layout.signals)
-    @layout.share()
-    @shared_names = replace(edit @signal_names, Map())
-  }
-
-  if header.name is some(name) and earlier_use(edit @page_names, name, line) is some(first) {
-    faults.push(:name_in_use(first))
-  }
-
-  if header.values is some(values)
-      and @selector?.range is some(range)
-      and value_outside(values, range) is some(value) {
-    faults.push(:value_out_of_range(value))
-  }
-
-  if edit @paging is some(paging) and paging.open_page(header, line) is some(repeat) {
-    faults.push(:value_in_use(repeat))
-  }
-}
-
-// Ends the open page, if there is one, which leaves just the shared signals.
-fn OpenFrame.close_page(edit self, section: ProofOnly<Section>) {
-  claim @layout.shares_like(old @layout)
-  claim if old @paging is some(before) {
-    @paging is some(paging)
-      and @signal_names.is_empty()
-      and identical(@layout.signals, paging.shared.value)
-      and (every bit: Int { @layout.uses(bit) == @layout.shares(bit) })
-      and every value: i128 { paging.has(value) == before.has(value) }
-  } else {
-    identical(self, old self)
-  }
-
-  claim if (old self).holds(section) {
-    rules.are_signals_of(@layout.signals, section.signals)
-      and rules.are_pages_of(@paging?.pages else [], section.pages)
-  }
-
-  edit paging = @paging else return
-  paging.close_page(edit @layout)
-  @signal_names = Map()
-}
-
-// Returns the least or the greatest of the values, if that's outside the range.
-fn value_outside(values: Values, range: Range) -> u64? {
-  claim if result is some(value) { covers(values.spans, value) and not range.includes(value) }
-  claim if result is none {
-    every value: i128 { not covers(values.spans, value) or range.includes(value) }
-  }
-
-  (least, greatest) = ((try values.spans.first()).first, (try values.spans.last()).last)
-  if not range.has(least) { return least }
-  if not range.has(greatest) { return greatest }
-  prove every value: i128 {
-    if covers(values.spans, value) { range.includes(value) }
-  } by {
-    number.has_no_gaps(range, least, value, greatest)
-  }
-
-  none
-}
-
-fn OpenFrame.add(
-  edit self,
-  declared: SignalLine,
-  line: Int,
-  edit faults: List<Fault>,
-  section: ProofOnly<Section>,
-) {
-  proved require @tracks(section, line)
-  claim @tracks(section.with_signal(declared), line + 1)
-  claim faults.size >= old faults.size
-  claim if faults.is_empty() and declared.is_complete() and (old self).holds(section) {
-    @holds(section.with_signal(declared))
-  }
-
-  claim every rule: Rule {
-    mentions(faults, rule)
-      == (mentions(old faults, rule)
-        or rules.signal_breaks(section, declared, rule)
-        or rules.selector_breaks(section, declared, rule))
-  }
-
-  @lay_out(declared, line, edit faults, section)
-  if declared.is_selector { @add_selector(declared, line, edit faults, section) }
-}
-
-fn OpenFrame.lay_out(
-  edit self,
-  declared: SignalLine,
-  line: Int,
-  edit faults: List<Fault>,
-  section: ProofOnly<Section>,
-) {
-  proved require @header == section.header, @layout.size == (@header.size else 0)
-  proved require @tracks_signals(section.layout(), line)
-  claim @tracks_signals(section.layout() + [declared], line + 1)
-    and @layout.shares_like(old @layout)
-  claim faults.size >= old faults.size
-  claim if faults.is_empty()
-      and declared.is_complete()
-      and @header.size is not none
-      and rules.are_signals_of(old @layout.signals, section.layout()) {
-    rules.are_signals_of(@layout.signals, section.layout() + [declared])
-  }
-
-  claim every rule: Rule {
-    mentions(faults, rule)
-      == (mentions(old faults, rule) or rules.signal_breaks(section, declared, rule))
-  }
-
-  if declared.name is some(name)
-      and (@shared_names.get(name) else earlier_use(edit @signal_names, name, line))
-        is some(first) {
-    faults.push(:name_in_use(first))
-  }
-
-  encoded = signal_line.compile_encoding(declared, edit faults)
-  placement = signal_line.placement_of(declared) else return
-  proof ends_inside(placement, @layout.size)
-  if @header.size is some(size) and placement.end() > size {
-    faults.push(:outside_frame(placement.end()))
-  }
-
-  overlaps = match signal_line.signal_of(declared, placement, encoded, @layout.size) {
-    some(signal) => @layout.add(signal, line)
-    none => @layout.reserve(placement, line)
-  }
-
-  spec before = faults
-  for at, overlap in overlaps {
-    invariant every rule: Rule {
-      mentions(faults, rule) == (mentions(before, rule) or (at > 0 and rule is :no_overlap))
-    }
-
-    faults.push(:overlap(overlap))
-  }
-}
-
-fn OpenFrame.add_selector(
-  edit self,
-  declared: SignalLine,
-  line: Int,
-  edit faults: List<Fault>,
-  section: ProofOnly<Section>,
-) {
-  proved require declared.is_selector,
-    @tracks_selector(section),
-    (@paging is none) == section.pages.is_empty()
-  claim @tracks_selector(section.with_signal(declared))
-  claim faults.size >= old faults.size
-  claim if faults.is_empty() { section.pages.is_empty() }
-  claim every rule: Rule {
-    mentions(faults, rule)
-      == (mentions(old faults, rule) or rules.selector_breaks(section, declared, rule))
-  }
-
-  if not signal_line.may_select(declared) { faults.push(:bad_selector) }
-  if @selector is some(first) {
-    faults.push(:second_selector(first.line))
-    return
-  }
-
-  if @paging is not none { faults.push(:selector_in_page) }
-  @selector = Selector { line, range: declared.range }
-}
-
-// Records that a line uses a key, and returns the first line that did if this one wasn't it.
-fn earlier_use<K: Key + Copy + Owned>(edit uses: Map<K, Int>, key: K, line: Int) -> Int? {
-  first = uses.get_or_insert(key, line)
-  if first == line { none } else { first }
+  open = @open.take() else return
+  @frames.push(open.finish(proof_only(rules.open_of(above))) else return)
 }
