@@ -1,5 +1,5 @@
-// Turns a file's lines into frames. It carries on past each fault, and skips only the checks that
-// need something which couldn't be read.
+// Follows a file's lines from frame to frame, and collects their problems. It carries on past each
+// fault, and skips only the checks that need something which couldn't be read.
 
 part proofs/compiler
 
@@ -8,15 +8,15 @@ import ./frame { Frame }
 import ./open_frame { OpenFrame }
 import ./problem { Fault, Problem, Rejected }
 import ./rules { Rule, Section, mentions }
-import ./syntax { FrameLine, Line, PageLine, SignalLine, Statement }
+import ./syntax { FrameLine, Line, PageLine, Statement }
 
 must only panic explicitly
 
 // Each map gives the line that first used a name or an id.
 type Compiler {
   frames: List<Frame> = [],
-  open: OpenFrame? = none,
-  // Lines above the first frame open a nameless one, so `open` doesn't tell this.
+  // The lines above the first frame go in a nameless one, and are checked against each other there.
+  open: OpenFrame = OpenFrame.unknown(),
   has_frame: Bool = false,
   frame_names: Map<Text, Int> = Map(),
   frame_ids: Map<u64, Int> = Map(),
@@ -46,7 +46,7 @@ pub fn compile_frames(text: Str) -> List<Frame> fails Rejected {
     line = index + 1
     Line { statement, faults: found } = syntax.read_line(content) else continue
     var faults = found
-    compiler.add(statement, line, edit faults, proof_only(above))
+    compiler.check_line(statement, line, edit faults, proof_only(above))
     report(faults, line, edit problems)
     spec above = rules.extended(above, statement)
   }
@@ -89,13 +89,15 @@ fn report(take faults: List<Fault>, line: Int, edit problems: List<Problem>) {
 }
 
 // Checks a line against those above it, and adds what's wrong to the faults that reading it found.
-fn Compiler.add(
+fn Compiler.check_line(
   edit self,
   statement: Statement,
   line: Int,
   edit faults: List<Fault>,
   above: ProofOnly<List<Section>>,
 ) {
+  spec section = rules.open_of(above)
+
   proved require @tracks(above, line)
   claim @tracks(rules.extended(above, statement), line + 1)
   claim faults.size >= old faults.size
@@ -107,28 +109,30 @@ fn Compiler.add(
     mentions(faults, rule) == (mentions(old faults, rule) or rules.breaks(above, statement, rule))
   }
 
+  // Having no frame is a fault of the whole line, so it goes in front of those in the line's words.
+  // Every other fault comes after them.
   match statement {
     :frame(header) => @open_frame(header, line, edit faults, above)
     :page(header) => {
       if not @has_frame {
         faults.insert(0, :page_outside_any_frame)
-      } else if @open is some(frame) and not frame.has_selector() {
+      } else if not @open.has_selector() {
         faults.push(:no_selector)
       }
 
-      @open_page(header, line, edit faults, above)
+      @open.open_page(header, line, edit faults, proof_only(section))
     }
     :signal(declared) => {
       if not @has_frame { faults.insert(0, :outside_any_frame) }
-      @add_signal(declared, line, edit faults, above)
+      @open.add_signal(declared, line, edit faults, proof_only(section))
     }
     // The signals below it mustn't be checked against the last frame.
     :misspelled_frame => {
       @close_frame(above)
-      @open = OpenFrame.unknown()
       @has_frame = true
     }
-    :misspelled_page => @open_page(PageLine { name: none, values: none }, line, edit faults, above)
+    :misspelled_page =>
+      @open.open_page(PageLine { name: none, values: none }, line, edit faults, proof_only(section))
     :unknown => {}
   }
 }
@@ -165,68 +169,10 @@ fn Compiler.open_frame(
   @has_frame = true
 }
 
-fn Compiler.open_page(
-  edit self,
-  header: PageLine,
-  line: Int,
-  edit faults: List<Fault>,
-  above: ProofOnly<List<Section>>,
-) {
-  spec section = rules.open_of(above)
-  spec after = rules.with_open(above, section.with_page(header))
-
-  proved require @tracks(above, line)
-  claim @tracks(after, line + 1)
-  claim faults.size >= old faults.size
-  claim if faults.is_empty()
-      and header.is_complete()
-      and section.selector is not none
-      and (old self).holds(above) {
-    @holds(after)
-  }
-
-  claim every rule: Rule {
-    mentions(faults, rule)
-      == (mentions(old faults, rule) or rules.page_breaks(section, header, rule))
-  }
-
-  if @open is none { @open = OpenFrame.unknown() }
-  if edit @open is some(frame) {
-    frame.open_page(header, line, edit faults, proof_only(section))
-  }
-}
-
-fn Compiler.add_signal(
-  edit self,
-  declared: SignalLine,
-  line: Int,
-  edit faults: List<Fault>,
-  above: ProofOnly<List<Section>>,
-) {
-  spec section = rules.open_of(above)
-  spec after = rules.with_open(above, section.with_signal(declared))
-
-  proved require @tracks(above, line)
-  claim @tracks(after, line + 1)
-  claim faults.size >= old faults.size
-  claim if faults.is_empty() and declared.is_complete() and @has_frame and (old self).holds(above) {
-    @holds(after)
-  }
-
-  claim every rule: Rule {
-    mentions(faults, rule)
-      == (mentions(old faults, rule)
-        or rules.signal_breaks(section, declared, rule)
-        or rules.selector_breaks(section, declared, rule))
-  }
-
-  if @open is none { @open = OpenFrame.unknown() }
-  if edit @open is some(frame) { frame.add(declared, line, edit faults, proof_only(section)) }
-}
-
+// Keeps the open frame if it has a name, and leaves a nameless one in its place.
 fn Compiler.close_frame(edit self, above: ProofOnly<List<Section>>) {
   claim if (old self).holds(above) { rules.are_frames_of(@frames, above) }
 
-  open = @open.take() else return
+  open = replace(edit @open, OpenFrame.unknown())
   @frames.push(open.finish(proof_only(rules.open_of(above))) else return)
 }

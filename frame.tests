@@ -19,9 +19,9 @@ fn counter(name: Str, start: Size, length: Length, order: ByteOrder) -> Signal {
 
 test "signals of both orders can touch without overlapping" {
   var layout = Layout(4)
-  expect layout.add(counter("a", 3, 8, :big), 1) == []
-  expect layout.add(counter("b", 4, 4, :little), 2) == []
-  expect layout.add(counter("c", 8, 4, :little), 3) == []
+  expect layout.keep_if_free(counter("a", 3, 8, :big), 1) == []
+  expect layout.keep_if_free(counter("b", 4, 4, :little), 2) == []
+  expect layout.keep_if_free(counter("c", 8, 4, :little), 3) == []
 
   frame = Frame("f", 7, layout)
   expect frame.signals.map(signal => signal.name) == ["a", "b", "c"]
@@ -30,18 +30,18 @@ test "signals of both orders can touch without overlapping" {
 
 test "an overlap names each earlier signal once, even one that was left out" {
   var layout = Layout(4)
-  expect layout.add(counter("a", 0, 4, :little), 1) == []
+  expect layout.keep_if_free(counter("a", 0, 4, :little), 1) == []
   expect layout.reserve(Placement { start: 4, length: 8, order: :little }, 2) == []
-  expect layout.add(counter("c", 2, 12, :little), 3)
+  expect layout.keep_if_free(counter("c", 2, 12, :little), 3)
     == [Overlap { bit: 2, line: 1 }, Overlap { bit: 4, line: 2 }]
-  expect layout.add(counter("d", 15, 3, :big), 4) == [Overlap { bit: 13, line: 3 }]
+  expect layout.keep_if_free(counter("d", 15, 3, :big), 4) == [Overlap { bit: 13, line: 3 }]
   expect Frame("f", none, layout).signals.size == 1
 }
 
 fn two_counters() -> Frame {
   var layout = Layout(4)
-  _ = layout.add(counter("big", 3, 12, :big), 1)
-  _ = layout.add(counter("little", 16, 12, :little), 2)
+  _ = layout.keep_if_free(counter("big", 3, 12, :big), 1)
+  _ = layout.keep_if_free(counter("little", 16, 12, :little), 2)
   Frame("f", none, layout)
 }
 

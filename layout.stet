@@ -67,8 +67,9 @@ internal spec fn Layout.is_free(self, placement: Placement) -> Bool {
 
 internal fn Layout.new(size: Size) -> Layout { Layout { size } }
 
-// Adds a signal, unless it overlaps earlier ones. Returns an overlap for each of those.
-internal fn Layout.add(edit self, take signal: Signal, line: Int) -> List<Overlap> {
+// Reserves a signal's bits, and keeps the signal unless it overlaps earlier ones. Returns an
+// overlap for each of those.
+internal fn Layout.keep_if_free(edit self, take signal: Signal, line: Int) -> List<Overlap> {
   proved require signal.field.frame_size == @size, signal.condition is none
   claim @shares_like(old self)
   claim identical(

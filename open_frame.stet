@@ -10,7 +10,7 @@ import ./paging { Paging }
 import ./placement { ends_inside }
 import ./problem { Fault }
 import ./rules { Rule, Section, mentions }
-import ./signal_line
+import ./signal_line { Encoded }
 import ./syntax { FrameLine, PageLine, SignalLine }
 import ./values { Values, covers }
 
@@ -18,7 +18,7 @@ must only panic explicitly
 
 // The frame that signals are being added to. If its size couldn't be read, its layout's is 0.
 pub type OpenFrame {
-  header: FrameLine,
+  pub readonly header: FrameLine,
   layout: Layout,
   signal_names: Map<Text, Int> = Map(),
   // In a page, the shared signals' names are here instead.
@@ -138,7 +138,8 @@ fn value_outside(values: Values, range: Range) -> u64? {
   none
 }
 
-pub fn OpenFrame.add(
+// Checks a signal, in the order that its faults are reported, and keeps it if it can be packed.
+pub fn OpenFrame.add_signal(
   edit self,
   declared: SignalLine,
   line: Int,
@@ -159,32 +160,26 @@ pub fn OpenFrame.add(
         or rules.selector_breaks(section, declared, rule))
   }
 
-  @lay_out(declared, line, edit faults, section)
-  if declared.is_selector { @add_selector(declared, line, edit faults, section) }
+  @take_name(declared, line, edit faults, section)
+  encoded = signal_line.compile_encoding(declared, edit faults)
+  @take_bits(declared, encoded, line, edit faults, section)
+  if declared.is_selector { @take_selector(declared, line, edit faults, section) }
 }
 
-fn OpenFrame.lay_out(
+fn OpenFrame.take_name(
   edit self,
   declared: SignalLine,
   line: Int,
   edit faults: List<Fault>,
   section: ProofOnly<Section>,
 ) {
-  proved require @header == section.header, @layout.size == (@header.size else 0)
-  proved require @tracks_signals(section.layout(), line)
-  claim @tracks_signals(section.layout() + [declared], line + 1)
-    and @layout.shares_like(old @layout)
+  proved require @tracks_names(section.layout(), line)
+  claim @tracks_names(section.layout() + [declared], line + 1)
   claim faults.size >= old faults.size
-  claim if faults.is_empty()
-      and declared.is_complete()
-      and @header.size is not none
-      and rules.are_signals_of(old @layout.signals, section.layout()) {
-    rules.are_signals_of(@layout.signals, section.layout() + [declared])
-  }
-
   claim every rule: Rule {
     mentions(faults, rule)
-      == (mentions(old faults, rule) or rules.signal_breaks(section, declared, rule))
+      == (mentions(old faults, rule)
+        or (rule is :unique_name and rules.signal_breaks(section, declared, rule)))
   }
 
   if declared.name is some(name)
@@ -192,8 +187,37 @@ fn OpenFrame.lay_out(
         is some(first) {
     faults.push(:name_in_use(first))
   }
+}
 
-  encoded = signal_line.compile_encoding(declared, edit faults)
+// Takes the signal's bits, however faulty it is, and keeps the signal if it has all that it needs.
+fn OpenFrame.take_bits(
+  edit self,
+  declared: SignalLine,
+  take encoded: Encoded?,
+  line: Int,
+  edit faults: List<Fault>,
+  section: ProofOnly<Section>,
+) {
+  proved require @header == section.header, @layout.size == (@header.size else 0)
+  proved require @tracks_bits(section.layout())
+  proved require if encoded is some(found) { signal_line.is_made_for(found.encoding, declared) }
+  claim @tracks_bits(section.layout() + [declared]) and @layout.shares_like(old @layout)
+  claim faults.size >= old faults.size
+  claim if faults.is_empty()
+      and declared.is_complete()
+      and old encoded is some(found)
+      and rules.is_encoding_of(found.encoding, declared)
+      and @header.size is not none
+      and rules.are_signals_of(old @layout.signals, section.layout()) {
+    rules.are_signals_of(@layout.signals, section.layout() + [declared])
+  }
+
+  claim every rule: Rule {
+    mentions(faults, rule)
+      == (mentions(old faults, rule)
+        or (rule is :inside_frame | :no_overlap and rules.signal_breaks(section, declared, rule)))
+  }
+
   placement = signal_line.placement_of(declared) else return
   proof ends_inside(placement, @layout.size)
   if @header.size is some(size) and placement.end() > size {
@@ -201,7 +225,7 @@ fn OpenFrame.lay_out(
   }
 
   overlaps = match signal_line.signal_of(declared, placement, encoded, @layout.size) {
-    some(signal) => @layout.add(signal, line)
+    some(signal) => @layout.keep_if_free(signal, line)
     none => @layout.reserve(placement, line)
   }
 
@@ -215,7 +239,8 @@ fn OpenFrame.lay_out(
   }
 }
 
-fn OpenFrame.add_selector(
+// Makes the signal the frame's selector, unless it has one.
+fn OpenFrame.take_selector(
   edit self,
   declared: SignalLine,
   line: Int,

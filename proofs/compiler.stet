@@ -3,10 +3,9 @@
 part of compiler
 
 spec fn Compiler.tracks(self, above: [Section], line: Int) -> Bool {
-  @has_keys_of(above, line) and @has_frame == rules.has_frame(above) and match @open {
-    some(open) => above.last() is some(section) and open.tracks(section, line)
-    none => above.is_empty()
-  }
+  @has_keys_of(above, line)
+    and @has_frame == rules.has_frame(above)
+    and @open.tracks(rules.open_of(above), line)
 }
 
 spec fn Compiler.has_keys_of(self, above: [Section], line: Int) -> Bool {
@@ -18,7 +17,6 @@ spec fn Compiler.has_keys_of(self, above: [Section], line: Int) -> Bool {
 
 // While a file has no problem, nothing that it declares is left out or changed.
 spec fn Compiler.holds(self, above: [Section]) -> Bool {
-  open = @open else return above.is_empty() and @frames.is_empty()
-  section = above.last() else return false
-  rules.are_frames_of(@frames, above[..above.size - 1]) and open.holds(section)
+  section = above.last() else return @frames.is_empty() and @open.header.name is none
+  rules.are_frames_of(@frames, above[..above.size - 1]) and @open.holds(section)
 }

@@ -5,18 +5,21 @@ part of open_frame
 pub spec fn OpenFrame.tracks(self, section: Section, line: Int) -> Bool {
   @header == section.header
     and @layout.size == (@header.size else 0)
-    and @tracks_signals(section.layout(), line)
+    and @tracks_names(section.layout(), line)
+    and @tracks_bits(section.layout())
     and @tracks_shared(if section.pages.is_empty() { [] } else { section.signals })
     and @tracks_selector(section)
     and @tracks_pages(section, line)
 }
 
-spec fn OpenFrame.tracks_signals(self, signals: [SignalLine], line: Int) -> Bool {
+spec fn OpenFrame.tracks_names(self, signals: [SignalLine], line: Int) -> Bool {
   (every name: Text {
     (@shared_names.has(name) or @signal_names.has(name)) == rules.has_signal(signals, name)
-  })
-    and (every _, first in @signal_names { first < line })
-    and (every bit: Int { @layout.uses(bit) == rules.uses(signals, bit) })
+  }) and (every _, first in @signal_names { first < line })
+}
+
+spec fn OpenFrame.tracks_bits(self, signals: [SignalLine]) -> Bool {
+  every bit: Int { @layout.uses(bit) == rules.uses(signals, bit) }
 }
 
 spec fn OpenFrame.tracks_shared(self, signals: [SignalLine]) -> Bool {
