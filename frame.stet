@@ -1,6 +1,7 @@
 // A compiled frame, whose signals lie inside it and share no bit.
 
-import ./layout { Layout, are_disjoint, are_unconditional }
+import ./layout { Layout }
+import ./packing { are_disjoint, are_unconditional }
 import ./page { Page, are_exclusive }
 import ./page_index { PageIndex }
 import ./plain
@@ -102,8 +103,8 @@ pub fn Frame.pack_into(self, values: [F64], edit bytes: [u8]) fails Refusal {
   if not @pages.is_empty() { fail :has_pages(@name) }
   check_size(bytes, @size)
   @check_count(values)
-  layout.check_values(@signals, values)
-  layout.store_all(@signals, values, edit bytes)
+  packing.check_values(@signals, values)
+  packing.store_all(@signals, values, edit bytes)
 }
 
 // Returns each signal's value.
@@ -124,7 +125,7 @@ pub fn Frame.unpack_into(self, bytes: [u8], edit values: [F64]) fails Refusal {
 
   check_size(bytes, @size)
   @check_count(values)
-  layout.load_all(@signals, bytes, edit values)
+  packing.load_all(@signals, bytes, edit values)
 }
 
 inline fn Frame.check_count(self, values: [F64]) fails Refusal {
@@ -138,14 +139,14 @@ pub spec fn Frame.accepts_all(self, values: [F64]) -> Bool {
 
 // Whether the first `count` signals each read back as the raw form of their value.
 pub spec fn Frame.carries(self, bytes: [u8], values: [F64], count: Int) -> Bool {
-  bytes.size == @size and layout.carries(@signals, bytes, values, count)
+  bytes.size == @size and packing.carries(@signals, bytes, values, count)
 }
 
 // Whether each value is the physical form of what its signal holds.
 pub spec fn Frame.reads_as(self, bytes: [u8], values: [F64]) -> Bool {
-  bytes.size == @size and layout.reads_as(@signals, bytes, values)
+  bytes.size == @size and packing.reads_as(@signals, bytes, values)
 }
 
 pub spec fn Frame.kept_unused_bits(self, before: [u8], after: [u8]) -> Bool {
-  layout.kept_other_bits(@signals, before, after)
+  packing.kept_other_bits(@signals, before, after)
 }

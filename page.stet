@@ -1,7 +1,7 @@
 // A compiled page: the layout that a frame has while its selector holds one of the page's values.
 
 import ./field
-import ./layout { are_disjoint, are_sized, are_unconditional }
+import ./packing { are_disjoint, are_sized, are_unconditional }
 import ./plain
 import ./signal { Condition, Mismatch, Refusal, Signal, check_choice, check_size }
 import ./values { Values }
@@ -100,7 +100,7 @@ pub fn Page.signal(self, name: Str) -> read Signal? {
 pub fn Page.pack(self, values: [F64]) -> List<u8> fails Refusal {
   claim succeeds == @accepts_all(values)
   claim if succeeds {
-    @is_in(result) and layout.carries(@layout(), result, values, values.size)
+    @is_in(result) and packing.carries(@layout(), result, values, values.size)
   }
 
   claim if succeeds {
@@ -121,19 +121,19 @@ pub fn Page.pack_into(self, values: [F64], edit bytes: [u8]) fails Refusal {
   claim never panics
   claim succeeds == (bytes.size == @size and @accepts_all(values))
   claim if succeeds { @is_in(bytes) } else { bytes == old bytes }
-  claim if succeeds { layout.carries(@layout(), bytes, values, values.size) }
-  claim if succeeds { layout.kept_other_bits(@layout(), old bytes, bytes) }
+  claim if succeeds { packing.carries(@layout(), bytes, values, values.size) }
+  claim if succeeds { packing.kept_other_bits(@layout(), old bytes, bytes) }
 
   check_size(bytes, @size)
   @check_count(values)
   (shared_values, own_values) = (values[..@shared.value.size], values[@shared.value.size..])
-  layout.check_values(@shared.value, shared_values)
-  layout.check_values(@own_signals, own_values)
+  packing.check_values(@shared.value, shared_values)
+  packing.check_values(@own_signals, own_values)
   check_choice(@name, @values, @selector().to_raw(values[@selector_at]))
 
-  layout.store_all(@shared.value, shared_values, edit bytes)
+  packing.store_all(@shared.value, shared_values, edit bytes)
   spec before = bytes
-  layout.store_all(@own_signals, own_values, edit bytes)
+  packing.store_all(@own_signals, own_values, edit bytes)
   prove every i in 0..@shared.value.size {
     @shared.value[i].field.load(bytes) == @shared.value[i].field.load(before)
   } by {
@@ -144,7 +144,7 @@ pub fn Page.pack_into(self, values: [F64], edit bytes: [u8]) fails Refusal {
 // Returns each signal's value, if the bytes hold this page.
 pub fn Page.unpack(self, bytes: [u8]) -> List<F64> fails Refusal {
   claim succeeds == @is_in(bytes)
-  claim if succeeds { layout.reads_as(@layout(), bytes, result) }
+  claim if succeeds { packing.reads_as(@layout(), bytes, result) }
 
   var values = List.filled(@signal_count(), 0.0)
   @unpack_into(bytes, edit values)
@@ -156,7 +156,7 @@ pub fn Page.unpack_into(self, bytes: [u8], edit values: [F64]) fails Refusal {
   claim never panics
   claim succeeds == (@is_in(bytes) and values.size == @layout().size)
   claim if succeeds {
-    layout.reads_as(@layout(), bytes, values)
+    packing.reads_as(@layout(), bytes, values)
   } else {
     identical(values, old values)
   }
@@ -165,8 +165,8 @@ pub fn Page.unpack_into(self, bytes: [u8], edit values: [F64]) fails Refusal {
   @check_count(values)
   check_choice(@name, @values, @selector().field.load(bytes))
 
-  layout.load_all(@shared.value, bytes, edit values[..@shared.value.size])
-  layout.load_all(@own_signals, bytes, edit values[@shared.value.size..])
+  packing.load_all(@shared.value, bytes, edit values[..@shared.value.size])
+  packing.load_all(@own_signals, bytes, edit values[@shared.value.size..])
 }
 
 inline fn Page.check_count(self, values: [F64]) fails Refusal {
