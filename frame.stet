@@ -1,10 +1,9 @@
 // A compiled frame, whose signals lie inside it and share no bit.
 
 import ./layout { Layout }
-import ./packing { are_disjoint, are_unconditional }
+import ./packing { are_disjoint, are_sized, are_unconditional }
 import ./page { Page, are_exclusive }
 import ./page_index { PageIndex }
-import ./plain
 import ./signal { Mismatch, Refusal, Signal, check_size }
 
 must only panic explicitly
@@ -19,7 +18,7 @@ pub type Frame {
   pub readonly pages: List<Page>,
   index: PageIndex,
 }
-  claim every signal in @signals { signal.field.frame_size == @size }
+  claim are_sized(@signals, @size)
   claim are_disjoint(@signals)
   claim are_unconditional(@signals)
   claim every page in @pages { identical(page.shared_signals(), @signals) }
@@ -79,13 +78,12 @@ pub fn Frame.page_in(self, bytes: [u8]) -> read Page? fails Refusal {
 
 // Returns a frame's bytes, given a value for each signal. Bits that no signal uses are 0.
 pub fn Frame.pack(self, values: [F64]) -> List<u8> fails Refusal {
-  claim succeeds == (@pages.is_empty() and @accepts_all(values))
-  claim if succeeds { @carries(result, values, @signals.size) }
+  claim succeeds == (@pages.is_empty() and packing.accepts_all(@signals, values))
   claim if succeeds {
-    every bit in 0..8 * @size {
-      not plain.is_set(result, bit) or any signal in @signals { signal.field.placement.covers(bit) }
-    }
+    result.size == @size and packing.carries(@signals, result, values)
   }
+
+  claim if succeeds { packing.unused_bits_are_zero(@signals, result) }
 
   var bytes = List.filled(@size, u8(0))
   @pack_into(values, edit bytes)
@@ -95,9 +93,10 @@ pub fn Frame.pack(self, values: [F64]) -> List<u8> fails Refusal {
 // Writes a value for each signal into the caller's bytes. Bits that no signal uses are left alone.
 pub fn Frame.pack_into(self, values: [F64], edit bytes: [u8]) fails Refusal {
   claim never panics
-  claim succeeds == (@pages.is_empty() and bytes.size == @size and @accepts_all(values))
-  claim if succeeds { @carries(bytes, values, @signals.size) } else { bytes == old bytes }
-  claim if succeeds { @kept_unused_bits(old bytes, bytes) }
+  claim succeeds
+    == (@pages.is_empty() and bytes.size == @size and packing.accepts_all(@signals, values))
+  claim if succeeds { packing.carries(@signals, bytes, values) } else { bytes == old bytes }
+  claim if succeeds { packing.kept_unused_bits(@signals, old bytes, bytes) }
 
   // The selector would choose a page whose signals hadn't been set.
   if not @pages.is_empty() { fail :has_pages(@name) }
@@ -110,7 +109,7 @@ pub fn Frame.pack_into(self, values: [F64], edit bytes: [u8]) fails Refusal {
 // Returns each signal's value.
 pub fn Frame.unpack(self, bytes: [u8]) -> List<F64> fails Refusal {
   claim succeeds == (bytes.size == @size)
-  claim if succeeds { @reads_as(bytes, result) }
+  claim if succeeds { packing.reads_as(@signals, bytes, result) }
 
   var values = List.filled(@signals.size, 0.0)
   @unpack_into(bytes, edit values)
@@ -121,7 +120,11 @@ pub fn Frame.unpack(self, bytes: [u8]) -> List<F64> fails Refusal {
 pub fn Frame.unpack_into(self, bytes: [u8], edit values: [F64]) fails Refusal {
   claim never panics
   claim succeeds == (bytes.size == @size and values.size == @signals.size)
-  claim if succeeds { @reads_as(bytes, values) } else { identical(values, old values) }
+  claim if succeeds {
+    packing.reads_as(@signals, bytes, values)
+  } else {
+    identical(values, old values)
+  }
 
   check_size(bytes, @size)
   @check_count(values)
@@ -131,22 +134,4 @@ pub fn Frame.unpack_into(self, bytes: [u8], edit values: [F64]) fails Refusal {
 inline fn Frame.check_count(self, values: [F64]) fails Refusal {
   counts = Mismatch { expected: @signals.size, given: values.size }
   if counts.given != counts.expected { fail :wrong_count(counts) }
-}
-
-pub spec fn Frame.accepts_all(self, values: [F64]) -> Bool {
-  values.size == @signals.size and every i, signal in @signals { signal.accepts(values[i]) }
-}
-
-// Whether the first `count` signals each read back as the raw form of their value.
-pub spec fn Frame.carries(self, bytes: [u8], values: [F64], count: Int) -> Bool {
-  bytes.size == @size and packing.carries(@signals, bytes, values, count)
-}
-
-// Whether each value is the physical form of what its signal holds.
-pub spec fn Frame.reads_as(self, bytes: [u8], values: [F64]) -> Bool {
-  bytes.size == @size and packing.reads_as(@signals, bytes, values)
-}
-
-pub spec fn Frame.kept_unused_bits(self, before: [u8], after: [u8]) -> Bool {
-  packing.kept_other_bits(@signals, before, after)
 }

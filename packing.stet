@@ -27,7 +27,7 @@ pub spec fn are_unconditional(signals: [Signal]) -> Bool {
 // bytes.
 pub inline fn check_values(signals: [Signal], values: [F64]) fails Refusal {
   proved require values.size == signals.size
-  claim succeeds == every i, signal in signals { signal.accepts(values[i]) }
+  claim succeeds == accepts_all(signals, values)
 
   for i, signal in signals {
     if not signal.accepts(values[i]) { fail :out_of_range(signal.name, values[i]) }
@@ -36,12 +36,13 @@ pub inline fn check_values(signals: [Signal], values: [F64]) fails Refusal {
 
 pub inline fn store_all(signals: [Signal], values: [F64], edit bytes: [u8]) {
   proved require values.size == signals.size, are_sized(signals, bytes.size), are_disjoint(signals)
-  claim carries(signals, bytes, values, signals.size)
-  claim kept_other_bits(signals, old bytes, bytes)
+  claim carries(signals, bytes, values)
+  claim kept_unused_bits(signals, old bytes, bytes)
 
   for i, signal in signals {
     // No two signals share a bit, so storing one leaves the earlier ones as they were.
-    invariant carries(signals, bytes, values, i) and kept_other_bits(signals, old bytes, bytes)
+    invariant carries(signals[..i], bytes, values[..i])
+      and kept_unused_bits(signals, old bytes, bytes)
 
     spec before = bytes
     signal.field.store(signal.to_raw(values[i]), edit bytes)
@@ -60,12 +61,15 @@ pub inline fn load_all(signals: [Signal], bytes: [u8], edit values: [F64]) {
   for i, signal in signals { values[i] = signal.to_physical(signal.field.load(bytes)) }
 }
 
-// Whether the first `count` signals each read back as the raw form of their value.
-pub spec fn carries(signals: [Signal], bytes: [u8], values: [F64], count: Int) -> Bool {
+pub spec fn accepts_all(signals: [Signal], values: [F64]) -> Bool {
+  values.size == signals.size and every i, signal in signals { signal.accepts(values[i]) }
+}
+
+// Whether each signal reads back as the raw form of its value.
+pub spec fn carries(signals: [Signal], bytes: [u8], values: [F64]) -> Bool {
   are_sized(signals, bytes.size)
-    and count <= values.size
     and values.size == signals.size
-    and every i in 0..count { signals[i].field.load(bytes) == signals[i].to_raw(values[i]) }
+    and every i, signal in signals { signal.field.load(bytes) == signal.to_raw(values[i]) }
 }
 
 // Whether each value is the physical form of what its signal holds.
@@ -75,9 +79,16 @@ pub spec fn reads_as(signals: [Signal], bytes: [u8], values: [F64]) -> Bool {
   }
 }
 
-pub spec fn kept_other_bits(signals: [Signal], before: [u8], after: [u8]) -> Bool {
+pub spec fn kept_unused_bits(signals: [Signal], before: [u8], after: [u8]) -> Bool {
   before.size == after.size and every bit in 0..8 * after.size {
-    plain.is_set(after, bit) == plain.is_set(before, bit)
-      or any signal in signals { signal.field.placement.covers(bit) }
+    plain.is_set(after, bit) == plain.is_set(before, bit) or is_used(signals, bit)
   }
+}
+
+pub spec fn unused_bits_are_zero(signals: [Signal], bytes: [u8]) -> Bool {
+  every bit in 0..8 * bytes.size { not plain.is_set(bytes, bit) or is_used(signals, bit) }
+}
+
+spec fn is_used(signals: [Signal], bit: Int) -> Bool {
+  any signal in signals { signal.field.placement.covers(bit) }
 }

@@ -2,7 +2,6 @@
 
 import ./field
 import ./packing { are_disjoint, are_sized, are_unconditional }
-import ./plain
 import ./signal { Condition, Mismatch, Refusal, Signal, check_choice, check_size }
 import ./values { Values }
 
@@ -100,15 +99,10 @@ pub fn Page.signal(self, name: Str) -> read Signal? {
 pub fn Page.pack(self, values: [F64]) -> List<u8> fails Refusal {
   claim succeeds == @accepts_all(values)
   claim if succeeds {
-    @is_in(result) and packing.carries(@layout(), result, values, values.size)
+    @is_in(result) and packing.carries(@layout(), result, values)
   }
 
-  claim if succeeds {
-    every bit in 0..8 * @size {
-      not plain.is_set(result, bit)
-        or any signal in @layout() { signal.field.placement.covers(bit) }
-    }
-  }
+  claim if succeeds { packing.unused_bits_are_zero(@layout(), result) }
 
   var bytes = List.filled(@size, u8(0))
   @pack_into(values, edit bytes)
@@ -121,8 +115,8 @@ pub fn Page.pack_into(self, values: [F64], edit bytes: [u8]) fails Refusal {
   claim never panics
   claim succeeds == (bytes.size == @size and @accepts_all(values))
   claim if succeeds { @is_in(bytes) } else { bytes == old bytes }
-  claim if succeeds { packing.carries(@layout(), bytes, values, values.size) }
-  claim if succeeds { packing.kept_other_bits(@layout(), old bytes, bytes) }
+  claim if succeeds { packing.carries(@layout(), bytes, values) }
+  claim if succeeds { packing.kept_unused_bits(@layout(), old bytes, bytes) }
 
   check_size(bytes, @size)
   @check_count(values)
@@ -188,7 +182,5 @@ pub spec fn Page.is_in(self, bytes: [u8]) -> Bool {
 }
 
 pub spec fn Page.accepts_all(self, values: [F64]) -> Bool {
-  values.size == @layout().size
-    and (every i, signal in @layout() { signal.accepts(values[i]) })
-    and @values.has(@selector().to_raw(values[@selector_at]))
+  packing.accepts_all(@layout(), values) and @values.has(@selector().to_raw(values[@selector_at]))
 }
