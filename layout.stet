@@ -15,32 +15,32 @@ internal type Layout {
   pub readonly signals: List<Signal> = [],
   pub readonly shared_count: Size = 0,
   // The line of the first signal to take each bit. It's a map since a frame may be of any size.
-  owners: Map<Int, Int> = Map(),
+  taken_bits: Map<Int, Int> = Map(),
   // In a page, the shared signals' bits are here instead, so that no page has to copy them.
-  shared_owners: Map<Int, Int> = Map(),
+  shared_bits: Map<Int, Int> = Map(),
 } where shared_count <= signals.size
   claim are_sized(@signals, @size)
   claim are_disjoint(@signals)
   claim are_unconditional(@signals)
-  claim every signal in @signals { is_taken(signal.field.placement, @owners, @shared_owners) }
+  claim every signal in @signals { is_taken(signal.field.placement, @taken_bits, @shared_bits) }
   claim every i in 0..@shared_count {
-    is_taken(@signals[i].field.placement, @shared_owners, @shared_owners)
+    is_taken(@signals[i].field.placement, @shared_bits, @shared_bits)
   }
 
-spec fn is_taken(placement: Placement, owners: Map<Int, Int>, others: Map<Int, Int>) -> Bool {
+spec fn is_taken(placement: Placement, bits: Map<Int, Int>, others: Map<Int, Int>) -> Bool {
   every index in 0..placement.length {
-    owners.has(placement.position(index)) or others.has(placement.position(index))
+    bits.has(placement.position(index)) or others.has(placement.position(index))
   }
 }
 
-internal spec fn Layout.uses(self, bit: Int) -> Bool { @owners.has(bit) or @shares(bit) }
+internal spec fn Layout.uses(self, bit: Int) -> Bool { @taken_bits.has(bit) or @shares(bit) }
 
-internal spec fn Layout.shares(self, bit: Int) -> Bool { @shared_owners.has(bit) }
+internal spec fn Layout.shares(self, bit: Int) -> Bool { @shared_bits.has(bit) }
 
 internal spec fn Layout.shares_like(self, other: Layout) -> Bool {
   @size == other.size
     and @shared_count == other.shared_count
-    and identical(@shared_owners, other.shared_owners)
+    and identical(@shared_bits, other.shared_bits)
 }
 
 internal spec fn Layout.is_free(self, placement: Placement) -> Bool {
@@ -71,7 +71,7 @@ internal fn Layout.keep_if_free(edit self, take signal: Signal, line: Int) -> Li
 // Takes a signal's bits. Returns an overlap for each earlier signal that has some of them.
 internal fn Layout.reserve(edit self, placement: Placement, line: Int) -> List<Overlap> {
   claim @shares_like(old self) and identical(@signals, old @signals)
-  claim is_taken(placement, @owners, @shared_owners)
+  claim is_taken(placement, @taken_bits, @shared_bits)
   claim result.is_empty() == (old self).is_free(placement)
   claim every bit: Int {
     @uses(bit) == ((old self).uses(bit) or placement.covers(bit))
@@ -84,17 +84,17 @@ internal fn Layout.reserve(edit self, placement: Placement, line: Int) -> List<O
   var overlaps = List<Overlap>()
   for index in 0..placement.length {
     invariant every bit: Int {
-      (@owners.has(bit) or @shared_owners.has(bit))
+      (@taken_bits.has(bit) or @shared_bits.has(bit))
         == ((old self).uses(bit) or any done in 0..index { placement.position(done) == bit })
     }
 
     bit = placement.position(index)
-    if (@shared_owners.get(bit) else @owners.get(bit)) is some(owner) {
-      if not overlaps.any(overlap => overlap.line == owner) {
-        overlaps.push(Overlap { bit, line: owner })
+    if (@shared_bits.get(bit) else @taken_bits.get(bit)) is some(first) {
+      if not overlaps.any(overlap => overlap.line == first) {
+        overlaps.push(Overlap { bit, line: first })
       }
     } else {
-      @owners[bit] = line
+      @taken_bits[bit] = line
     }
   }
 
@@ -110,7 +110,7 @@ internal fn Layout.share(edit self) {
   }
 
   @shared_count = @signals.size
-  @shared_owners = replace(edit @owners, Map())
+  @shared_bits = replace(edit @taken_bits, Map())
 }
 
 // Removes and returns a page's own signals, and frees their bits for the next page.
@@ -120,6 +120,6 @@ internal fn Layout.end_page(edit self) -> List<Signal> {
     and identical(result, (old @signals)[@shared_count..])
   claim every bit: Int { @uses(bit) == @shares(bit) }
 
-  @owners = Map()
+  @taken_bits = Map()
   @signals.split_off(@shared_count)
 }

@@ -173,8 +173,8 @@ fn OpenFrame.take_name(
   edit faults: List<Fault>,
   section: ProofOnly<Section>,
 ) {
-  proved require @tracks_names(section.layout(), line)
-  claim @tracks_names(section.layout() + [declared], line + 1)
+  proved require @tracks_names(section.signals_in_scope(), line)
+  claim @tracks_names(section.signals_in_scope() + [declared], line + 1)
   claim faults.size >= old faults.size
   claim every rule: Rule {
     mentions(faults, rule)
@@ -199,17 +199,17 @@ fn OpenFrame.take_bits(
   section: ProofOnly<Section>,
 ) {
   proved require @header == section.header, @layout.size == (@header.size else 0)
-  proved require @tracks_bits(section.layout())
+  proved require @tracks_bits(section.signals_in_scope())
   proved require if encoded is some(found) { signal_line.is_made_for(found.encoding, declared) }
-  claim @tracks_bits(section.layout() + [declared]) and @layout.shares_like(old @layout)
+  claim @tracks_bits(section.signals_in_scope() + [declared]) and @layout.shares_like(old @layout)
   claim faults.size >= old faults.size
   claim if faults.is_empty()
       and declared.is_complete()
       and old encoded is some(found)
       and rules.is_encoding_of(found.encoding, declared)
       and @header.size is not none
-      and rules.are_signals_of(old @layout.signals, section.layout()) {
-    rules.are_signals_of(@layout.signals, section.layout() + [declared])
+      and rules.are_signals_of(old @layout.signals, section.signals_in_scope()) {
+    rules.are_signals_of(@layout.signals, section.signals_in_scope() + [declared])
   }
 
   claim every rule: Rule {

@@ -1,4 +1,4 @@
-// A compiled page: the layout that a frame has while its selector holds one of the page's values.
+// A compiled page: the signals that a frame has while its selector holds one of the page's values.
 
 import ./field
 import ./packing { are_disjoint, are_sized, are_unconditional }
@@ -78,16 +78,16 @@ internal fn Page.new(
 
 // Returns copies of the shared signals and then the page's own, which is the order of its values.
 pub fn Page.signals(self) -> List<Signal> {
-  claim identical(result, @layout())
+  claim identical(result, @all_signals())
 
   @shared.value + @own_signals
 }
 
 pub fn Page.signal(self, name: Str) -> read Signal? {
   from self
-  claim (result is not none) == any signal in @layout() { signal.name == name }
+  claim (result is not none) == any signal in @all_signals() { signal.name == name }
   claim if result is some(found) {
-    found.name == name and any signal in @layout() { identical(signal, found) }
+    found.name == name and any signal in @all_signals() { identical(signal, found) }
   }
 
   @shared.value.first_where(signal => signal.name == name)
@@ -99,10 +99,10 @@ pub fn Page.signal(self, name: Str) -> read Signal? {
 pub fn Page.pack(self, values: [F64]) -> List<u8> fails Refusal {
   claim succeeds == @accepts_all(values)
   claim if succeeds {
-    @is_in(result) and packing.carries(@layout(), result, values)
+    @is_in(result) and packing.carries(@all_signals(), result, values)
   }
 
-  claim if succeeds { packing.unused_bits_are_zero(@layout(), result) }
+  claim if succeeds { packing.unused_bits_are_zero(@all_signals(), result) }
 
   var bytes = List.filled(@size, u8(0))
   @pack_into(values, edit bytes)
@@ -115,8 +115,8 @@ pub fn Page.pack_into(self, values: [F64], edit bytes: [u8]) fails Refusal {
   claim never panics
   claim succeeds == (bytes.size == @size and @accepts_all(values))
   claim if succeeds { @is_in(bytes) } else { bytes == old bytes }
-  claim if succeeds { packing.carries(@layout(), bytes, values) }
-  claim if succeeds { packing.kept_unused_bits(@layout(), old bytes, bytes) }
+  claim if succeeds { packing.carries(@all_signals(), bytes, values) }
+  claim if succeeds { packing.kept_unused_bits(@all_signals(), old bytes, bytes) }
 
   check_size(bytes, @size)
   @check_count(values)
@@ -138,7 +138,7 @@ pub fn Page.pack_into(self, values: [F64], edit bytes: [u8]) fails Refusal {
 // Returns each signal's value, if the bytes hold this page.
 pub fn Page.unpack(self, bytes: [u8]) -> List<F64> fails Refusal {
   claim succeeds == @is_in(bytes)
-  claim if succeeds { packing.reads_as(@layout(), bytes, result) }
+  claim if succeeds { packing.reads_as(@all_signals(), bytes, result) }
 
   var values = List.filled(@signal_count(), 0.0)
   @unpack_into(bytes, edit values)
@@ -148,9 +148,9 @@ pub fn Page.unpack(self, bytes: [u8]) -> List<F64> fails Refusal {
 // Writes each signal's value into the caller's list, so that a logger needn't allocate.
 pub fn Page.unpack_into(self, bytes: [u8], edit values: [F64]) fails Refusal {
   claim never panics
-  claim succeeds == (@is_in(bytes) and values.size == @layout().size)
+  claim succeeds == (@is_in(bytes) and values.size == @all_signals().size)
   claim if succeeds {
-    packing.reads_as(@layout(), bytes, values)
+    packing.reads_as(@all_signals(), bytes, values)
   } else {
     identical(values, old values)
   }
@@ -174,7 +174,7 @@ internal fn Page.selector(self) -> read Signal { @shared.value[@selector_at] }
 
 pub spec fn Page.shared_signals(self) -> List<Signal> { @shared.value }
 
-pub spec fn Page.layout(self) -> List<Signal> { @shared.value + @own_signals }
+pub spec fn Page.all_signals(self) -> List<Signal> { @shared.value + @own_signals }
 
 // Whether the bytes hold this page.
 pub spec fn Page.is_in(self, bytes: [u8]) -> Bool {
@@ -182,5 +182,6 @@ pub spec fn Page.is_in(self, bytes: [u8]) -> Bool {
 }
 
 pub spec fn Page.accepts_all(self, values: [F64]) -> Bool {
-  packing.accepts_all(@layout(), values) and @values.has(@selector().to_raw(values[@selector_at]))
+  packing.accepts_all(@all_signals(), values)
+    and @values.has(@selector().to_raw(values[@selector_at]))
 }

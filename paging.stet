@@ -1,7 +1,7 @@
 // Collects a frame's pages.
 
 import ./layout { Layout }
-import ./owners { Owners }
+import ./taken_values { TakenValues }
 import ./page { Page, are_alike, are_exclusive, is_selector_at }
 import ./problem { Repeat }
 import ./signal { Signal }
@@ -16,7 +16,7 @@ internal type Paging {
   pub readonly open: PageLine? = none,
   pub readonly shared: Frozen<List<Signal>>,
   selector_at: Size?,
-  owners: Owners,
+  taken: TakenValues,
 }
   claim match @selector_at {
     some(at) => is_selector_at(@shared.value, at)
@@ -24,17 +24,17 @@ internal type Paging {
   }
   claim every page in @pages { identical(page.shared_signals(), @shared.value) }
   claim are_exclusive(@pages)
-  claim every page in @pages { are_taken(page.values, @owners) }
+  claim every page in @pages { are_taken(page.values, @taken) }
   claim if @open?.values is some(values) {
-    are_taken(values, @owners) and every page in @pages { values.avoids(page.values) }
+    are_taken(values, @taken) and every page in @pages { values.avoids(page.values) }
   }
 
-spec fn are_taken(values: Values, owners: Owners) -> Bool {
-  every value: i128 { not covers(values.spans, value) or owners.has(value) }
+spec fn are_taken(values: Values, taken: TakenValues) -> Bool {
+  every value: i128 { not covers(values.spans, value) or taken.has(value) }
 }
 
 // Whether a page has the value, even one that was left out.
-internal spec fn Paging.has(self, value: Int) -> Bool { @owners.has(value) }
+internal spec fn Paging.has(self, value: Int) -> Bool { @taken.has(value) }
 
 internal spec fn Paging.is_for(self, layout: Layout) -> Bool {
   identical(@shared.value, layout.signals[..layout.shared_count])
@@ -45,7 +45,7 @@ internal fn Paging.new(shared: [Signal]) -> Paging {
   claim every value: i128 { not result.has(value) }
 
   selector_at = shared.find_where(signal => signal.is_selector)
-  Paging { shared: Frozen.of(copy shared), selector_at, owners: Owners() }
+  Paging { shared: Frozen.of(copy shared), selector_at, taken: TakenValues() }
 }
 
 // A page that repeats a value is left out, but still takes its other values.
@@ -55,7 +55,7 @@ internal fn Paging.open_page(edit self, header: PageLine, line: Int) -> Repeat? 
   claim every value: i128 { @has(value) == ((old self).has(value) or header.has(value)) }
   claim (result is not none) == any value: i128 { (old self).has(value) and header.has(value) }
 
-  repeat = if header.values is some(values) { @owners.add(values, line) } else { none }
+  repeat = if header.values is some(values) { @taken.add(values, line) } else { none }
   @open = if repeat is none { header } else { none }
   repeat
 }
@@ -63,7 +63,7 @@ internal fn Paging.open_page(edit self, header: PageLine, line: Int) -> Repeat? 
 // Keeps the open page, unless it lacks something. Then a problem has been reported.
 internal fn Paging.close_page(edit self, edit layout: Layout) {
   proved require @is_for(layout)
-  claim identical(@shared, old @shared) and identical(@owners, old @owners)
+  claim identical(@shared, old @shared) and identical(@taken, old @taken)
   claim layout.shares_like(old layout) and identical(layout.signals, @shared.value)
   claim every bit: Int { layout.uses(bit) == layout.shares(bit) }
   claim if old @open is some(header)

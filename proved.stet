@@ -161,8 +161,9 @@ pub proof fn frame_keeps_nan_apart(frame: Frame, values: [F64]) {
 
 pub proof fn page_keeps_nan_apart(page: Page, values: [F64]) {
   claim if page.pack(values) returns bytes {
-    page.unpack(bytes) returns found
-      and every i, signal in page.layout() { keeps_nan_apart(signal, values[i], bytes, found[i]) }
+    page.unpack(bytes) returns found and every i, signal in page.all_signals() {
+      keeps_nan_apart(signal, values[i], bytes, found[i])
+    }
   }
 }
 
@@ -239,7 +240,7 @@ proof fn stays_open(lines: [Str], first: Int, second: Int, bit: Int) {
   require share_a_page(lines, first, second), uses(lines[first], bit)
   decreases second
 
-  claim rules.uses(open_at(lines, second).layout(), bit)
+  claim rules.uses(open_at(lines, second).signals_in_scope(), bit)
 
   if second > first + 1 { stays_open(lines, first, second - 1, bit) }
 }

@@ -60,7 +60,7 @@ pub spec fn Section.with_page(self, header: PageLine) -> Section {
 }
 
 pub spec fn Section.with_signal(self, declared: SignalLine) -> Section {
-  claim identical(result.layout(), @layout() + [declared])
+  claim identical(result.signals_in_scope(), @signals_in_scope() + [declared])
   claim every name: Text { result.has_page(name) == @has_page(name) }
   claim every value: i128 { result.has_value(value) == @has_value(value) }
 
@@ -71,7 +71,7 @@ pub spec fn Section.with_signal(self, declared: SignalLine) -> Section {
 }
 
 // The signals that the next one is checked against: the shared ones, and then the last page's own.
-pub spec fn Section.layout(self) -> List<SignalLine> {
+pub spec fn Section.signals_in_scope(self) -> List<SignalLine> {
   if @pages.last() is some(open) { @signals + open.signals } else { @signals }
 }
 
@@ -233,12 +233,12 @@ pub spec fn selector_breaks(open: Section, declared: SignalLine, rule: Rule) -> 
 
 pub spec fn signal_breaks(open: Section, declared: SignalLine, rule: Rule) -> Bool {
   match rule {
-    :unique_name => declared.name is some(name) and has_signal(open.layout(), name)
+    :unique_name => declared.name is some(name) and has_signal(open.signals_in_scope(), name)
     :inside_frame => place_of(declared) is some(place)
       and open.header.size is some(size)
       and not place.is_inside(size)
     :no_overlap => place_of(declared) is some(place)
-      and any index in 0..place.length { uses(open.layout(), place.position(index)) }
+      and any index in 0..place.length { uses(open.signals_in_scope(), place.position(index)) }
     else => encoding_breaks(declared, rule)
   }
 }

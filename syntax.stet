@@ -3,7 +3,7 @@
 // Reading never stops at a fault. Whatever couldn't be read is none, and has added a fault, so the
 // checks that don't depend on it can still run.
 
-part wording
+part proofs/syntax
 
 import ./number { Number, Range, Scale }
 import ./placement { ByteOrder, Length }

@@ -5,8 +5,8 @@ part of open_frame
 pub spec fn OpenFrame.tracks(self, section: Section, line: Int) -> Bool {
   @header == section.header
     and @layout.size == (@header.size else 0)
-    and @tracks_names(section.layout(), line)
-    and @tracks_bits(section.layout())
+    and @tracks_names(section.signals_in_scope(), line)
+    and @tracks_bits(section.signals_in_scope())
     and @tracks_shared(if section.pages.is_empty() { [] } else { section.signals })
     and @tracks_selector(section)
     and @tracks_pages(section, line)
@@ -47,7 +47,7 @@ pub spec fn OpenFrame.holds(self, section: Section) -> Bool {
   @header == section.header
     and @layout.size == @header.size
     and @header.name is not none
-    and rules.are_signals_of(@layout.signals, section.layout())
+    and rules.are_signals_of(@layout.signals, section.signals_in_scope())
     and (section.selector is none or any declared in section.signals { declared.is_selector })
     and match @paging {
       some(paging) => section.pages.last() is some(open)

@@ -6,7 +6,7 @@ test "a repeat is the least value that an earlier line has, with the first such 
   is_at_the_top: Bool,
 ) {
   base = if is_at_the_top { u64.max_value() - 70 } else { u64(0) }
-  var owners = Owners(), model = Map<u64, Int>()
+  var taken = TakenValues(), model = Map<u64, Int>()
   for line, page in pages {
     spans = page.first_items(3)
       .map(((start, extra)) => Span { first: base + start, last: base + start + extra })
@@ -18,15 +18,14 @@ test "a repeat is the least value that an earlier line has, with the first such 
       if first != line and expected is none { expected = Repeat { value, line: first } }
     }
 
-    expect owners.add(Values.of(spans), line) == expected
+    expect taken.add(Values.of(spans), line) == expected
   }
 }
 
 test "every value can be taken" {
   top = u64.max_value()
-  var owners = Owners()
-  expect owners.add(Values.of([Span { first: 5, last: 5 }]), 1) is none
-  expect owners.add(Values.of([Span { first: 0, last: top }]), 2) == Repeat { value: 5, line: 1 }
-  expect owners.add(Values.of([Span { first: top, last: top }]), 3)
-    == Repeat { value: top, line: 2 }
+  var taken = TakenValues()
+  expect taken.add(Values.of([Span { first: 5, last: 5 }]), 1) is none
+  expect taken.add(Values.of([Span { first: 0, last: top }]), 2) == Repeat { value: 5, line: 1 }
+  expect taken.add(Values.of([Span { first: top, last: top }]), 3) == Repeat { value: top, line: 2 }
 }

@@ -6,7 +6,7 @@ import ./values { Span, Values, covers }
 
 must only panic explicitly
 
-pub type Owners {
+pub type TakenValues {
   // The first value of each gap between the taken ones, by its last. Filling a gap removes it, so
   // no page has to pass over the ranges of all those above it.
   gaps: SortedMap<u64, u64>,
@@ -28,20 +28,20 @@ spec fn is_free(gaps: SortedMap<u64, u64>, value: Int) -> Bool {
   any gap in gaps.entries() { gap.value <= value <= gap.key }
 }
 
-pub spec fn Owners.has(self, value: Int) -> Bool {
+pub spec fn TakenValues.has(self, value: Int) -> Bool {
   0 <= value <= u64.max_value() and not is_free(@gaps, value)
 }
 
-pub fn Owners.new() -> Owners {
+pub fn TakenValues.new() -> TakenValues {
   claim every value: i128 { not result.has(value) }
 
   var gaps = SortedMap<u64, u64>.new()
   _ = gaps.put(u64.max_value(), 0)
-  Owners { gaps, lines: SortedMap.new() }
+  TakenValues { gaps, lines: SortedMap.new() }
 }
 
 // Takes a page's values. Returns the least of them that was already taken, if any was.
-pub fn Owners.add(edit self, values: Values, line: Int) -> Repeat? {
+pub fn TakenValues.add(edit self, values: Values, line: Int) -> Repeat? {
   claim every value: i128 {
     @has(value) == ((old self).has(value) or covers(values.spans, value))
   }
@@ -76,7 +76,7 @@ pub fn Owners.add(edit self, values: Values, line: Int) -> Repeat? {
   repeat
 }
 
-fn Owners.least_taken(self, span: Span) -> u64? {
+fn TakenValues.least_taken(self, span: Span) -> u64? {
   claim if result is some(least) { span.first <= least <= span.last and @has(least) }
   claim every value: i128 {
     if span.first <= value <= span.last and @has(value) { result is some(least) and least <= value }
@@ -92,11 +92,11 @@ fn Owners.least_taken(self, span: Span) -> u64? {
   }
 }
 
-fn Owners.line_of(self, value: u64) -> Int {
+fn TakenValues.line_of(self, value: u64) -> Int {
   @lines.iter().at_most(value).descending().first()?.value else panic("a line took the value")
 }
 
-fn Owners.fill(edit self, span: Span, line: Int) {
+fn TakenValues.fill(edit self, span: Span, line: Int) {
   claim every value: i128 {
     @has(value) == ((old self).has(value) or span.first <= value <= span.last)
   }
@@ -115,7 +115,7 @@ fn Owners.fill(edit self, span: Span, line: Int) {
 }
 
 // Returns the gap that has the value, or else the next one above it.
-fn Owners.gap_from(self, value: u64) -> Span? {
+fn TakenValues.gap_from(self, value: u64) -> Span? {
   claim if result is some(found) {
     value <= found.last
       and any gap in @gaps.entries() { gap.key == found.last and gap.value == found.first }
