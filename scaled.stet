@@ -39,13 +39,13 @@ pub type Scaled {
 
 pub fn Scaled.new(width: Width, grid: Grid, absent: i128? = none) -> Scaled fails Fault {
   spec exact = grid.numbers.exact()
-  spec is_taken = absent is some(raw) and exact.is_in_range(raw)
 
-  claim succeeds == (exact.is_sound(width) and not is_taken and not exact.is_stuck())
-  claim (fails :one_step_in_range) == (exact.is_sound(width) and not is_taken and exact.is_stuck())
-  claim (fails :absent_in_range(_)) == (exact.is_sound(width) and is_taken)
+  claim succeeds == exact.is_sound(width, absent)
   claim (fails :out_of_reach(_, _)) == not exact.is_reached(width)
   claim (fails :no_step_in_range) == (exact.is_reached(width) and not exact.has_step())
+  claim (fails :absent_in_range(_)) == (exact.has_usable_step(width) and exact.clashes_with(absent))
+  claim (fails :one_step_in_range)
+    == (exact.has_usable_step(width) and not exact.clashes_with(absent) and exact.is_stuck())
   claim if fails fault {
     fault is :out_of_reach(_, _)
       | :no_step_in_range

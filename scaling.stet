@@ -56,6 +56,17 @@ pub spec fn Scaling.fits_floats(self) -> Bool {
   @span().is_at_most(@scale.abs().times(1 << 48)) and not half_largest_float.is_at_most(@span())
 }
 
-pub spec fn Scaling.is_sound(self, width: Width) -> Bool {
+// Whether the range is reached, has a step, and is within the limits of floats.
+pub spec fn Scaling.has_usable_step(self, width: Width) -> Bool {
   @is_reached(width) and @has_step() and @fits_floats()
+}
+
+// Whether the raw value that means no reading is also a step in the range.
+pub spec fn Scaling.clashes_with(self, absent: i128?) -> Bool {
+  absent is some(raw) and @is_in_range(raw)
+}
+
+// Whether it breaks none of the rules for a scaling.
+pub spec fn Scaling.is_sound(self, width: Width, absent: i128?) -> Bool {
+  @has_usable_step(width) and not @clashes_with(absent) and not @is_stuck()
 }
