@@ -71,10 +71,7 @@ pub fn Scaled.new(width: Width, grid: Grid, absent: i128? = none) -> Scaled fail
   (first, last) = grid.steps_in_range(width) else fail :no_step_in_range
   prove exact.is_in_range(first) and exact.is_in_range(last)
   prove exact.is_stuck() == (first == last and not exact.max.is_at_most(exact.min))
-  proof limits_alike(grid, exact)
-  if not fits_floats(grid, is_whole: scale.is_whole() and offset.is_whole()) {
-    fail :too_many_steps
-  }
+  if not fits_floats(grid) { fail :too_many_steps }
 
   // That step's value would be packed as a reading, and come back as none.
   if absent is some(raw) and first <= raw <= last {
@@ -159,7 +156,11 @@ inline fn Scaled.outside_range(self, raw: i128, value: F64) -> F64 {
 inline fn Formula.apply(self, steps: F64) -> F64 { (steps * @step + @base) / @divisor }
 
 // Whether floats carry each step in the range to its physical value and back.
-fn fits_floats(grid: Grid, is_whole: Bool) -> Bool {
+fn fits_floats(grid: Grid) -> Bool {
+  claim result == grid.numbers.exact().fits_floats()
+
+  proof limits_alike(grid, grid.numbers.exact())
+  is_whole = grid.numbers.scale.is_whole() and grid.numbers.offset.is_whole()
   span = grid.span()
   if is_whole and span.compare(grid.unit.mul_int(exact_float_limit)) <= 0 { return true }
   half_largest_float = grid.unit.mul_int(exact_float_limit - 1).shl(970)
