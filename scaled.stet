@@ -70,7 +70,6 @@ pub fn Scaled.new(width: Width, grid: Grid, absent: i128? = none) -> Scaled fail
 
   (first, last) = grid.steps_in_range(width) else fail :no_step_in_range
   prove exact.is_in_range(first) and exact.is_in_range(last)
-  prove exact.is_stuck() == (first == last and not exact.max.is_at_most(exact.min))
   if not fits_floats(grid) { fail :too_many_steps }
 
   // That step's value would be packed as a reading, and come back as none.

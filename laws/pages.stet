@@ -11,8 +11,6 @@ pub proof fn bytes_hold_one_page_at_most(frame: Frame, bytes: [u8], one: Int, ot
   // Both pages read the same selector. Without these steps, the proof takes a long search.
   (first, second) = (frame.pages[one], frame.pages[other])
   prove first.selector().field == second.selector().field
-  value = first.selector().field.load(bytes)
-  prove first.values.has(value) and second.values.has(value)
 }
 
 pub proof fn packed_bytes_hold_their_page(frame: Frame, at: Int, values: [F64]) {
