@@ -56,7 +56,7 @@ pub fn compile_frames(text: Str) -> List<Frame> fails Rejected {
   }
 
   if not problems.is_empty() { fail Rejected { problems } }
-  compiler.close_frame(proof_only(above))
+  compiler.close_frame(OpenFrame.unknown(), proof_only(above))
   compiler.frames
 }
 
@@ -128,7 +128,7 @@ fn Compiler.check_line(
     }
     // The signals below it mustn't be checked against the last frame.
     :misspelled_frame => {
-      @close_frame(above)
+      @close_frame(OpenFrame.unknown(), above)
       @has_frame = true
     }
     :misspelled_page =>
@@ -164,15 +164,15 @@ fn Compiler.open_frame(
     faults.push(:id_in_use(first))
   }
 
-  @close_frame(above)
-  @open = OpenFrame(header)
+  @close_frame(OpenFrame(header), above)
   @has_frame = true
 }
 
-// Keeps the open frame if it has a name, and leaves a nameless one in its place.
-fn Compiler.close_frame(edit self, above: ProofOnly<List<Section>>) {
+// Keeps the open frame if it has a name, and puts `next` in its place.
+// This and `finish` are inline, since moving a whole OpenFrame through two calls slows compiling.
+inline fn Compiler.close_frame(edit self, take next: OpenFrame, above: ProofOnly<List<Section>>) {
   claim if (old self).holds(above) { rules.are_frames_of(@frames, above) }
 
-  open = replace(edit @open, OpenFrame.unknown())
+  open = replace(edit @open, next)
   @frames.push(open.finish(proof_only(rules.open_of(above))) else return)
 }

@@ -43,7 +43,7 @@ pub fn OpenFrame.unknown() -> OpenFrame {
 pub fn OpenFrame.has_selector(self) -> Bool { @selector is not none }
 
 // Returns the compiled frame, or none if it has no name.
-pub fn OpenFrame.finish(take self, section: ProofOnly<Section>) -> Frame? {
+pub inline fn OpenFrame.finish(take self, section: ProofOnly<Section>) -> Frame? {
   claim if (old self).holds(section) { result is some(frame) and rules.is_frame_of(frame, section) }
 
   @close_page(section)
