@@ -1,8 +1,8 @@
 # signaldb
-Compiles a text file of bus frames and their signals into tables that pack physical values into frames and unpack them again. A signal is a scaled integer or a half float, in either byte order, and a frame may carry several pages of them. A file whose signals overlap, stick out of their frame or can't carry their range is rejected, with every problem and its line.
+signaldb is a Stet package for engineers who design their own machine bus, for a robot, a test rig or a vehicle. You describe each frame's signals in a text file, and the package compiles that into tables that pack physical values into frames and unpack them again. It rejects a file whose signals overlap, stick out of their frame or can't carry their range, and lists every problem with its line.
 
-## Using it
-Add the package to your project with `stet add PATH/TO/signaldb local/signaldb`.
+## A first program
+Add the package to your project with `stet add PATH/TO/signaldb local/signaldb`, and save this as src/main.stet.
 
 ```stet
 import codec
@@ -23,10 +23,12 @@ fn main() -> u8 {
   drive = database.frame("drive") else panic("the definitions have a drive frame")
   bytes = drive.pack([1.25, -2.0])
   Console.print("{codec.hex(bytes)} holds {drive.unpack(bytes)}")
-  Console.print(database.summary())
+  Console.print(database.summary().trim_end())
   0
 }
 ```
+`stet run src/main.stet` then prints the packed bytes, the values that they hold, and a summary for a reviewer.
+
 ```text
 7d00c000 holds [1.25, -2]
 frame drive, id 0x101, 4 bytes
@@ -40,26 +42,7 @@ frame drive, id 0x101, 4 bytes
   A  speed   0      12      little  signed  0.01   0       -5   5
   B  gain    23     16      big     -       half   -       -8   8
 ```
-In the map, A7 is bit 7 of signal A's raw value, and a dot is an unused bit. The table's numbers are exactly the file's, even `scale=0.10000000000000001`. demo/ has a longer program, which `stet run demo/main.stet` builds and runs.
-
-| Call | What it does |
-|-|-|
-| `compile(text)` | Returns a `Database`, or fails with every problem. It takes text or bytes. |
-| `database.frames`, `.frame(name)`, `.frame_with_id(id)` | Find frames. |
-| `database.summary()` | Draws each frame's and each page's bit map, and lists its signals. |
-| `frame.pack(values)`, `.unpack(bytes)` | Convert a whole frame, with a value for each signal in the file's order. Unused bits are packed as 0. |
-| `frame.pack_into(values, edit bytes)`, `.unpack_into(bytes, edit values)` | Do the same in your own buffers, and leave unused bits alone. |
-| `frame.signals`, `.signal(name)` | Find signals. |
-| `frame.pages`, `.page(name)`, `.page_in(bytes)` | List pages, find one by name, or find the one that some bytes hold, if any. |
-| `page.name`, `.values` | Give its name and the selector's values for it, which have `.spans` and `.has(value)`. |
-| `page.pack`, `.unpack`, `.pack_into`, `.unpack_into` | Work as a frame's do, with a value for each shared signal and then for each of its own. |
-| `page.signals()`, `.signal_count()`, `.own_signals`, `.signal(name)` | Find its signals. The first returns copies, in the order of its values. |
-| `signal.pack(value, edit bytes)`, `.unpack(bytes)` | Write or read one signal's physical value. |
-| `signal.pack_raw(raw, edit bytes)`, `.unpack_raw(bytes)` | Write or read any raw value that fits the width. A half's is its bit pattern, from 0 to 65535. |
-| `signal.is_selector` | Says whether it's its frame's selector. |
-| `signal.range()`, `.accepts(value)` | Give the declared range, and say whether `pack` takes a value. |
-
-Packing refuses values outside the signal's range, and NaN unless the signal has `absent`. Unpacking reports whatever the bytes hold, in range or not. The bytes must be exactly the frame's size, and `frame.pack` allocates that many. In bench/, packing takes about 7 ns a signal, unpacking 4 ns, and compiling 100,000 signals 0.25 s. Reducing a fraction takes time in the square of its length: 0.4 s for 100,000 digits, and half a minute for a million.
+In the map, A7 is bit 7 of signal A's raw value, and a dot is an unused bit. The table's numbers are exactly the file's. For a longer program, run `stet run demo/main.stet` in the package's folder.
 
 ## The file
 A line is `frame NAME`, `page NAME` or `signal NAME`, followed by settings in any order. A signal belongs to the frame above it. Indentation is free, and `#` begins a comment.
@@ -78,11 +61,36 @@ A line is `frame NAME`, `page NAME` or `signal NAME`, followed by settings in an
 | signal | `absent=0xff` | The bits that mean no reading, for a scaled signal. Optional. |
 | signal | `selector` | Its value chooses the frame's page. Optional. |
 
+Bits are numbered as in a DBC file: bit 0 is the lowest of byte 0, and bit 8 the lowest of byte 1. A little-endian signal starts at its least significant bit, and a big-endian one at its most significant. So the first two bytes are `start=0 length=16 little` or `start=7 length=16 big`.
+
 `scale`, `offset`, `min` and `max` may each be a fraction, with no spaces, which means exactly that quotient. So a byte for 0 to 100 % has `scale=100/255`, and 3.3 V in 12 bits has `scale=3.3/4095`.
 
-A value is packed as the nearest step inside the range, so that a command never passes its limit. So a rounded scale can cost a signal its end. Where an end is more than half a step from the nearest step inside the range, the summary says so under the frame's table. With `scale=0.392157 max=100`, it has the line ``throttle: `max` is packed as 99.607878``. A half is always rounded to the nearest, and gets such a line for an end that's packed as a value outside its range: with `max=30010`, ``gain: `max` is packed as 30016``.
+NOTES.md has the finer rules, such as what a name may contain and how wide a range floats can follow.
 
-Bits are numbered as in a DBC file: bit 0 is the lowest of byte 0, and bit 8 the lowest of byte 1. A little-endian signal starts at its least significant bit, and a big-endian one at its most significant. So the first two bytes are `start=0 length=16 little` or `start=7 length=16 big`.
+## The calls
+| Call | What it does |
+|-|-|
+| `compile(text)` | Returns a `Database`, or fails with every problem. It takes text or bytes. |
+| `database.frames`, `.frame(name)`, `.frame_with_id(id)` | Find frames. |
+| `database.summary()` | Draws each frame's and each page's bit map, and lists its signals. |
+| `frame.pack(values)`, `.unpack(bytes)` | Convert a whole frame, with a value for each signal in the file's order. Unused bits are packed as 0. |
+| `frame.pack_into(values, edit bytes)`, `.unpack_into(bytes, edit values)` | Do the same in your own buffers, and leave unused bits alone. |
+| `frame.signals`, `.signal(name)` | Find signals. |
+| `frame.pages`, `.page(name)`, `.page_in(bytes)` | List pages, find one by name, or find the one that some bytes hold, if any. |
+| `page.name`, `.values` | Give its name and the selector's values for it, which have `.spans` and `.has(value)`. |
+| `page.pack`, `.unpack`, `.pack_into`, `.unpack_into` | Work as a frame's do, with a value for each shared signal and then for each of its own. |
+| `page.signals()`, `.signal_count()`, `.own_signals`, `.signal(name)` | Find its signals. The first returns copies, in the order of its values. |
+| `signal.pack(value, edit bytes)`, `.unpack(bytes)` | Write or read one signal's physical value. |
+| `signal.pack_raw(raw, edit bytes)`, `.unpack_raw(bytes)` | Write or read any raw value that fits the width. A half's is its bit pattern, from 0 to 65535. |
+| `signal.is_selector` | Says whether it's its frame's selector. |
+| `signal.range()`, `.accepts(value)` | Give the declared range, and say whether `pack` takes a value. |
+
+The bytes must be exactly the frame's size. Packing refuses a value outside the signal's range, and NaN unless the signal has `absent`. Unpacking reports whatever the bytes hold, in range or not.
+
+## Rounding
+A scaled value is packed as the nearest step inside its range, so that a command never passes its limit. A rounded scale can therefore cost a signal its end. Where an end is packed more than half a step away, the summary says so under the table. With `scale=0.392157 max=100`, it has the line ``throttle: `max` is packed as 99.607878``.
+
+A half is always rounded to the nearest half, even one just outside its range, and the summary warns of each end that goes there. With `max=30010`, it has the line ``gain: `max` is packed as 30016``. `pack` accepts such a rounded end too, so that whatever it packed can be packed again.
 
 ## No reading
 A controller may send an agreed pattern when its sensor is unplugged.
@@ -118,43 +126,48 @@ if bms.page_in(bytes) is some(page) { Console.print("{page.name}: {page.unpack(b
 ```
 A page refuses to pack a selector value that isn't its own once it's rounded to a step, and to unpack bytes that hold one. Given the wrong count of values, it fails with `wrong_page_count`, which names the page, where a frame fails with `wrong_count`. Its own signals refuse to pack or unpack a physical value in such bytes, but their raw calls ignore the selector. A shared signal works whatever page the bytes hold, even if it was found through a page, so packing the selector alone changes the page and leaves the other bits as they were. The frame itself lists, finds and unpacks only the shared signals, and refuses to be packed whole.
 
-The summary shows the frame with its shared signals, then any values left over, as in `no page when kind is 4..6,8..9`, and then each page. In bench/, 50,000 pages compile in 0.5 s, and `page_in` takes 100 ns among them. A file without pages can be compiled into a `const`, but one with pages has to be compiled as the program runs.
+The summary shows the frame with its shared signals, then any values left over, as in `no page when kind is 4..6,8..9`, and then each page.
 
 ## What's proved
-Two jobs that many of these rules rest on are only tested: reading a file's text as words and numbers, and the float arithmetic between a scaled signal's raw and physical values. So it's proved that a raw value comes back from a frame, but only tested that a scaled reading such as 3.7 does.
+`stet prove` proves these promises for every input. They start from a file's words and numbers as they were read, and that reading is only tested.
 
-**Compiling.** rules.stet states the rules, and scaling.stet those for a scale.
-- A file is accepted exactly when every line could be read and none breaks a rule. So these are all rejected: an overlap, a bit outside its frame, a scaling that's out of reach or stuck on one step, a faulty selector, an `absent` pattern that's too wide or is a step in its range, and a page whose value is repeated or outside the selector's range.
-- An accepted file gives all of its frames, pages and signals, in order, and no others. Each frame has its line's name, id and size, and each page its line's name and values. Each signal has its line's name, start, length, order and range, and is a selector if its line says so. It's a half, or has its line's sign, scale, offset and `absent` pattern.
-- In a rejected file, each rule that a line breaks is reported on that line, and no other is. No problem is in the list twice. A badly written line is only proved to get at least one problem for that.
-- One problem can hide another until it's mended, and the rule above allows for that. NOTES.md lists the cases.
-- A line that's read without a fault has every setting that it needs, each taken from the word that names it.
-- A scaling is out of reach exactly when its raw range doesn't cover the declared range. Any other is accepted exactly when it has a step in the range, or two if `min` is below `max`, is within the limits of floats in NOTES.md, and has no such step as its `absent` pattern. All of that is judged in exact fractions.
-- If an accepted signal's `min` is below its `max`, it has at least two steps in its range, or as a half accepts at least two different half-precision values. That those come back as different values once they're packed is only tested.
-- Looking up a frame, a page or a signal by name, or a frame by id, finds one with that name or id whenever there is one.
-- Reading a decimal never panics or runs out of stack. Reading a fraction can only panic if the `big` library's gcd is wrong, or if it runs out of stack.
+1. **A file is accepted exactly when it keeps the rules.** Every line has to be readable, and none may break a rule in rules.stet or scaling.stet. So an overlap, a bit outside its frame and a range that the raw values can't reach are always rejected. Scalings are judged in exact fractions.
+2. **A rejected file is told what's wrong.** Each rule that a line breaks is reported on that line, no other is, and no problem is listed twice. Some problems wait until another is mended, as NOTES.md lists, and a badly written line is only proved to get at least one problem for that.
+3. **You get what the file declares.** An accepted file gives all of its frames, pages and signals, in order and with their lines' settings, and a lookup by name or id finds one whenever there is one. Each signal lies inside its frame, and no two in a frame or a page share a bit.
+4. **A raw value comes back.** Any raw value that fits a signal's width unpacks as itself, in both byte orders, and its bits go where placing them one at a time would put them. That a scaled reading such as 3.7 comes back is only tested.
+5. **Packing changes only what it should.** Packing a signal changes no other bit, and a refusal changes nothing. After a frame or a page is packed, each signal holds its own value's raw form, and unused bits are 0, or with `pack_into` as they were.
+6. **A command stays in its range.** A signal accepts exactly the numbers in its range, whose ends are taken as floats, and a scaled signal never packs a number as a step outside it. A half is the exception. It also accepts its two rounded ends, and carries exactly the bits that Stet's `half` library rounds the value to, which may be just outside its range but are never an infinity or a NaN.
+7. **A missing reading is kept apart from real ones.** A signal accepts NaN exactly if it has `absent`. NaN is then packed as that pattern and unpacks as NaN, and a number never becomes the pattern.
+8. **Pages aren't confused.** Any bytes hold at most one page, which `page_in` finds, and the bytes that a page packs hold that page. A page and its own signals give physical values only from bytes that hold it, and one of those signals packs only into such bytes. Shared signals and the raw calls work whatever page the bytes hold.
+9. **Packing and unpacking in your own buffers never panic,** and nor does `page_in`. A frame's or a page's `pack` and `unpack` allocate their results, so they can run out of memory.
 
-**Packing and unpacking.**
-- No two signals in a compiled frame share a bit, nor two in a page, shared ones included, and each lies wholly inside the frame. Its bits are numbered as above.
-- Any raw value that fits a signal's width is accepted, and unpacks as itself, in both byte orders.
-- Packing a signal changes no other bit. After packing a whole frame or page, each signal holds its own value's raw form, and unused bits are 0, or with `pack_into` as they were. A refusal changes nothing.
-- Packing a byte or a word at a time puts each bit where packing one bit at a time would.
-- A signal accepts exactly the values in its range, whose ends are taken as floats, and NaN exactly if it has `absent`. A half also accepts its two ends as it rounds them, and nothing beyond 65504.
-- A scaled signal never packs a number as a step outside its declared range. If the bytes hold such a step, it never unpacks as a number that `pack` accepts.
-- A signal's `absent` pattern unpacks as NaN. A NaN that's packed becomes that pattern and unpacks as NaN, and a number never becomes it, for one signal, a frame and a page. That a scaled signal's other patterns never unpack as NaN is only tested.
-- A half carries exactly the bits that Stet's `half` library rounds the value to, even if that's just outside its range: with `max=30010`, 30010 is packed as 30016. Only `pack_raw` can give it an infinity or a NaN. Each pattern unpacks as the value that IEEE 754 gives it.
-- Packing and unpacking one signal never panic, and nor do `pack_into`, `unpack_into` and `page_in`. A frame's or a page's `pack` allocates the frame's size, so a huge `size` can make it run out of memory.
-- Any bytes hold at most one page, and `page_in` finds it exactly when the selector's raw value is one of that page's. The bytes that a page packs hold that page.
-- A page packs exactly when each value is accepted and the selector's, once it's rounded to a step, is one of the page's. It unpacks exactly the bytes that hold it.
-- A page's own signals give or take a physical value only in bytes that hold the page. A shared signal and the raw calls work whatever page the bytes hold. A frame with pages is never packed whole.
+`stet prove --list-claims` lists the claims behind these, and some smaller ones.
 
 ## What's only tested
-- Splitting a file into lines and a line into words, and reading its numbers: whole ones in decimal or hex, decimals, fractions, their floats, and the ranges in a `when`. That includes that each way of writing a number gives the same one, and so the same problems, bytes and values.
-- That a well-written line is read without a fault, and which faults a badly written one gets. That includes refusing a repeated setting, or a misspelled one such as `ofset=-40`, or `absent` on a half, and a name with an invisible character, for which every character is tried.
-- The order of the problems, and what each says beyond its rule, such as which bit overlaps with which line, which value is repeated from which line, its numbers and its escapes. Generated layouts, pages and `absent` patterns are compared with a separate model. That two different problems never read the same is tested too.
-- Which refusal a call gives, and the page and the value that it names.
-- The float arithmetic of a scaled signal: that a raw value unpacks as raw × scale + offset and a value goes to the nearest step in its range, both to within rounding, and that each such step survives unpacking and packing again. So the limits of floats are proved to be applied, but only tested to be tight enough.
-- That the `half` library rounds to the nearest half, on every finite half and around every tie, and that a zero keeps its sign.
-- The summary, including that its table has the file's numbers, which ends and patterns get a line, and which values have no page.
-- That compiling and finding pages stay quick, with 50,000 pages and 10,000 shared signals, or a line of 200,000 stray words.
-- That `compile` never panics.
+- Tests check that a file is split into lines and words correctly, that a well-written line is read without a fault, and that a number is the same however it's written. They also check which faults a badly written line gets.
+- Tests check the float arithmetic of a scaled signal. A raw value unpacks as raw × scale + offset and a value goes to the nearest step in its range, both to within rounding. Each such step survives unpacking and packing again, and only the `absent` pattern unpacks as NaN.
+- It's proved that a signal whose `min` is below its `max` has two steps in its range, or accepts two different halves. That those come back as different values is only tested.
+- Tests check that the `half` library rounds to the nearest half, on every finite half and around every tie.
+- The order and the wording of the problems, which refusal a call gives, and the whole summary are only tested.
+- It's only tested that `compile` never panics, and that it stays quick on large files.
+
+## Speed and limits
+In bench/, packing takes about 7 ns a signal and unpacking 4 ns. Compiling takes 0.25 s for 100,000 signals and 0.5 s for 50,000 pages, and `page_in` takes 100 ns among those.
+
+A file from a stranger can stall or stop your program. Reducing a fraction takes time in the square of its length, which is half a minute for a million digits, and `pack` allocates the frame's `size`, however large that is.
+
+A file without pages can be compiled into a `const`, but one with pages has to be compiled as the program runs.
+
+## The source files
+| Job | Files |
+|-|-|
+| What callers use | signaldb.stet has `compile` and the database. frame.stet, page.stet and signal.stet have the other calls, values.stet a page's values, and problem.stet and setting.stet the faults and their messages. |
+| Reading a line | syntax.stet reads its words, and number.stet and decimal.stet its numbers. |
+| Compiling | compiler.stet follows the file, open_frame.stet follows one frame and its pages, and signal_line.stet judges one signal. layout.stet collects signals, paging.stet collects pages, and first_use.stet and taken_values.stet find what's used twice. |
+| Physical and raw values | scaled.stet and half_float.stet convert between them. grid.stet has a scaling's exact arithmetic. |
+| Moving bits | packing.stet moves a list of signals, and field.stet moves one, through window.stet or bytewise.stet. placement.stet says where its bits lie, and page_index.stet finds a page. |
+| The summary | summary.stet draws it, and ends.stet finds the ends that it warns of. |
+| What the proofs compare with | rules.stet, scaling.stet, fraction.stet and plain.stet say what the code has to do, and are kept apart from it. |
+| The proofs | Most claims are on their functions. proved.stet gathers the rest from laws/, and proofs/ has each module's helpers and the proofs that Stet saved. |
+
+`stet test` runs the .tests files. One that's beside a module tests that module from inside. Those in **tests/** use the package as a caller does, with a file for each subject, and model.tests compares it with a separate model. Shared helpers are in tests/helpers.tests and number_helpers.tests. **test/** holds programs that run very large files through the built package, and only `stet test --scripts` runs them.
